@@ -1,0 +1,51 @@
+fn operands(text: Str) -> List<Text> { Expression.read(text).operands }
+fn symbols(text: Str) -> List<Text> { Expression.read(text).operators.map(each => each.symbol) }
+
+test "an operator is a run of symbols or a word, and spaces are optional" {
+  expect symbols("a<=b**2 and c_1 mod(d)") == ["<=", "**", "and", "mod"]
+  expect operands("a<=b**2 and c_1 mod(d)") == ["a", "b", "2", "c_1", "d"]
+  expect operands(" ((x))\n") == ["x"]
+}
+
+test "letters, symbols and spaces needn't be ASCII" {
+  expect symbols("größe×2\u{a0}≤\u{a0}मूल्य") == ["×", "≤"]
+  expect operands("größe×2\u{a0}≤\u{a0}मूल्य") == ["größe", "2", "मूल्य"]
+}
+
+test "a number keeps its point and its exponent, and nothing more" {
+  expect operands("1.5e-3-2E+4+1e9") == ["1.5e-3", "2E+4", "1e9"]
+  expect operands("0x1e-3") == ["0x1e", "3"]
+  expect operands("2e-x") == ["2e", "x"]
+  expect symbols("1..5 . a.b") == ["..", ".", "."]
+}
+
+test "an operator knows its depth and its place" {
+  expect Expression.read("((a+b)) * c").operators == [
+    Operator { symbol: "+", depth: 2, offset: 3 },
+    Operator { symbol: "*", depth: 0, offset: 8 },
+  ]
+}
+
+expect Expression.read("") fails SyntaxError { offset: 0, reason: :expected_operand }
+expect Expression.read("()") fails SyntaxError { offset: 1, reason: :expected_operand }
+expect Expression.read("a + ") fails SyntaxError { offset: 4, reason: :expected_operand }
+expect Expression.read("a * -b") fails SyntaxError { offset: 4, reason: :expected_operand }
+expect Expression.read("1 2 3") fails SyntaxError { offset: 2, reason: :expected_operator }
+expect Expression.read("f(x)") fails SyntaxError { offset: 1, reason: :expected_operator }
+expect Expression.read("a + (b") fails SyntaxError { offset: 4, reason: :unclosed_parenthesis }
+expect Expression.read("a) + (b") fails SyntaxError { offset: 1, reason: :unopened_parenthesis }
+expect "{SyntaxError { offset: 4, reason: :expected_operand }}" == "expected an operand at byte 4"
+
+test "any text is either refused at a place inside it, or read with nothing lost" (text: Text) {
+  expression = Expression.read(text) catch e {
+    expect e.offset <= text.size
+    return
+  }
+
+  var joined = copy expression.operands[0]
+  for at, operator in expression.operators {
+    joined += operator.symbol + expression.operands[at + 1]
+  }
+
+  expect joined.char_list() == text.char_list().filter(c => not (c.is_space() or c is '(' | ')'))
+}
