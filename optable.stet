@@ -4,6 +4,8 @@
 pub module
 
 import ./src/expression
+import ./src/tree
 
+pub type Tree = tree.Tree
 pub type SyntaxError = expression.SyntaxError
 pub type Reason = expression.Reason

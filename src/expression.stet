@@ -17,7 +17,12 @@ pub data Operator { symbol: Text, depth: Size, offset: Size }
 // Why a text was refused. The offset counts bytes from its start.
 pub data SyntaxError { offset: Size, reason: Reason }
 
-pub type Reason = expected_operand | expected_operator | unclosed_parenthesis | unopened_parenthesis
+pub type Reason =
+  | expected_operand
+  | expected_operator
+  | unclosed_parenthesis
+  | unopened_parenthesis
+  | not_fully_parenthesized
 
 SyntaxError is Shown {
   fn text(self) -> Text {
@@ -26,6 +31,7 @@ SyntaxError is Shown {
       :expected_operator => "expected an operator"
       :unclosed_parenthesis => "a parenthesis is never closed"
       :unopened_parenthesis => "a parenthesis was never opened"
+      :not_fully_parenthesized => "a second operator shares one pair of parentheses"
     }
 
     "{what} at byte {@offset}"

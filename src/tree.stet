@@ -1,0 +1,114 @@
+// A grouped expression. It's kept flat and nothing here is recursive, so it can be of any depth.
+
+import ./expression { Expression, SyntaxError }
+
+pub type Tree {
+  operands: List<Text>,
+  internal readonly operators: List<Text>,
+  internal readonly spans: List<Span>,
+}
+
+Tree is Equal
+
+// The operands that an operator covers, from `first` to `last` inclusive. The operators on either
+// side of that group, if there are any, are numbers `first - 1` and `last`.
+internal data Span { first: Size, last: Size }
+
+// How strongly an operator holds on to its operands. The fields are compared in order.
+internal data Rank { depth: Int, level: Int = 0, tiebreak: Int = 0 }
+
+Rank is Ordered
+
+// Groups an expression, given a rank for each operator. A higher rank is applied earlier, and equal
+// ranks are applied from left to right.
+internal fn Tree.of(expression: Expression, ranks: [Rank]) -> Tree {
+  require ranks.size == expression.operators.size
+
+  firsts = first_operands(ranks)
+  lasts = last_operands(ranks)
+  Tree {
+    operands: expression.operands,
+    operators: expression.operators.map(operator => operator.symbol),
+    spans: List.filled_by(ranks.size, at => Span { first: firsts[at], last: lasts[at] }),
+  }
+}
+
+// Each operator's group grows to the left by taking in whole groups that are applied before it. A
+// group that has been taken in is never looked at again, so this takes linear time.
+fn first_operands(ranks: [Rank]) -> List<Size> {
+  var firsts = List<Size>()
+  for at, rank in ranks {
+    var first: Size = at
+    while first > 0 and ranks[first - 1] >= rank { first = firsts[first - 1] }
+    firsts.push(first)
+  }
+
+  firsts
+}
+
+// The same, to the right.
+fn last_operands(ranks: [Rank]) -> List<Size> {
+  var lasts = List<Size>.filled(ranks.size, 0)
+  for at, rank in reverse ranks {
+    var last: Size = at + 1
+    while last < ranks.size and ranks[last] > rank { last = lasts[last] }
+    lasts[at] = last
+  }
+
+  lasts
+}
+
+// Reads a fully parenthesized expression. The outermost pair is optional, and extra pairs are fine.
+pub fn Tree.read(grouping: Str) -> Tree fails SyntaxError {
+  expression = Expression.read(grouping)
+  operators = expression.operators
+  tree = Tree.of(expression, operators.map(operator => Rank { depth: operator.depth }))
+  for at, span in tree.spans {
+    if operators.get(span.last) is some(next) and next.depth == operators[at].depth {
+      fail SyntaxError { offset: next.offset, reason: :not_fully_parenthesized }
+    }
+  }
+
+  tree
+}
+
+// Works out a value from the bottom up, as when evaluating the expression or building a tree of
+// your own. `apply` is given the left value, the operator and the right value.
+pub fn Tree.fold<T: Owned, E>(
+  self,
+  operand: fn(Str) -> T fails E,
+  apply: fn(take T, Str, take T) -> T fails E,
+) -> T fails E {
+  // The operators whose right sides aren't finished, each with its left value.
+  var waiting = List<(Size, T)>()
+  var value = operand(@operands[0])
+  for at in 0..@operators.size {
+    waiting.push((at, value))
+    value = operand(@operands[at + 1])
+    while waiting.last() is some((next, _)) and @spans[next].last == at + 1 {
+      (ready, left) = waiting.pop() else panic("it has a last item")
+      value = apply(left, @operators[ready], value)
+    }
+  }
+
+  value
+}
+
+Tree is Shown {
+  // The fully parenthesized form, such as "(a + (b * c))".
+  fn text(self) -> Text {
+    var opening = List.filled(@operands.size, 0), closing = List.filled(@operands.size, 0)
+    for span in @spans {
+      opening[span.first] += 1
+      closing[span.last] += 1
+    }
+
+    var out = ""
+    for at, operand in @operands {
+      if at > 0 { out.add(" {@operators[at - 1]} ") }
+      out.add("{"(".repeat(opening[at])}{operand}{")".repeat(closing[at])}")
+    }
+
+    out
+  }
+}
