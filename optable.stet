@@ -4,8 +4,13 @@
 pub module
 
 import ./src/expression
+import ./src/precedence
 import ./src/tree
 
+pub type Table = precedence.Table
+pub type Level = precedence.Level
+pub type Direction = precedence.Direction
+pub type BadTable = precedence.BadTable
 pub type Tree = tree.Tree
 pub type SyntaxError = expression.SyntaxError
 pub type Reason = expression.Reason

@@ -23,6 +23,7 @@ pub type Reason =
   | unclosed_parenthesis
   | unopened_parenthesis
   | not_fully_parenthesized
+  | unknown_operator(Text)
 
 SyntaxError is Shown {
   fn text(self) -> Text {
@@ -32,6 +33,7 @@ SyntaxError is Shown {
       :unclosed_parenthesis => "a parenthesis is never closed"
       :unopened_parenthesis => "a parenthesis was never opened"
       :not_fully_parenthesized => "a second operator shares one pair of parentheses"
+      :unknown_operator(symbol) => "the table has no operator {symbol}"
     }
 
     "{what} at byte {@offset}"
@@ -57,6 +59,12 @@ pub fn Expression.read(text: Str) -> Expression fails SyntaxError {
   }
 
   Expression { operands, operators }
+}
+
+// Whether this text would be read as exactly one operator.
+pub fn is_operator(symbol: Str) -> Bool {
+  between = Expression.read("a {symbol} b") catch _ { return false }
+  between.operators.first() is some(operator) and operator.symbol == symbol
 }
 
 // Skips any spaces. If the parenthesis comes next, this consumes it and returns its offset.

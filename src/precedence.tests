@@ -1,0 +1,45 @@
+fn arithmetic() -> Table {
+  Table.new([
+    Level { associativity: :left, operators: ["+", "-"] },
+    Level { associativity: :left, operators: ["*", "mod"] },
+    Level { associativity: :right, operators: ["^", "**"] },
+  ])
+}
+
+fn parsed(text: Str) -> Text { arithmetic().parse(text).text() }
+
+test "a tighter operator is applied first" {
+  expect parsed("a + b * c ^ d") == "(a + (b * (c ^ d)))"
+  expect parsed("a ^ b mod c - d") == "(((a ^ b) mod c) - d)"
+  expect parsed("a") == "a"
+}
+
+test "operators on one level group in its direction" {
+  expect parsed("a - b + c * d - e") == "(((a - b) + (c * d)) - e)"
+  expect parsed("a ^ b ** c ^ d") == "(a ^ (b ** (c ^ d)))"
+}
+
+test "parentheses come before the table" {
+  expect parsed("(a + b) * (c - (d - e))") == "((a + b) * (c - (d - e)))"
+  expect parsed("((a ^ b)) ^ (c + d * e)") == "((a ^ b) ^ (c + (d * e)))"
+}
+
+test "an operator that isn't in the table is refused, even if it has only one grouping" {
+  expect parsed("a + (b / c)") fails SyntaxError { offset: 7, reason: :unknown_operator("/") }
+  expect parsed("a*-b") fails SyntaxError { offset: 1, reason: :unknown_operator("*-") }
+}
+
+test "a table lists its levels from the loosest" {
+  expect arithmetic().text() == "left  + -\nleft  * mod\nright ^ **"
+  expect arithmetic().level_of("mod") == 1 and arithmetic().level_of("/") is none
+}
+
+test "a table can't have an operator twice" {
+  level = Level { associativity: :left, operators: ["+"] }
+  expect Table.new([level, level]) fails :listed_twice("+")
+}
+
+test "a table can't have an operator that no expression could hold" {
+  symbol: Text = each("", " +", "not in", "%in%", "2", "(", ")", ") + (", "+ b +")
+  expect Table.new([Level { associativity: :left, operators: [symbol] }]) fails :not_an_operator(_)
+}
