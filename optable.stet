@@ -3,10 +3,14 @@
 
 pub module
 
+import ./src/evidence
 import ./src/expression
 import ./src/precedence
 import ./src/tree
 
+pub type Example = evidence.Example
+pub type Constraint = evidence.Constraint
+pub type Flaw = evidence.Flaw
 pub type Table = precedence.Table
 pub type Level = precedence.Level
 pub type Direction = precedence.Direction

@@ -3,7 +3,7 @@
 import ./expression { Expression, SyntaxError }
 
 pub type Tree {
-  operands: List<Text>,
+  internal readonly operands: List<Text>,
   internal readonly operators: List<Text>,
   internal readonly spans: List<Span>,
 }

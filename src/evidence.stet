@@ -1,0 +1,71 @@
+// Turns an example into the constraints that it puts on a table.
+
+import ./expression { Expression, Operator, SyntaxError }
+import ./precedence { Direction }
+import ./tree { Tree }
+
+// An expression, and the fully parenthesized form that the old system gives it.
+pub data Example { expression: Text, grouping: Text }
+
+// Says that "a FIRST b SECOND c" groups in this direction. So the operator on that side either
+// binds more tightly than the other, or shares a level with it that associates that way.
+pub data Constraint { first: Text, second: Text, direction: Direction }
+
+// What's wrong with an example, whatever the table.
+pub type Flaw =
+  | in_expression(SyntaxError)
+  | in_grouping(SyntaxError)
+  | different_tokens
+  | breaks_parentheses
+
+Flaw is Shown {
+  fn text(self) -> Text {
+    match self {
+      :in_expression(error) => "in its expression, {error}"
+      :in_grouping(error) => "in its grouping, {error}"
+      :different_tokens => "its grouping doesn't have the expression's operands and operators"
+      :breaks_parentheses => "its grouping breaks up parentheses that the expression has"
+    }
+  }
+}
+
+// A table parses the example into its grouping exactly if it meets all of these.
+internal fn Example.constraints(self) -> Set<Constraint> fails Flaw {
+  expression = Expression.read(@expression) catch e { fail :in_expression(e) }
+  tree = Tree.read(@grouping) catch e { fail :in_grouping(e) }
+  operators = expression.operators
+  if tree.operands != expression.operands or tree.operators != operators.map(each => each.symbol) {
+    fail :different_tokens
+  }
+
+  // Each operator has to be applied before the ones just outside its group.
+  var constraints = Set<Constraint>()
+  for at, span in tree.spans {
+    if span.first > 0 {
+      add_constraint(edit constraints, operators[span.first - 1], operators[at], :right)
+    }
+
+    if span.last < operators.size {
+      add_constraint(edit constraints, operators[at], operators[span.last], :left)
+    }
+  }
+
+  constraints
+}
+
+// Notes that of two operators, the one in this direction is applied first. If parentheses separate
+// them, those have decided it, and any table would do.
+fn add_constraint(
+  edit constraints: Set<Constraint>,
+  first: Operator,
+  second: Operator,
+  direction: Direction,
+) fails Flaw {
+  if first.depth == second.depth {
+    constraints.put(Constraint { first: first.symbol, second: second.symbol, direction })
+    return
+  }
+
+  deeper: Direction = if first.depth > second.depth { :left } else { :right }
+  if direction != deeper { fail :breaks_parentheses }
+}
