@@ -1,16 +1,18 @@
 // Works out the precedence and associativity of binary operators from examples of how expressions
-// group.
+// group. Start with `infer`.
 
 pub module
 
-import ./src/evidence
+import ./src/evidence { Evidence }
 import ./src/expression
 import ./src/precedence
+import ./src/solver
 import ./src/tree
 
 pub type Example = evidence.Example
 pub type Constraint = evidence.Constraint
 pub type Flaw = evidence.Flaw
+pub type Finding = solver.Finding
 pub type Table = precedence.Table
 pub type Level = precedence.Level
 pub type Direction = precedence.Direction
@@ -18,3 +20,45 @@ pub type BadTable = precedence.BadTable
 pub type Tree = tree.Tree
 pub type SyntaxError = expression.SyntaxError
 pub type Reason = expression.Reason
+
+pub type Outcome = solved(Solution) | conflict(Conflict)
+
+// A table that parses every example into its grouping.
+pub type Solution { pub readonly table: Table }
+
+// Examples that no table can fit, by their indexes in ascending order.
+//
+// The cycle is the reason. The operator that each constraint applies later is the one that the next
+// applies earlier, so they all have to share a level, and yet they group in both directions.
+pub data Conflict { examples: List<Size>, cycle: List<Finding> }
+
+Conflict is Shown {
+  fn text(self) -> Text {
+    lines = @cycle.map(finding => "\n  example {finding.example} needs {finding.constraint}")
+    "these put their operators on one level, and have it group both ways:{lines.join("")}"
+  }
+}
+
+// The first example that can't be used, by its index.
+pub data BadExample { example: Size, flaw: Flaw }
+
+BadExample is Shown {
+  fn text(self) -> Text { "example {@example} can't be used: {@flaw}" }
+}
+
+// Finds a table that parses each example into its grouping, or else examples that rule one out.
+pub fn infer(examples: [Example]) -> Outcome fails BadExample {
+  var gathered = List<Evidence>()
+  for at, example in examples {
+    gathered.push(Evidence.of(example) catch flaw { fail BadExample { example: at, flaw } })
+  }
+
+  match solver.solve(gathered, List.filled_by(examples.size, at => Size(at))) {
+    :fits(table) => :solved(Solution { table })
+    :cycle(cycle) => :conflict(Conflict { examples: examples_in(cycle), cycle })
+  }
+}
+
+fn examples_in(cycle: [Finding]) -> List<Size> {
+  Set.of(cycle.map(finding => finding.example)).keys().sorted()
+}

@@ -11,6 +11,28 @@ pub data Example { expression: Text, grouping: Text }
 // binds more tightly than the other, or shares a level with it that associates that way.
 pub data Constraint { first: Text, second: Text, direction: Direction }
 
+// The operator that's applied first, which is at least as tight as the other.
+internal fn Constraint.earlier(self) -> Str {
+  if @direction is :left { @first } else { @second }
+}
+
+internal fn Constraint.later(self) -> Str {
+  if @direction is :left { @second } else { @first }
+}
+
+Constraint is Shown {
+  fn text(self) -> Text {
+    match @direction {
+      :left => "(_ {@first} _) {@second} _"
+      :right => "_ {@first} (_ {@second} _)"
+    }
+  }
+}
+
+// All that one example asks of a table. The table parses it into its grouping exactly if it has
+// these operators and meets these constraints.
+pub data Evidence { operators: Set<Text>, constraints: Set<Constraint> }
+
 // What's wrong with an example, whatever the table.
 pub type Flaw =
   | in_expression(SyntaxError)
@@ -29,10 +51,9 @@ Flaw is Shown {
   }
 }
 
-// A table parses the example into its grouping exactly if it meets all of these.
-internal fn Example.constraints(self) -> Set<Constraint> fails Flaw {
-  expression = Expression.read(@expression) catch e { fail :in_expression(e) }
-  tree = Tree.read(@grouping) catch e { fail :in_grouping(e) }
+pub fn Evidence.of(example: Example) -> Evidence fails Flaw {
+  expression = Expression.read(example.expression) catch e { fail :in_expression(e) }
+  tree = Tree.read(example.grouping) catch e { fail :in_grouping(e) }
   operators = expression.operators
   if tree.operands != expression.operands or tree.operators != operators.map(each => each.symbol) {
     fail :different_tokens
@@ -50,7 +71,7 @@ internal fn Example.constraints(self) -> Set<Constraint> fails Flaw {
     }
   }
 
-  constraints
+  Evidence { operators: Set.of(tree.operators), constraints }
 }
 
 // Notes that of two operators, the one in this direction is applied first. If parentheses separate

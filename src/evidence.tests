@@ -1,5 +1,5 @@
 fn constraints(expression: Str, grouping: Str) -> List<Text> {
-  found = Example { expression, grouping }.constraints()
+  found = Evidence.of(Example { expression, grouping }).constraints
   found.map(each => "{each.first} {each.second} {each.direction}")
 }
 

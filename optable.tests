@@ -1,0 +1,72 @@
+// Each line is an expression, " => " and its grouping.
+fn examples_from(lines: [Str]) -> List<Example> {
+  lines.map(line => {
+    (expression, grouping) = line.cut_text(" => ")
+    Example { expression, grouping: grouping else panic("a line has no arrow") }
+  })
+}
+
+fn solution(lines: [Str]) -> Solution {
+  :solved(found) = infer(examples_from(lines)) else panic("expected a table")
+  found
+}
+
+fn conflict(lines: [Str]) -> Conflict {
+  :conflict(found) = infer(examples_from(lines)) else panic("expected a conflict")
+  found
+}
+
+test "levels and their directions are worked out, and the parser follows them" {
+  table = solution([
+    "a - b + c - d => ((a - b) + c) - d",
+    "a + b * c => a + (b * c)",
+    "a * b ^ c ^ d => a * (b ^ (c ^ d))",
+  ]).table
+
+  expect table.text() == "left  - +\nleft  *\nright ^"
+  expect table.parse("1 - 2 ^ 3 ^ 4 + 5").text() == "((1 - (2 ^ (3 ^ 4))) + 5)"
+}
+
+test "operators can share a level that associates to the right" {
+  expect solution(["a = b += c = d => a = (b += (c = d))"]).table.text() == "right = +="
+}
+
+test "an operator with no evidence is still in the table" {
+  expect solution(["a + b => a + b", "x => x"]).table.text() == "left  +"
+  expect solution([]).table.levels.is_empty()
+}
+
+test "parentheses that go against the table are no conflict" {
+  table = solution(["(a + b) * c => (a + b) * c", "a + b * c => a + (b * c)"]).table
+  expect table.text() == "left  +\nleft  *"
+}
+
+test "two groupings of one expression conflict" {
+  found = conflict(["a - b - c => (a - b) - c", "a * b => a * b", "x - y - z => x - (y - z)"])
+  expect found.examples == [0, 2]
+  expect found.text() == """
+    these put their operators on one level, and have it group both ways:
+      example 0 needs (_ - _) - _
+      example 2 needs _ - (_ - _)
+    """
+}
+
+test "one example can conflict with itself" {
+  expect conflict(["a - b - c - d => (a - b) - (c - d)"]).examples == [0]
+}
+
+test "a cycle only conflicts if it goes in both directions" {
+  (first, second) = ("a + b * c => (a + b) * c", "a * b & c => (a * b) & c")
+  expect solution([first, second, "a & b + c => (a & b) + c"]).table.text() == "left  + * &"
+  expect conflict([first, second, "a + b & c => a + (b & c)"]).examples == [0, 1, 2]
+}
+
+test "a bad example is named, even after a conflict" {
+  examples = examples_from(["a-b-c-d => (a-b)-(c-d)", "a + => a", "a => b"])
+  _ = infer(examples) catch e {
+    expect "{e}" == "example 1 can't be used: in its expression, expected an operand at byte 3"
+    return
+  }
+
+  panic("it was accepted")
+}
