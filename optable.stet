@@ -26,7 +26,8 @@ pub type Outcome = solved(Solution) | conflict(Conflict)
 // A table that parses every example into its grouping.
 pub type Solution { pub readonly table: Table }
 
-// Examples that no table can fit, by their indexes in ascending order.
+// Examples that no table can fit, by their indexes in ascending order. Each is needed: without any
+// one of them, a table would fit the others.
 //
 // The cycle is the reason. The operator that each constraint applies later is the one that the next
 // applies earlier, so they all have to share a level, and yet they group in both directions.
@@ -53,12 +54,8 @@ pub fn infer(examples: [Example]) -> Outcome fails BadExample {
     gathered.push(Evidence.of(example) catch flaw { fail BadExample { example: at, flaw } })
   }
 
-  match solver.solve(gathered, List.filled_by(examples.size, at => Size(at))) {
+  match solver.solve(gathered) {
     :fits(table) => :solved(Solution { table })
-    :cycle(cycle) => :conflict(Conflict { examples: examples_in(cycle), cycle })
+    :cycle(cycle) => :conflict(Conflict { examples: solver.examples_in(cycle), cycle })
   }
-}
-
-fn examples_in(cycle: [Finding]) -> List<Size> {
-  Set.of(cycle.map(finding => finding.example)).keys().sorted()
 }

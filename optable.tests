@@ -61,6 +61,17 @@ test "a cycle only conflicts if it goes in both directions" {
   expect conflict([first, second, "a + b & c => a + (b & c)"]).examples == [0, 1, 2]
 }
 
+test "a conflict leaves out an example whose evidence another one repeats" {
+  found = conflict([
+    "a + b * c => (a + b) * c",
+    "a + b * c & d => ((a + b) * c) & d",
+    "a + b & c => a + (b & c)",
+  ])
+
+  expect found.examples == [1, 2]
+  expect conflict(["a - b - c => (a - b) - c", "a-b-c-d => (a-b)-(c-d)"]).examples == [1]
+}
+
 test "a bad example is named, even after a conflict" {
   examples = examples_from(["a-b-c-d => (a-b)-(c-d)", "a + => a", "a => b"])
   _ = infer(examples) catch e {

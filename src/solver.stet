@@ -18,8 +18,36 @@ pub type Answer = fits(Table) | cycle(List<Finding>)
 type Ordering { operators: Set<Text>, findings: List<Finding>, edges: List<Edge>, network: Network }
 data Edge { from: Int, to: Int, direction: Direction }
 
+// A cycle's examples are all needed: without any one of them, a table would fit the rest.
+pub fn solve(evidence: [Evidence]) -> Answer {
+  answer = solve_some(evidence, List.filled_by(evidence.size, at => Size(at)))
+  if answer is :cycle(cycle) { :cycle(shrink(evidence, cycle)) } else { answer }
+}
+
+// The indexes of the examples that a cycle draws on, in ascending order.
+pub fn examples_in(cycle: [Finding]) -> List<Size> {
+  Set.of(cycle.map(finding => finding.example)).keys().sorted()
+}
+
+// Tries doing without each example in turn. Even a shortest cycle may not need them all, since its
+// examples have other constraints too. One pass is enough, because fewer examples never conflict
+// more.
+fn shrink(evidence: [Evidence], take first_cycle: List<Finding>) -> List<Finding> {
+  candidates = examples_in(first_cycle)
+  var cycle = first_cycle
+  for candidate in candidates {
+    kept = examples_in(cycle)
+    if not kept.has(candidate) { continue }
+    if solve_some(evidence, kept.filter(each => each != candidate)) is :cycle(smaller) {
+      cycle = smaller
+    }
+  }
+
+  cycle
+}
+
 // Only the examples whose indexes are in `chosen` count.
-pub fn solve(evidence: [Evidence], chosen: [Size]) -> Answer {
+fn solve_some(evidence: [Evidence], chosen: [Size]) -> Answer {
   ordering = Ordering.of(evidence, chosen)
   components = ordering.network.graph.strongly_connected_components()
   if ordering.find_cycle(components) is some(cycle) { return :cycle(cycle) }
