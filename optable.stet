@@ -8,11 +8,13 @@ import ./src/expression
 import ./src/precedence
 import ./src/solver
 import ./src/tree
+import ./src/undecided
 
 pub type Example = evidence.Example
 pub type Constraint = evidence.Constraint
 pub type Flaw = evidence.Flaw
 pub type Finding = solver.Finding
+pub type UndecidedPair = undecided.UndecidedPair
 pub type Table = precedence.Table
 pub type Level = precedence.Level
 pub type Direction = precedence.Direction
@@ -23,8 +25,14 @@ pub type Reason = expression.Reason
 
 pub type Outcome = solved(Solution) | conflict(Conflict)
 
-// A table that parses every example into its grouping.
-pub type Solution { pub readonly table: Table }
+// A table that parses every example into its grouping. For an undecided pair, it's only a guess.
+pub type Solution { pub readonly table: Table, constraints: Set<Constraint> }
+
+// Lists every ordered pair of operators that the examples allow to group either way. If there are
+// none, all the tables that fit the examples parse these operators alike.
+pub fn Solution.undecided(self) -> List<UndecidedPair> {
+  undecided.undecided_pairs(@table, @constraints)
+}
 
 // Examples that no table can fit, by their indexes in ascending order. Each is needed: without any
 // one of them, a table would fit the others.
@@ -55,7 +63,13 @@ pub fn infer(examples: [Example]) -> Outcome fails BadExample {
   }
 
   match solver.solve(gathered) {
-    :fits(table) => :solved(Solution { table })
+    :fits(table) => :solved(Solution { table, constraints: all_constraints(gathered) })
     :cycle(cycle) => :conflict(Conflict { examples: solver.examples_in(cycle), cycle })
   }
+}
+
+fn all_constraints(gathered: [Evidence]) -> Set<Constraint> {
+  var constraints = Set<Constraint>()
+  for each in gathered { constraints.add_all(each.constraints) }
+  constraints
 }

@@ -81,3 +81,32 @@ test "a bad example is named, even after a conflict" {
 
   panic("it was accepted")
 }
+
+fn to_try(lines: [Str]) -> List<Text> {
+  solution(lines).undecided().map(pair => pair.expression).sorted()
+}
+
+test "an operator's own associativity starts out undecided" {
+  expect solution(["x ^ y => x ^ y"]).undecided()
+    == [UndecidedPair { first: "^", second: "^", expression: "a ^ b ^ c" }]
+  expect to_try(["x ^ y ^ z => x ^ (y ^ z)"]).is_empty()
+}
+
+test "one order of a pair doesn't settle the other, since they might share a level" {
+  expect to_try(["a * b + c => (a * b) + c"]) == ["a * b * c", "a + b * c", "a + b + c"]
+}
+
+test "parentheses settle nothing" { expect to_try(["(a + b) * c => (a + b) * c"]).size == 4 }
+
+test "a pair that no example has can follow from others" {
+  lines = ["a < b + c => a < (b + c)", "a * b + c => (a * b) + c"]
+  expect to_try(lines) == ["a * b * c", "a + b * c", "a + b + c", "a + b < c", "a < b < c"]
+}
+
+test "an operator's associativity can settle a pair that it's in" {
+  expect to_try(["a + b * c => a + (b * c)", "a + b + c => (a + b) + c"]) == ["a * b * c"]
+}
+
+test "an expression to try doesn't use an operator as an operand" {
+  expect to_try(["x b y => x b y"]) == ["a b bb b c"]
+}
