@@ -46,8 +46,8 @@ test "two groupings of one expression conflict" {
   expect found.examples == [0, 2]
   expect found.text() == """
     these put their operators on one level, and have it group both ways:
-      example 0 needs (_ - _) - _
       example 2 needs _ - (_ - _)
+      example 0 needs (_ - _) - _
     """
 }
 
@@ -70,6 +70,18 @@ test "a conflict leaves out an example whose evidence another one repeats" {
 
   expect found.examples == [1, 2]
   expect conflict(["a - b - c => (a - b) - c", "a-b-c-d => (a-b)-(c-d)"]).examples == [1]
+}
+
+test "a direct contradiction is reported in place of a roundabout one" {
+  found = conflict([
+    "a + b * c => a + (b * c)",
+    "a * b ^ c => a * (b ^ c)",
+    "a + b ^ c => (a + b) ^ c",
+    "a ^ b * c => (a ^ b) * c",
+    "a + b ^ c => a + (b ^ c)",
+  ])
+
+  expect found.examples == [2, 4]
 }
 
 test "a bad example is named, even after a conflict" {

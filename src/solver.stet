@@ -16,7 +16,7 @@ pub type Answer = fits(Table) | cycle(List<Finding>)
 
 // Operators are numbered by their positions in `operators`, and edge i stands for `findings[i]`.
 type Ordering { operators: Set<Text>, findings: List<Finding>, edges: List<Edge>, network: Network }
-data Edge { from: Int, to: Int, direction: Direction }
+data Edge { from: Size, to: Size, direction: Direction }
 
 // A cycle's examples are all needed: without any one of them, a table would fit the rest.
 pub fn solve(evidence: [Evidence]) -> Answer {
@@ -69,12 +69,12 @@ fn Ordering.of(evidence: [Evidence], chosen: [Size]) -> Ordering {
     direction: constraint.direction,
   })
 
-  network = Network.from_edges(operators.size, edges.map(edge => (edge.from, edge.to)))
+  network = Network.from_edges(operators.size, edges.map(edge => (Int(edge.from), Int(edge.to))))
     else panic("there are more than 2^30 different operators or constraints")
   Ordering { operators, findings, edges, network }
 }
 
-fn number_of(operators: Set<Text>, symbol: Str) -> Int {
+fn number_of(operators: Set<Text>, symbol: Str) -> Size {
   operators.position(symbol) else panic("a constraint only names its example's operators")
 }
 
@@ -82,27 +82,59 @@ fn Edge.is_on_cycle(self, components: graph.Components) -> Bool {
   components.labels[@from] == components.labels[@to]
 }
 
-// Finds a cycle that has edges of both directions. Somewhere on it, a right edge follows a left
-// one, so this looks for two such edges and then for the shortest way back.
+// Finds a shortest cycle that has edges of both directions, since that's the easiest to act on.
+// Somewhere on it, an operator is entered by a left edge and then exited by a right one.
 fn Ordering.find_cycle(self, components: graph.Components) -> List<Finding>? {
-  var left_edge_into = Map<Int, Size>()
-  for at, edge in @edges {
-    if edge.direction is :left and edge.is_on_cycle(components) {
-      _ = left_edge_into.get_or_insert(edge.to, at)
+  on_cycles = @edges.filter(edge => edge.is_on_cycle(components))
+  entered = Set.of(on_cycles.filter(edge => edge.direction is :left).map(edge => edge.to))
+  exited = Set.of(on_cycles.filter(edge => edge.direction is :right).map(edge => edge.from))
+  var shortest: List<Finding>? = none
+  for start in entered.intersection(exited) {
+    cycle = @shortest_cycle_from(start)
+    if cycle.size == 2 { return cycle }
+    if shortest is some(best) and best.size <= cycle.size { continue }
+    shortest = cycle
+  }
+
+  shortest
+}
+
+// An edge that the search has taken, and the position of the step that led to it.
+data Step { edge: Size, previous: Size? }
+
+// Searches breadth first, starting along a right edge, until a left edge leads back.
+fn Ordering.shortest_cycle_from(self, start: Size) -> List<Finding> {
+  var steps = List<Step>(), expanded = Set<Size>(), at: Size = 0
+  for edge in @network.out_edges(start) {
+    if @edges[edge].direction is :right { steps.push(Step { edge, previous: none }) }
+  }
+
+  while at < steps.size {
+    reached = @edges[steps[at].edge].to
+    if expanded.add(reached) {
+      for edge in @network.out_edges(reached) {
+        steps.push(Step { edge, previous: at })
+        if @edges[edge].to == start and @edges[edge].direction is :left {
+          return @trace_back(steps)
+        }
+      }
     }
+
+    at += 1
   }
 
-  for right, edge in @edges {
-    if edge.direction is :left or not edge.is_on_cycle(components) { continue }
-    left = left_edge_into.get(edge.from) else continue
-    way_back = @network.shortest_path(edge.to, @edges[left].from, List.filled(@edges.size, u32(1)))
-      else panic("both ends are in one component")
-    var cycle: List<Finding> = [@findings[left], @findings[right]]
-    for at in way_back.edges { cycle.push(@findings[at]) }
-    return cycle
+  panic("the operator has an edge of each kind within its component")
+}
+
+// The findings on the way to the last step, in order.
+fn Ordering.trace_back(self, steps: [Step]) -> List<Finding> {
+  var backward = List<Finding>(), position: Size? = steps.size - 1
+  while position is some(at) {
+    backward.push(@findings[steps[at].edge])
+    position = steps[at].previous
   }
 
-  none
+  backward.reversed()
 }
 
 // A component's number is higher than those that it leads to, so it serves as the level's number.
