@@ -1,0 +1,76 @@
+// Runs the package on inputs far larger than any real language has.
+
+import optable { Example }
+
+fn check(is_right: Bool, what: Str) {
+  if not is_right { panic("wrong answer for {what}") }
+  Console.print("ok: {what}")
+}
+
+fn grouped_left(first: Str, second: Str) -> Example {
+  Example { expression: "a {first} b {second} c", grouping: "(a {first} b) {second} c" }
+}
+
+fn grouped_right(first: Str, second: Str) -> Example {
+  Example { expression: "a {first} b {second} c", grouping: "a {first} (b {second} c)" }
+}
+
+fn long_expressions() {
+  size = 1_000_000
+  to_left = Example {
+    expression: "x" + " - x".repeat(size),
+    grouping: "(".repeat(size) + "x" + " - x)".repeat(size),
+  }
+
+  to_right = Example {
+    expression: "x ^ ".repeat(size) + "x",
+    grouping: "(x ^ ".repeat(size) + "x" + ")".repeat(size),
+  }
+
+  :solved(solution) = optable.infer([to_left, to_right]) else panic("expected a table")
+  for example in [to_left, to_right] {
+    tree = solution.table.parse(example.expression)
+    check(tree.text() == example.grouping, "a chain of a million operators")
+    check(solution.table.parse(example.grouping) == tree, "parentheses a million deep")
+    check(tree.fold<Int>(_ => 1, (left, _, right) => left + right) == size + 1, "folding its tree")
+  }
+}
+
+fn many_examples() {
+  var examples = List<Example>()
+  for i in 0..500 {
+    for j in 0..500 {
+      examples.push(
+        if i >= j { grouped_left("op{i}", "op{j}") } else { grouped_right("op{i}", "op{j}") }
+      )
+    }
+  }
+
+  :solved(solution) = optable.infer(examples) else panic("expected a table")
+  check(solution.table.levels.size == 500 and solution.undecided().is_empty(), "250,000 examples")
+
+  examples.push(grouped_left("op0", "op499"))
+  check(
+    optable.infer(examples) is :conflict(found) and found.examples.size == 2,
+    "one wrong in them",
+  )
+}
+
+fn long_chain_of_operators() {
+  size = 1000
+  var examples = List.filled_by(size - 1, at => grouped_left("op{at}", "op{at + 1}"))
+  :solved(solution) = optable.infer(examples) else panic("expected a table")
+  check(solution.undecided().size == size * (size + 1) / 2, "half a million undecided pairs")
+
+  examples.push(grouped_right("op0", "op{size - 1}"))
+  check(
+    optable.infer(examples) is :conflict(found) and found.examples.size == size,
+    "a conflict that needs 1,000 examples",
+  )
+}
+
+fn main() {
+  long_expressions()
+  many_examples()
+  long_chain_of_operators()
+}
