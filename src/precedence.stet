@@ -11,6 +11,14 @@ pub data Level { associativity: Direction, operators: List<Text> }
 
 // The levels go from the loosest to the tightest.
 pub type Table { pub readonly levels: List<Level>, level_numbers: Map<Text, Size> }
+  // The parser goes by exactly the levels that a caller sees.
+  claim every symbol, number in @level_numbers {
+    number < @levels.size and @levels[number].operators.has(symbol)
+  }
+
+  claim every number, level in @levels {
+    every symbol in level.operators { @level_numbers.get(symbol) == number }
+  }
 
 Table is Equal
 
@@ -27,6 +35,8 @@ BadTable is Shown {
 
 // Makes a table from its levels, loosest first.
 pub fn Table.new(take levels: List<Level>) -> Table fails BadTable {
+  claim if succeeds { result.levels == old levels }
+
   var level_numbers = Map<Text, Size>()
   for number, level in levels {
     for symbol in level.operators {
@@ -44,10 +54,38 @@ pub fn Table.level_of(self, operator: Str) -> Size? { try @level_numbers.get(ope
 
 // Groups an expression by its own parentheses, and then by this table.
 pub fn Table.parse(self, text: Str) -> Tree fails SyntaxError {
+  claim if Expression.read(text) returns expression {
+    if @knows(expression.operators) { succeeds and @gives(expression, result) } else { fails }
+  }
+
+  claim if Expression.read(text) fails { fails }
+
   expression = Expression.read(text)
+  Tree.of(expression, @ranks(expression.operators))
+}
+
+fn Table.ranks(self, operators: [Operator]) -> List<Rank> fails SyntaxError {
+  claim succeeds == @knows(operators)
+  claim if succeeds { result.size == operators.size }
+  claim if succeeds {
+    every j in 0..operators.size {
+      every i in 0..j {
+        (result[i] >= result[j]) == @goes_first(operators[i], operators[j])
+      }
+    }
+  }
+
   var ranks = List<Rank>()
-  for at, operator in expression.operators { ranks.push(@rank(operator, at)) }
-  Tree.of(expression, ranks)
+  for at, operator in operators {
+    invariant ranks.size == at
+    invariant every i in 0..at {
+      @has(operators[i].symbol) and ranks[i] == @rank(operators[i], i)
+    }
+
+    ranks.push(@rank(operator, at))
+  }
+
+  ranks
 }
 
 // On a level that associates to the right, a later position ranks higher.
@@ -65,5 +103,40 @@ Table is Shown {
     lines =
       @levels.map(level => "{level.associativity.name.pad_end(5)} {level.operators.join(" ")}")
     lines.join("\n")
+  }
+}
+
+// What a table means, for the claims.
+
+internal spec fn Table.has(self, operator: Str) -> Bool { @level_of(operator) is not none }
+
+internal spec fn Table.knows(self, operators: [Operator]) -> Bool {
+  every operator in operators { @has(operator.symbol) }
+}
+
+// Which way "a FIRST b SECOND c" groups, or none if the table lacks one of them.
+internal spec fn Table.direction(self, first: Str, second: Str) -> Direction? {
+  (left, right) = (try @level_of(first), try @level_of(second))
+  if left == right { @levels[left].associativity } else if left > right { :left } else { :right }
+}
+
+// Whether an operator is applied before one that's further right, if they compete for an operand.
+internal spec fn Table.goes_first(self, first: Operator, second: Operator) -> Bool {
+  if first.depth == second.depth {
+    @direction(first.symbol, second.symbol) == :left
+  } else {
+    first.depth > second.depth
+  }
+}
+
+// Whether this is the expression's tree. Each operator is applied after all the others in its
+// group, and before the ones just outside it.
+internal spec fn Table.gives(self, expression: Expression, tree: Tree) -> Bool {
+  operators = expression.operators
+  @knows(operators) and tree.has_tokens_of(expression) and every at, span in tree.spans {
+    (every i in span.first..at { @goes_first(operators[i], operators[at]) })
+      and (every i in at + 1..span.last { not @goes_first(operators[at], operators[i]) })
+      and (span.first == 0 or not @goes_first(operators[span.first - 1], operators[at]))
+      and (span.last == operators.size or @goes_first(operators[at], operators[span.last]))
   }
 }

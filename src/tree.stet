@@ -7,6 +7,8 @@ pub type Tree {
   internal readonly operators: List<Text>,
   internal readonly spans: List<Span>,
 }
+  claim @operands.size == @operators.size + 1 and @spans.size == @operators.size
+  claim is_nested(@spans)
 
 Tree is Equal
 
@@ -23,6 +25,10 @@ Rank is Ordered
 // ranks are applied from left to right.
 internal fn Tree.of(expression: Expression, ranks: [Rank]) -> Tree {
   require ranks.size == expression.operators.size
+  claim result.has_tokens_of(expression)
+  claim every at, span in result.spans {
+    is_first(ranks, at, span.first) and is_last(ranks, at, span.last)
+  }
 
   firsts = first_operands(ranks)
   lasts = last_operands(ranks)
@@ -36,10 +42,20 @@ internal fn Tree.of(expression: Expression, ranks: [Rank]) -> Tree {
 // Each operator's group grows to the left by taking in whole groups that are applied before it. A
 // group that has been taken in is never looked at again, so this takes linear time.
 fn first_operands(ranks: [Rank]) -> List<Size> {
+  claim result.size == ranks.size
+  claim every at, first in result { is_first(ranks, at, first) }
+
   var firsts = List<Size>()
   for at, rank in ranks {
+    invariant firsts.size == at and every i in 0..at { is_first(ranks, i, firsts[i]) }
+
     var first: Size = at
-    while first > 0 and ranks[first - 1] >= rank { first = firsts[first - 1] }
+    while first > 0 and ranks[first - 1] >= rank {
+      invariant first <= at and every i in first..at { ranks[i] >= rank }
+
+      first = firsts[first - 1]
+    }
+
     firsts.push(first)
   }
 
@@ -48,10 +64,21 @@ fn first_operands(ranks: [Rank]) -> List<Size> {
 
 // The same, to the right.
 fn last_operands(ranks: [Rank]) -> List<Size> {
+  claim result.size == ranks.size
+  claim every at, last in result { is_last(ranks, at, last) }
+
   var lasts = List<Size>.filled(ranks.size, 0)
   for at, rank in reverse ranks {
+    invariant lasts.size == ranks.size
+    invariant every i in at..ranks.size { is_last(ranks, i, lasts[i]) }
+
     var last: Size = at + 1
-    while last < ranks.size and ranks[last] > rank { last = lasts[last] }
+    while last < ranks.size and ranks[last] > rank {
+      invariant at < last <= ranks.size and every i in at + 1..last { ranks[i] > rank }
+
+      last = lasts[last]
+    }
+
     lasts[at] = last
   }
 
@@ -111,4 +138,34 @@ Tree is Shown {
 
     out
   }
+}
+
+// Whether the tree has exactly the expression's operands and operators, in their order.
+internal spec fn Tree.has_tokens_of(self, expression: Expression) -> Bool {
+  @operands == expression.operands
+    and @operators.size == expression.operators.size
+    and every at, operator in expression.operators { @operators[at] == operator.symbol }
+}
+
+// Each operator is inside its own group, and no other group in there reaches past it.
+internal spec fn is_nested(spans: [Span]) -> Bool {
+  every at, span in spans {
+    span.first <= at < span.last <= spans.size
+      and (every i in span.first..at { spans[i].last <= at })
+      and (every i in at + 1..span.last { spans[i].first > at })
+  }
+}
+
+// An operator's group starts just after the nearest operator on its left that's applied later.
+internal spec fn is_first(ranks: [Rank], at: Int, first: Int) -> Bool {
+  0 <= first <= at < ranks.size
+    and (every i in first..at { ranks[i] >= ranks[at] })
+    and (first == 0 or ranks[first - 1] < ranks[at])
+}
+
+// It ends just before the nearest one on its right that's applied later.
+internal spec fn is_last(ranks: [Rank], at: Int, last: Int) -> Bool {
+  0 <= at < last <= ranks.size
+    and (every i in at + 1..last { ranks[i] > ranks[at] })
+    and (last == ranks.size or ranks[last] <= ranks[at])
 }
