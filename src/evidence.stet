@@ -1,8 +1,8 @@
 // Turns an example into the constraints that it puts on a table.
 
 import ./expression { Expression, Operator, SyntaxError }
-import ./precedence { Direction }
-import ./tree { Tree }
+import ./precedence { Direction, Table, neighbors_are_enough }
+import ./tree { Span, Tree, is_nested }
 
 // An expression, and the fully parenthesized form that the old system gives it.
 pub data Example { expression: Text, grouping: Text }
@@ -52,6 +52,10 @@ Flaw is Shown {
 }
 
 pub fn Evidence.of(example: Example) -> Evidence fails Flaw {
+  claim if succeeds {
+    every table: Table { result.allows(table) == fits(table, example) }
+  }
+
   expression = Expression.read(example.expression) catch e { fail :in_expression(e) }
   tree = Tree.read(example.grouping) catch e { fail :in_grouping(e) }
   operators = expression.operators
@@ -59,9 +63,44 @@ pub fn Evidence.of(example: Example) -> Evidence fails Flaw {
     fail :different_tokens
   }
 
-  // Each operator has to be applied before the ones just outside its group.
+  evidence = Evidence {
+    operators: Set.of(tree.operators),
+    constraints: constraints_of(operators, tree.spans),
+  }
+
+  prove tree.has_tokens_of(expression)
+  prove every table: Table { evidence.allows(table) == table.gives(expression, tree) } by {
+    prove table.knows(operators) == (every symbol in evidence.operators { table.has(symbol) })
+    if table.knows(operators)
+        and (every at, span in tree.spans { table.keeps_together(operators, at, span) }) {
+      neighbors_are_enough(table, expression, tree)
+    }
+  }
+
+  evidence
+}
+
+// Each operator has to be applied before the ones just outside its group.
+fn constraints_of(operators: [Operator], spans: [Span]) -> Set<Constraint> fails Flaw {
+  proved require spans.size == operators.size and is_nested(spans)
+  claim if succeeds {
+    every table: Table {
+      if table.knows(operators) {
+        meets_all(table, result)
+          == (every at, span in spans { table.keeps_together(operators, at, span) })
+      }
+    }
+  }
+
   var constraints = Set<Constraint>()
-  for at, span in tree.spans {
+  for at, span in spans {
+    invariant every table: Table {
+      if table.knows(operators) {
+        meets_all(table, constraints)
+          == (every i in 0..at { table.keeps_together(operators, i, spans[i]) })
+      }
+    }
+
     if span.first > 0 {
       add_constraint(edit constraints, operators[span.first - 1], operators[at], :right)
     }
@@ -71,7 +110,7 @@ pub fn Evidence.of(example: Example) -> Evidence fails Flaw {
     }
   }
 
-  Evidence { operators: Set.of(tree.operators), constraints }
+  constraints
 }
 
 // Notes that of two operators, the one in this direction is applied first. If parentheses separate
@@ -82,6 +121,17 @@ fn add_constraint(
   second: Operator,
   direction: Direction,
 ) fails Flaw {
+  claim if first.depth != second.depth { identical(constraints, old constraints) }
+  claim if succeeds {
+    every table: Table {
+      if table.has(first.symbol) and table.has(second.symbol) {
+        meets_all(table, constraints)
+          == (meets_all(table, old constraints)
+            and table.goes_first(first, second) == (direction is :left))
+      }
+    }
+  }
+
   if first.depth == second.depth {
     constraints.put(Constraint { first: first.symbol, second: second.symbol, direction })
     return
@@ -89,4 +139,23 @@ fn add_constraint(
 
   deeper: Direction = if first.depth > second.depth { :left } else { :right }
   if direction != deeper { fail :breaks_parentheses }
+}
+
+// Whether the table gives the example's expression exactly its grouping.
+pub spec fn fits(table: Table, example: Example) -> Bool {
+  Expression.read(example.expression) returns expression
+    and Tree.read(example.grouping) returns tree
+    and table.gives(expression, tree)
+}
+
+pub spec fn Evidence.allows(self, table: Table) -> Bool {
+  (every symbol in @operators { table.has(symbol) }) and meets_all(table, @constraints)
+}
+
+internal spec fn meets(table: Table, constraint: Constraint) -> Bool {
+  table.direction(constraint.first, constraint.second) == constraint.direction
+}
+
+spec fn meets_all(table: Table, constraints: Set<Constraint>) -> Bool {
+  every constraint in constraints { meets(table, constraint) }
 }
