@@ -3,7 +3,7 @@
 
 pub module
 
-import ./src/evidence { Evidence }
+import ./src/evidence { Evidence, fits }
 import ./src/expression
 import ./src/precedence
 import ./src/solver
@@ -13,7 +13,7 @@ import ./src/undecided
 pub type Example = evidence.Example
 pub type Constraint = evidence.Constraint
 pub type Flaw = evidence.Flaw
-pub type Finding = solver.Finding
+pub type Finding = evidence.Finding
 pub type UndecidedPair = undecided.UndecidedPair
 pub type Table = precedence.Table
 pub type Level = precedence.Level
@@ -57,8 +57,23 @@ BadExample is Shown {
 
 // Finds a table that parses each example into its grouping, or else examples that rule one out.
 pub fn infer(examples: [Example]) -> Outcome fails BadExample {
+  claim if succeeds and result is :solved(solution) {
+    every example in examples { fits(solution.table, example) }
+  }
+
+  claim if succeeds and result is :conflict(conflict) {
+    (every at in conflict.examples { at < examples.size }) and every table: Table {
+      any at in conflict.examples { not fits(table, examples[at]) }
+    }
+  }
+
   var gathered = List<Evidence>()
   for at, example in examples {
+    invariant gathered.size == at
+    invariant every i in 0..at {
+      every table: Table { gathered[i].allows(table) == fits(table, examples[i]) }
+    }
+
     gathered.push(Evidence.of(example) catch flaw { fail BadExample { example: at, flaw } })
   }
 

@@ -33,6 +33,9 @@ Constraint is Shown {
 // these operators and meets these constraints.
 pub data Evidence { operators: Set<Text>, constraints: Set<Constraint> }
 
+// A constraint, with the index of an example that it comes from.
+pub data Finding { example: Size, constraint: Constraint }
+
 // What's wrong with an example, whatever the table.
 pub type Flaw =
   | in_expression(SyntaxError)

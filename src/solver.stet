@@ -6,11 +6,9 @@
 // themselves.
 
 import graph { Network }
-import ./evidence { Constraint, Evidence }
+import ./evidence { Constraint, Evidence, Finding }
 import ./precedence { Direction, Level, Table }
-
-// A constraint, with the index of an example that it comes from.
-pub data Finding { example: Size, constraint: Constraint }
+import ./verify
 
 pub type Answer = fits(Table) | cycle(List<Finding>)
 
@@ -20,12 +18,32 @@ data Edge { from: Size, to: Size, direction: Direction }
 
 // A cycle's examples are all needed: without any one of them, a table would fit the rest.
 pub fn solve(evidence: [Evidence]) -> Answer {
-  answer = solve_some(evidence, List.filled_by(evidence.size, at => Size(at)))
-  if answer is :cycle(cycle) { :cycle(shrink(evidence, cycle)) } else { answer }
+  claim if result is :fits(table) {
+    every each in evidence { each.allows(table) }
+  }
+
+  claim if result is :cycle(cycle) { verify.rules_out_every_table(cycle, evidence) }
+
+  match solve_some(evidence, List.filled_by(evidence.size, at => Size(at))) {
+    :fits(table) => {
+      if not verify.is_solution(table, evidence) { panic("the solver's table is wrong") }
+      :fits(table)
+    }
+    :cycle(first_cycle) => {
+      cycle = shrink(evidence, first_cycle)
+      if not verify.is_contradiction(cycle, evidence) { panic("the solver's cycle is wrong") }
+      :cycle(cycle)
+    }
+  }
 }
 
 // The indexes of the examples that a cycle draws on, in ascending order.
 pub fn examples_in(cycle: [Finding]) -> List<Size> {
+  claim every finding in cycle { result.has(finding.example) }
+  claim every example in result {
+    any finding in cycle { finding.example == example }
+  }
+
   Set.of(cycle.map(finding => finding.example)).keys().sorted()
 }
 

@@ -1,0 +1,100 @@
+// Checks the solver's answers. These checks are proved, so the search that they follow needn't be.
+
+import ./evidence { Constraint, Evidence, Finding, meets }
+import ./precedence { Table }
+
+internal fn is_solution(table: Table, evidence: [Evidence]) -> Bool {
+  claim result == every each in evidence { each.allows(table) }
+
+  evidence.all(each => {
+    each.operators.all(symbol => table.level_of(symbol) is not none)
+      and each.constraints.all(constraint => is_met(table, constraint))
+  })
+}
+
+fn is_met(table: Table, constraint: Constraint) -> Bool {
+  claim result == meets(table, constraint)
+
+  earlier = table.level_of(constraint.earlier()) else return false
+  later = table.level_of(constraint.later()) else return false
+  earlier > later
+    or (earlier == later and table.levels[earlier].associativity == constraint.direction)
+}
+
+// Whether the findings really come from their examples, and form a cycle that goes both ways.
+internal fn is_contradiction(cycle: [Finding], evidence: [Evidence]) -> Bool {
+  claim if result { rules_out_every_table(cycle, evidence) }
+
+  for at, finding in cycle {
+    invariant every i in 0..at { is_supported(cycle[i], evidence) and leads_to_next(cycle, i) }
+
+    source = evidence.get(finding.example) else return false
+    next = cycle[if at + 1 < cycle.size { at + 1 } else { 0 }]
+    if not source.constraints.has(finding.constraint) { return false }
+    if finding.constraint.later() != next.constraint.earlier() { return false }
+  }
+
+  left = cycle.find_where(finding => finding.constraint.direction is :left) else return false
+  right = cycle.find_where(finding => finding.constraint.direction is :right) else return false
+  prove every table: Table {
+    not every finding in cycle { meets(table, finding.constraint) }
+  } by {
+    if every finding in cycle { meets(table, finding.constraint) } {
+      is_on_one_level(table, cycle, left)
+      is_on_one_level(table, cycle, right)
+    }
+  }
+
+  true
+}
+
+pub spec fn rules_out_every_table(cycle: [Finding], evidence: [Evidence]) -> Bool {
+  (every finding in cycle { finding.example < evidence.size }) and every table: Table {
+    any finding in cycle { not evidence[finding.example].allows(table) }
+  }
+}
+
+spec fn is_supported(finding: Finding, evidence: [Evidence]) -> Bool {
+  finding.example < evidence.size and evidence[finding.example].constraints.has(finding.constraint)
+}
+
+spec fn leads_to_next(cycle: [Finding], at: Int) -> Bool {
+  0 <= at < cycle.size
+    and cycle[at].constraint.later()
+      == cycle[if at + 1 < cycle.size { at + 1 } else { 0 }].constraint.earlier()
+}
+
+spec fn level(table: Table, symbol: Str) -> Int { table.level_of(symbol) else -1 }
+
+// Levels never rise along the cycle, and it ends where it began.
+proof fn is_on_one_level(table: Table, cycle: [Finding], at: Int) {
+  require 0 <= at < cycle.size
+  require every i in 0..cycle.size {
+    leads_to_next(cycle, i) and meets(table, cycle[i].constraint)
+  }
+
+  claim level(table, cycle[at].constraint.earlier()) == level(table, cycle[0].constraint.earlier())
+  claim level(table, cycle[at].constraint.later()) == level(table, cycle[0].constraint.earlier())
+
+  never_rises(table, cycle, 0, at)
+  never_rises(table, cycle, at, cycle.size - 1)
+}
+
+proof fn never_rises(table: Table, cycle: [Finding], from: Int, to: Int) {
+  require 0 <= from <= to < cycle.size
+  require every i in 0..cycle.size {
+    leads_to_next(cycle, i) and meets(table, cycle[i].constraint)
+  }
+
+  decreases to - from
+  claim level(table, cycle[from].constraint.earlier())
+    >= level(table, cycle[to].constraint.earlier())
+  claim level(table, cycle[from].constraint.later()) >= level(table, cycle[to].constraint.later())
+
+  prove leads_to_next(cycle, from) and meets(table, cycle[from].constraint)
+
+  if from < to {
+    prove meets(table, cycle[from + 1].constraint)
+    never_rises(table, cycle, from + 1, to)
+  }
+}
