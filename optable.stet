@@ -3,7 +3,7 @@
 
 pub module
 
-import ./src/evidence { Evidence, fits }
+import ./src/evidence { Evidence, fits, fits_all }
 import ./src/expression
 import ./src/precedence
 import ./src/solver
@@ -62,9 +62,8 @@ pub fn infer(examples: [Example]) -> Outcome fails BadExample {
   }
 
   claim if succeeds and result is :conflict(conflict) {
-    (every at in conflict.examples { at < examples.size }) and every table: Table {
-      any at in conflict.examples { not fits(table, examples[at]) }
-    }
+    (every at in conflict.examples { at < examples.size })
+      and every table: Table { not fits_all(table, examples, conflict.examples) }
   }
 
   var gathered = List<Evidence>()

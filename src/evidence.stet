@@ -1,7 +1,7 @@
 // Turns an example into the constraints that it puts on a table.
 
 import ./expression { Expression, Operator, SyntaxError }
-import ./precedence { Direction, Table, neighbors_are_enough }
+import ./precedence { Direction, Table, gives_one_tree, neighbors_are_enough }
 import ./tree { Span, Tree, is_nested }
 
 // An expression, and the fully parenthesized form that the old system gives it.
@@ -146,9 +146,16 @@ fn add_constraint(
 
 // Whether the table gives the example's expression exactly its grouping.
 pub spec fn fits(table: Table, example: Example) -> Bool {
-  Expression.read(example.expression) returns expression
-    and Tree.read(example.grouping) returns tree
-    and table.gives(expression, tree)
+  if Expression.read(example.expression) returns expression
+      and Tree.read(example.grouping) returns tree {
+    return table.gives(expression, tree)
+  }
+
+  false
+}
+
+pub spec fn fits_all(table: Table, examples: [Example], chosen: [Size]) -> Bool {
+  every at in chosen { at < examples.size and fits(table, examples[at]) }
 }
 
 pub spec fn Evidence.allows(self, table: Table) -> Bool {
@@ -161,4 +168,18 @@ internal spec fn meets(table: Table, constraint: Constraint) -> Bool {
 
 spec fn meets_all(table: Table, constraints: Set<Constraint>) -> Bool {
   every constraint in constraints { meets(table, constraint) }
+}
+
+pub proof fn fits_means_parses_alike(table: Table, example: Example) {
+  claim if fits(table, example) { not (table.parse(example.expression) fails) }
+  claim if table.parse(example.expression) returns tree
+      and Tree.read(example.grouping) returns wanted {
+    fits(table, example) == (tree == wanted)
+  }
+
+  if table.parse(example.expression) returns tree and Tree.read(example.grouping) returns wanted {
+    if Expression.read(example.expression) returns expression and fits(table, example) {
+      gives_one_tree(table, expression, tree, wanted)
+    }
+  }
 }

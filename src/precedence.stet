@@ -60,6 +60,9 @@ pub fn Table.parse(self, text: Str) -> Tree fails SyntaxError {
 
   claim if Expression.read(text) fails { fails }
 
+  // Nothing is lost or moved, and no table overrides the text's parentheses.
+  claim if succeeds and Expression.read(text) returns expression { result.respects(expression) }
+
   expression = Expression.read(text)
   Tree.of(expression, @ranks(expression.operators))
 }
@@ -144,6 +147,13 @@ internal spec fn Table.gives(self, expression: Expression, tree: Tree) -> Bool {
 internal spec fn Table.keeps_together(self, operators: [Operator], at: Int, span: Span) -> Bool {
   (span.first == 0 or not @goes_first(operators[span.first - 1], operators[at]))
     and (span.last == operators.size or @goes_first(operators[at], operators[span.last]))
+}
+
+internal proof fn gives_one_tree(table: Table, expression: Expression, a: Tree, b: Tree) {
+  require table.gives(expression, a), table.gives(expression, b)
+  claim a == b
+
+  prove every at in 0..a.spans.size { a.spans[at] == b.spans[at] }
 }
 
 // Comparing each operator with its group's two neighbors settles the whole tree. That's why an

@@ -87,6 +87,8 @@ fn last_operands(ranks: [Rank]) -> List<Size> {
 
 // Reads a fully parenthesized expression. The outermost pair is optional, and extra pairs are fine.
 pub fn Tree.read(grouping: Str) -> Tree fails SyntaxError {
+  claim if succeeds and Expression.read(grouping) returns expression { result.respects(expression) }
+
   expression = Expression.read(grouping)
   operators = expression.operators
   tree = Tree.of(expression, operators.map(operator => Rank { depth: operator.depth }))
@@ -145,6 +147,15 @@ internal spec fn Tree.has_tokens_of(self, expression: Expression) -> Bool {
   @operands == expression.operands
     and @operators.size == expression.operators.size
     and every at, operator in expression.operators { @operators[at] == operator.symbol }
+}
+
+// Whether it also keeps the expression's parentheses: an operator's group never takes in one that's
+// outside them.
+internal spec fn Tree.respects(self, expression: Expression) -> Bool {
+  operators = expression.operators
+  @has_tokens_of(expression) and every at, span in @spans {
+    every i in span.first..span.last { operators[i].depth >= operators[at].depth }
+  }
 }
 
 // Each operator is inside its own group, and no other group in there reaches past it.

@@ -1,0 +1,42 @@
+// The package's promises, in terms of the calls that a user makes. This file is only here for its
+// proofs.
+
+import ./optable { Example, Table, Tree }
+import ./src/evidence { fits_means_parses_alike }
+
+// The table accepts every example's expression, and parses it into exactly the example's grouping.
+pub proof fn a_solution_parses_every_example(examples: [Example], at: Size) {
+  require at < examples.size
+  claim if optable.infer(examples) returns :solved(solution) {
+    Tree.read(examples[at].grouping) returns wanted
+      and not (solution.table.parse(examples[at].expression) fails)
+      and if solution.table.parse(examples[at].expression) returns tree { tree == wanted }
+  }
+
+  if optable.infer(examples) returns :solved(solution) {
+    fits_means_parses_alike(solution.table, examples[at])
+  }
+}
+
+spec fn parses_as_given(table: Table, example: Example) -> Bool {
+  if table.parse(example.expression) returns tree and Tree.read(example.grouping) returns wanted {
+    return tree == wanted
+  }
+
+  false
+}
+
+// Whatever the table, there's an example in the conflict that it doesn't parse into its grouping.
+pub proof fn no_table_parses_a_conflict(examples: [Example], table: Table) {
+  claim if optable.infer(examples) returns :conflict(conflict) {
+    any at in conflict.examples { not parses_as_given(table, examples[at]) }
+  }
+
+  if optable.infer(examples) returns :conflict(conflict) {
+    prove not evidence.fits_all(table, examples, conflict.examples)
+    if conflict.examples.first_where(at => not evidence.fits(table, examples[at])) is some(misfit) {
+      fits_means_parses_alike(table, examples[misfit])
+      prove not parses_as_given(table, examples[misfit])
+    }
+  }
+}
