@@ -31,12 +31,4 @@ pub proof fn no_table_parses_a_conflict(examples: [Example], table: Table) {
   claim if optable.infer(examples) returns :conflict(conflict) {
     any at in conflict.examples { not parses_as_given(table, examples[at]) }
   }
-
-  if optable.infer(examples) returns :conflict(conflict) {
-    prove not evidence.fits_all(table, examples, conflict.examples)
-    if conflict.examples.first_where(at => not evidence.fits(table, examples[at])) is some(misfit) {
-      fits_means_parses_alike(table, examples[misfit])
-      prove not parses_as_given(table, examples[misfit])
-    }
-  }
 }

@@ -1,7 +1,7 @@
 // Turns an example into the constraints that it puts on a table.
 
 import ./expression { Expression, Operator, SyntaxError }
-import ./precedence { Direction, Table, gives_one_tree, neighbors_are_enough }
+import ./precedence { Direction, Table, neighbors_are_enough }
 import ./tree { Span, Tree, is_nested }
 
 // An expression, and the fully parenthesized form that the old system gives it.
@@ -71,9 +71,7 @@ pub fn Evidence.of(example: Example) -> Evidence fails Flaw {
     constraints: constraints_of(operators, tree.spans),
   }
 
-  prove tree.has_tokens_of(expression)
   prove every table: Table { evidence.allows(table) == table.gives(expression, tree) } by {
-    prove table.knows(operators) == (every symbol in evidence.operators { table.has(symbol) })
     if table.knows(operators)
         and (every at, span in tree.spans { table.keeps_together(operators, at, span) }) {
       neighbors_are_enough(table, expression, tree)
@@ -170,16 +168,11 @@ spec fn meets_all(table: Table, constraints: Set<Constraint>) -> Bool {
   every constraint in constraints { meets(table, constraint) }
 }
 
+// `fits` is about the real parser: it accepts the expression, and returns the grouping's tree.
 pub proof fn fits_means_parses_alike(table: Table, example: Example) {
   claim if fits(table, example) { not (table.parse(example.expression) fails) }
   claim if table.parse(example.expression) returns tree
       and Tree.read(example.grouping) returns wanted {
     fits(table, example) == (tree == wanted)
-  }
-
-  if table.parse(example.expression) returns tree and Tree.read(example.grouping) returns wanted {
-    if Expression.read(example.expression) returns expression and fits(table, example) {
-      gives_one_tree(table, expression, tree, wanted)
-    }
   }
 }

@@ -1,5 +1,7 @@
 // An operator table, and the parser that uses it.
 
+part proofs/precedence
+
 import ./expression { Expression, Operator, SyntaxError, is_operator }
 import ./tree { Rank, Span, Tree, is_nested }
 
@@ -80,7 +82,6 @@ fn Table.ranks(self, operators: [Operator]) -> List<Rank> fails SyntaxError {
 
   var ranks = List<Rank>()
   for at, operator in operators {
-    invariant ranks.size == at
     invariant every i in 0..at {
       @has(operators[i].symbol) and ranks[i] == @rank(operators[i], i)
     }
@@ -147,62 +148,4 @@ internal spec fn Table.gives(self, expression: Expression, tree: Tree) -> Bool {
 internal spec fn Table.keeps_together(self, operators: [Operator], at: Int, span: Span) -> Bool {
   (span.first == 0 or not @goes_first(operators[span.first - 1], operators[at]))
     and (span.last == operators.size or @goes_first(operators[at], operators[span.last]))
-}
-
-internal proof fn gives_one_tree(table: Table, expression: Expression, a: Tree, b: Tree) {
-  require table.gives(expression, a), table.gives(expression, b)
-  claim a == b
-
-  prove every at in 0..a.spans.size { a.spans[at] == b.spans[at] }
-}
-
-// Comparing each operator with its group's two neighbors settles the whole tree. That's why an
-// example needs only two constraints for each operator.
-internal proof fn neighbors_are_enough(table: Table, expression: Expression, tree: Tree) {
-  require table.knows(expression.operators), tree.has_tokens_of(expression)
-  require every at, span in tree.spans { table.keeps_together(expression.operators, at, span) }
-  claim table.gives(expression, tree)
-
-  operators = expression.operators
-  prove every at, span in tree.spans {
-    every i in span.first..at { table.goes_first(operators[i], operators[at]) }
-  } by {
-    left_side_goes_first(table, operators, tree.spans, at, i)
-  }
-
-  prove every at, span in tree.spans {
-    every i in at + 1..span.last { not table.goes_first(operators[at], operators[i]) }
-  } by {
-    right_side_goes_first(table, operators, tree.spans, at, i)
-  }
-}
-
-proof fn left_side_goes_first(table: Table, operators: [Operator], spans: [Span], at: Int, i: Int) {
-  require spans.size == operators.size, is_nested(spans), table.knows(operators)
-  require every k, span in spans { table.keeps_together(operators, k, span) }
-  require 0 <= at < spans.size, spans[at].first <= i < at
-  decreases at - i
-  claim table.goes_first(operators[i], operators[at])
-
-  if spans[i].last < at {
-    left_side_goes_first(table, operators, spans, at, spans[i].last)
-  }
-}
-
-proof fn right_side_goes_first(
-  table: Table,
-  operators: [Operator],
-  spans: [Span],
-  at: Int,
-  i: Int,
-) {
-  require spans.size == operators.size, is_nested(spans), table.knows(operators)
-  require every k, span in spans { table.keeps_together(operators, k, span) }
-  require 0 <= at < spans.size, at < i < spans[at].last
-  decreases i - at
-  claim not table.goes_first(operators[at], operators[i])
-
-  if spans[i].first - 1 > at {
-    right_side_goes_first(table, operators, spans, at, spans[i].first - 1)
-  }
 }

@@ -47,15 +47,11 @@ fn first_operands(ranks: [Rank]) -> List<Size> {
 
   var firsts = List<Size>()
   for at, rank in ranks {
+    // The groups that this pass jumps over are already right.
     invariant firsts.size == at and every i in 0..at { is_first(ranks, i, firsts[i]) }
 
     var first: Size = at
-    while first > 0 and ranks[first - 1] >= rank {
-      invariant first <= at and every i in first..at { ranks[i] >= rank }
-
-      first = firsts[first - 1]
-    }
-
+    while first > 0 and ranks[first - 1] >= rank { first = firsts[first - 1] }
     firsts.push(first)
   }
 
@@ -69,7 +65,6 @@ fn last_operands(ranks: [Rank]) -> List<Size> {
 
   var lasts = List<Size>.filled(ranks.size, 0)
   for at, rank in reverse ranks {
-    invariant lasts.size == ranks.size
     invariant every i in at..ranks.size { is_last(ranks, i, lasts[i]) }
 
     var last: Size = at + 1

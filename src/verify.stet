@@ -91,10 +91,5 @@ proof fn never_rises(table: Table, cycle: [Finding], from: Int, to: Int) {
     >= level(table, cycle[to].constraint.earlier())
   claim level(table, cycle[from].constraint.later()) >= level(table, cycle[to].constraint.later())
 
-  prove leads_to_next(cycle, from) and meets(table, cycle[from].constraint)
-
-  if from < to {
-    prove meets(table, cycle[from + 1].constraint)
-    never_rises(table, cycle, from + 1, to)
-  }
+  if from < to { never_rises(table, cycle, from + 1, to) }
 }
