@@ -13,3 +13,13 @@
 5. A pair is listed as undecided exactly when my examples allow both groupings of its expression.
 6. The parser never drops, adds or reorders an operand or an operator, and it obeys my parentheses.
 7. Text that can't be read is refused with the place and the reason, and no length or depth crashes the package.
+
+## Other rules
+- Operators only share a level if the examples force them to, and a level associates to the left unless they force the right. Levels that the examples don't order come in an arbitrary order, which is the same for the same list of examples.
+- The table has every operator that's in an example, even one with no evidence. The parser refuses any other, even where parentheses leave no choice.
+- Operators and operands are compared exactly, so `AND` and `and` are different operators. An operator can't begin with a digit from 0 to 9.
+- One example can be a conflict by itself, as `a - b - c - d` grouped as `(a - b) - (c - d)` is.
+- Only one conflict is reported at a time. It starts from a shortest cycle of constraints, but another conflict may have fewer examples.
+- A bad example is reported before any conflict.
+- An expression to try has the operands `a`, `b` and `c`. If one of those is an operator, its letter is repeated until it isn't.
+- `Table.new` refuses an operator that's listed twice, or that no expression could hold.

@@ -1,3 +1,77 @@
 # optable
 
-Works out the precedence and associativity of binary operators from examples of how expressions group.
+Works out the precedence and associativity of binary operators from examples of how expressions group. It's for replacing a formula language that has no documentation: give it expressions with the fully parenthesized forms that the old system shows, and you get a table with a parser, and short expressions to try for whatever is still undecided. If no table fits, you get the examples that contradict each other.
+
+Add it to a Stet project with `stet add PATH/TO/optable local/optable`.
+
+```stet
+import local/optable { Example }
+
+fn main() {
+  examples = [
+    Example { expression: "a - b - c", grouping: "(a - b) - c" },
+    Example { expression: "a - b * c", grouping: "a - (b * c)" },
+  ]
+
+  match optable.infer(examples) {
+    :solved(solution) => {
+      Console.print("{solution.table}")
+      Console.print("{solution.table.parse("1 * 2 - (3 - 4) * 5")}")
+      for pair in solution.undecided() { Console.print("try {pair.expression}") }
+    }
+    :conflict(conflict) => Console.print("{conflict}")
+  }
+}
+```
+```text
+left  -
+left  *
+((1 * 2) - ((3 - 4) * 5))
+try a * b * c
+```
+
+**For an undecided pair, the table is only a guess.** Try one of the expressions on the old system, add the answer as an example, and infer again until none are left. Each answer may settle several pairs. demo/main.stet does that, and then shows a conflict.
+
+## Calls
+
+| Call | What it does |
+|-|-|
+| `infer(examples)` | Returns `:solved(solution)` or `:conflict(conflict)`. It fails with `BadExample` if an example can't be read, or its grouping isn't one of its expression. |
+| `solution.table` | The table. Its `levels` go from the loosest to the tightest, and each has an `associativity` and its `operators`. |
+| `solution.undecided()` | The pairs that may still group either way, each with its `first` and `second` operator and an `expression` to try. |
+| `conflict.examples` | The indexes of examples that no table fits, counted from 0. Without any one of them, a table would fit the others. |
+| `conflict.cycle` | The reason: constraints that contradict each other, each with the example that it comes from. Printing the conflict shows them. |
+| `table.parse(text)` | Returns a `Tree`, or fails with a `SyntaxError` that has a byte `offset` and a `reason`. |
+| `table.level_of(operator)` | The operator's index in `levels`, if it has one. |
+| `Table.new(levels)` | Makes a table from levels that you've kept or written. |
+| `tree.text()` | The fully parenthesized form. |
+| `tree.fold(operand, apply)` | Evaluates the tree or builds your own, as in `tree.fold<Int>(_ => 1, (left, _, right) => left + right)`, which counts the operands. |
+| `Tree.read(grouping)` | Reads a fully parenthesized form. Trees compare with `==`. |
+
+## Expressions
+
+- An operand is a word of letters, digits and underscores, or a number such as `1.5e-3`.
+- An operator is one word, such as `mod`, or one run of symbols, such as `<=` or `×`. So `a*-b` has the single operator `*-`.
+- There are no unary operators, function calls or quoted strings. Put a name in place of each.
+- Parentheses in an expression give no evidence about the operators that they separate. `(a + b) * c` says nothing, while `a + (b < c) * d` still says how `+` and `*` group.
+- In a grouping, each operator needs its own parentheses. The outermost pair is optional, and extra pairs are ignored.
+
+## What's proved
+
+These start from the operands, operators and parentheses that were read from a text. Reading them is only tested.
+
+- The parser accepts any expression whose operators are in its table, and groups it as the table's levels say. It keeps every operand and operator in order, and never overrides parentheses.
+- A table that has an example's operators meets its constraints exactly if it parses the example into its grouping. So they ask for nothing that the example's parentheses have already decided.
+
+## What's checked on every call
+
+`infer` checks its own answer, and panics instead of returning a wrong one. The checks are proved to guarantee these two (proved.stet). That they never fire is only tested.
+
+- A returned table parses every example into exactly its grouping.
+- No table parses all the examples of a returned conflict into their groupings.
+
+## What's only tested
+
+- The undecided pairs are exactly those that the examples allow to group either way, and a conflict needs each of its examples. tests/model.tests compares both with trying all 730 tables of four operators.
+- Sound examples aren't refused, a grouping that lacks parentheses is, errors give the right place, and trees are printed and folded rightly.
+- Size and depth aren't limited. test/large.stet runs expressions of a million operators, parentheses a million deep, 250,000 examples, and a conflict of 1,000 examples, in under two seconds altogether. Parsing takes linear time. Narrowing a conflict takes time quadratic in its size, and n operators can have n² undecided pairs.
