@@ -19,6 +19,11 @@ test "a number keeps its point and its exponent, and nothing more" {
   expect symbols("1..5 . a.b") == ["..", ".", "."]
 }
 
+test "an exponent can have either letter and either sign" {
+  number = each("1e+5", "1e-5", "1E+5", "1E-5")
+  expect operands("{number}+{number}") == [number, number]
+}
+
 test "an operator knows its depth and its place" {
   expect Expression.read("((a+b)) * c").operators == [
     Operator { symbol: "+", depth: 2, offset: 3 },
@@ -35,6 +40,13 @@ expect Expression.read("f(x)") fails SyntaxError { offset: 1, reason: :expected_
 expect Expression.read("a + (b") fails SyntaxError { offset: 4, reason: :unclosed_parenthesis }
 expect Expression.read("a) + (b") fails SyntaxError { offset: 1, reason: :unopened_parenthesis }
 expect "{SyntaxError { offset: 4, reason: :expected_operand }}" == "expected an operand at byte 4"
+
+test "of several unclosed parentheses, the last is reported" {
+  expect Expression.read("(a + (b * (c)") fails SyntaxError {
+    offset: 5,
+    reason: :unclosed_parenthesis,
+  }
+}
 
 test "any text is either refused at a place inside it, or read with nothing lost" (text: Text) {
   expression = Expression.read(text) catch e {
