@@ -84,6 +84,17 @@ test "a direct contradiction is reported in place of a roundabout one" {
   expect found.examples == [2, 4]
 }
 
+test "of two cycles, a conflict starts from the shorter" {
+  found = conflict([
+    "a & b ^ c => a & (b ^ c)",
+    "a + b + c => a + (b + c)",
+    "a ^ b & c => a ^ (b & c)",
+    "a + b ^ c + d => ((a + b) ^ c) + d",
+  ])
+
+  expect found.examples == [1, 3]
+}
+
 test "a bad example is named, even after a conflict" {
   examples = examples_from(["a-b-c-d => (a-b)-(c-d)", "a + => a", "a => b"])
   _ = infer(examples) catch e {
