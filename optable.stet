@@ -66,6 +66,14 @@ pub fn infer(examples: [Example]) -> Outcome fails BadExample {
       and every table: Table { not fits_all(table, examples, conflict.examples) }
   }
 
+  claim if succeeds and result is :conflict(conflict) {
+    every left_out in conflict.examples {
+      any table: Table {
+        every at in conflict.examples { at == left_out or fits(table, examples[at]) }
+      }
+    }
+  }
+
   var gathered = List<Evidence>()
   for at, example in examples {
     invariant gathered.size == at

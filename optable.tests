@@ -72,6 +72,16 @@ test "a conflict leaves out an example whose evidence another one repeats" {
   expect conflict(["a - b - c => (a - b) - c", "a-b-c-d => (a-b)-(c-d)"]).examples == [1]
 }
 
+test "a conflict is narrowed again after a smaller one has been found" {
+  found = conflict([
+    "a ^ b ^ c => (a ^ b) ^ c",
+    "a + b + c * d ^ e => (a + (b + c)) * (d ^ e)",
+    "a ^ b * c + d * e => ((a ^ (b * c)) + d) * e",
+  ])
+
+  expect found.examples == [2]
+}
+
 test "a direct contradiction is reported in place of a roundabout one" {
   found = conflict([
     "a + b * c => a + (b * c)",

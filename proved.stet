@@ -2,7 +2,7 @@
 // proofs.
 
 import ./optable { Example, Table, Tree }
-import ./src/evidence { fits_means_parses_alike }
+import ./src/evidence { fits, fits_means_parses_alike }
 
 // The table accepts every example's expression, and parses it into exactly the example's grouping.
 pub proof fn a_solution_parses_every_example(examples: [Example], at: Size) {
@@ -30,5 +30,14 @@ spec fn parses_as_given(table: Table, example: Example) -> Bool {
 pub proof fn no_table_parses_a_conflict(examples: [Example], table: Table) {
   claim if optable.infer(examples) returns :conflict(conflict) {
     any at in conflict.examples { not parses_as_given(table, examples[at]) }
+  }
+}
+
+// Without any one example of a conflict, there's a table that fits all its others.
+pub proof fn a_conflict_needs_every_example(examples: [Example], left_out: Size) {
+  claim if optable.infer(examples) returns :conflict(conflict) and conflict.examples.has(left_out) {
+    any table: Table {
+      every at in conflict.examples { at == left_out or fits(table, examples[at]) }
+    }
   }
 }

@@ -23,17 +23,13 @@ pub fn solve(evidence: [Evidence]) -> Answer {
   }
 
   claim if result is :cycle(cycle) { verify.rules_out_every_table(cycle, evidence) }
+  claim if result is :cycle(cycle) {
+    every finding in cycle { is_needed(finding.example, cycle, evidence) }
+  }
 
   match solve_some(evidence, List.filled_by(evidence.size, at => Size(at))) {
-    :fits(table) => {
-      if not verify.is_solution(table, evidence) { panic("the solver's table is wrong") }
-      :fits(table)
-    }
-    :cycle(first_cycle) => {
-      cycle = shrink(evidence, first_cycle)
-      if not verify.is_contradiction(cycle, evidence) { panic("the solver's cycle is wrong") }
-      :cycle(cycle)
-    }
+    :fits(table) => :fits(table)
+    :cycle(first_cycle) => :cycle(shrink(evidence, first_cycle))
   }
 }
 
@@ -51,28 +47,60 @@ pub fn examples_in(cycle: [Finding]) -> List<Size> {
 // examples have other constraints too. One pass is enough, because fewer examples never conflict
 // more.
 fn shrink(evidence: [Evidence], take first_cycle: List<Finding>) -> List<Finding> {
+  proved require verify.rules_out_every_table(first_cycle, evidence)
+  claim verify.rules_out_every_table(result, evidence)
+  claim every finding in result { is_needed(finding.example, result, evidence) }
+
   candidates = examples_in(first_cycle)
   var cycle = first_cycle
-  for candidate in candidates {
+  for at, candidate in candidates {
+    invariant every finding in cycle {
+      candidates[at..].has(finding.example) or is_needed(finding.example, cycle, evidence)
+    }
+
     kept = examples_in(cycle)
     if not kept.has(candidate) { continue }
-    if solve_some(evidence, kept.filter(each => each != candidate)) is :cycle(smaller) {
-      cycle = smaller
+    match solve_some(evidence, kept.filter(each => each != candidate)) {
+      :fits(table) => {
+        prove fits_the_rest(table, candidate, cycle, evidence)
+      }
+      :cycle(smaller) => {
+        proof stays_needed(cycle, smaller, evidence)
+        cycle = smaller
+      }
     }
   }
 
   cycle
 }
 
-// Only the examples whose indexes are in `chosen` count.
+// Only the examples whose indexes are in `chosen` count. Both kinds of answer are checked here,
+// since the tables that `shrink` finds are what shows that an example is needed.
 fn solve_some(evidence: [Evidence], chosen: [Size]) -> Answer {
+  claim if result is :fits(table) {
+    every at in chosen { at < evidence.size and evidence[at].allows(table) }
+  }
+
+  claim if result is :cycle(cycle) {
+    verify.rules_out_every_table(cycle, evidence)
+      and every finding in cycle { chosen.has(finding.example) }
+  }
+
   ordering = Ordering.of(evidence, chosen)
   components = ordering.network.graph.strongly_connected_components()
-  if ordering.find_cycle(components) is some(cycle) { return :cycle(cycle) }
-  :fits(ordering.to_table(components))
+  if ordering.find_cycle(components) is some(cycle) {
+    if not verify.is_contradiction(cycle, evidence) { panic("the solver's cycle is wrong") }
+    return :cycle(cycle)
+  }
+
+  table = ordering.to_table(components)
+  if not verify.is_solution(table, evidence, chosen) { panic("the solver's table is wrong") }
+  :fits(table)
 }
 
 fn Ordering.of(evidence: [Evidence], chosen: [Size]) -> Ordering {
+  claim every finding in result.findings { chosen.has(finding.example) }
+
   var operators = Set<Text>(), seen = Set<Constraint>(), findings = List<Finding>()
   for example in chosen {
     operators.add_all(evidence[example].operators)
@@ -103,6 +131,10 @@ fn Edge.is_on_cycle(self, components: graph.Components) -> Bool {
 // Finds a shortest cycle that has edges of both directions, since that's the easiest to act on.
 // Somewhere on it, an operator is entered by a left edge and then exited by a right one.
 fn Ordering.find_cycle(self, components: graph.Components) -> List<Finding>? {
+  claim if result is some(cycle) {
+    every finding in cycle { @findings.has(finding) }
+  }
+
   on_cycles = @edges.filter(edge => edge.is_on_cycle(components))
   entered = Set.of(on_cycles.filter(edge => edge.direction is :left).map(edge => edge.to))
   exited = Set.of(on_cycles.filter(edge => edge.direction is :right).map(edge => edge.from))
@@ -122,6 +154,8 @@ data Step { edge: Size, previous: Size? }
 
 // Searches breadth first, starting along a right edge, until a left edge leads back.
 fn Ordering.shortest_cycle_from(self, start: Size) -> List<Finding> {
+  claim every finding in result { @findings.has(finding) }
+
   var steps = List<Step>(), expanded = Set<Size>(), at: Size = 0
   for edge in @network.out_edges(start) {
     if @edges[edge].direction is :right { steps.push(Step { edge, previous: none }) }
@@ -146,6 +180,8 @@ fn Ordering.shortest_cycle_from(self, start: Size) -> List<Finding> {
 
 // The findings on the way to the last step, in order.
 fn Ordering.trace_back(self, steps: [Step]) -> List<Finding> {
+  claim every finding in result { @findings.has(finding) }
+
   var backward = List<Finding>(), position: Size? = steps.size - 1
   while position is some(at) {
     backward.push(@findings[steps[at].edge])
@@ -170,5 +206,27 @@ fn Ordering.to_table(self, components: graph.Components) -> Table {
 
   Table.new(levels) catch e {
     panic("each operator was read from text, and is on one level: {e}")
+  }
+}
+
+// Whether some table fits all of the cycle's other examples.
+pub spec fn is_needed(example: Int, cycle: [Finding], evidence: [Evidence]) -> Bool {
+  any table: Table { fits_the_rest(table, example, cycle, evidence) }
+}
+
+spec fn fits_the_rest(table: Table, left_out: Int, cycle: [Finding], evidence: [Evidence]) -> Bool {
+  every other in cycle {
+    other.example == left_out
+      or (other.example < evidence.size and evidence[other.example].allows(table))
+  }
+}
+
+proof fn stays_needed(cycle: [Finding], smaller: [Finding], evidence: [Evidence]) {
+  require every finding in smaller {
+    any other in cycle { other.example == finding.example }
+  }
+
+  claim every finding in smaller {
+    if is_needed(finding.example, cycle, evidence) { is_needed(finding.example, smaller, evidence) }
   }
 }

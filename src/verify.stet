@@ -3,10 +3,12 @@
 import ./evidence { Constraint, Evidence, Finding, meets }
 import ./precedence { Table }
 
-internal fn is_solution(table: Table, evidence: [Evidence]) -> Bool {
-  claim result == every each in evidence { each.allows(table) }
+// Whether the table fits the examples whose indexes are in `chosen`.
+internal fn is_solution(table: Table, evidence: [Evidence], chosen: [Size]) -> Bool {
+  claim result == every at in chosen { at < evidence.size and evidence[at].allows(table) }
 
-  evidence.all(each => {
+  chosen.all(at => {
+    each = evidence.get(at) else return false
     each.operators.all(symbol => table.level_of(symbol) is not none)
       and each.constraints.all(constraint => is_met(table, constraint))
   })

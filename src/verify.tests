@@ -17,9 +17,10 @@ fn findings(evidence: [Evidence]) -> List<Finding> {
 
 test "a table is only a solution if it has every operator and groups them rightly" {
   table = Table.new([Level { associativity: :left, operators: ["-"] }])
-  expect is_solution(table, evidence_of(["(a - b) - c"]))
-  expect not is_solution(table, evidence_of(["a - (b - c)"]))
-  expect not is_solution(table, evidence_of(["a + b"]))
+  expect is_solution(table, evidence_of(["(a - b) - c"]), [0])
+  expect not is_solution(table, evidence_of(["a - (b - c)"]), [0])
+  expect not is_solution(table, evidence_of(["a + b"]), [0])
+  expect is_solution(table, evidence_of(["a + b", "(a - b) - c"]), [1])
 }
 
 test "a contradiction has to close, go both ways and come from its examples" {
