@@ -3,7 +3,7 @@
 
 pub module
 
-import ./src/evidence { Evidence, fits, fits_all }
+import ./src/evidence { Evidence, fits, fits_all, is_sound }
 import ./src/expression
 import ./src/precedence
 import ./src/solver
@@ -57,6 +57,13 @@ BadExample is Shown {
 
 // Finds a table that parses each example into its grouping, or else examples that rule one out.
 pub fn infer(examples: [Example]) -> Outcome fails BadExample {
+  claim succeeds == every example in examples { is_sound(example) }
+  claim if fails BadExample(bad) {
+    bad.example < examples.size
+      and not is_sound(examples[bad.example])
+      and every at in 0..bad.example { is_sound(examples[at]) }
+  }
+
   claim if succeeds and result is :solved(solution) {
     every example in examples { fits(solution.table, example) }
   }

@@ -1,7 +1,7 @@
 // The package's promises, in terms of the calls that a user makes. This file is only here for its
 // proofs.
 
-import ./optable { Example, Table, Tree }
+import ./optable { BadExample, Example, Table, Tree }
 import ./src/evidence { fits, fits_means_parses_alike }
 
 // The table accepts every example's expression, and parses it into exactly the example's grouping.
@@ -39,5 +39,12 @@ pub proof fn a_conflict_needs_every_example(examples: [Example], left_out: Size)
     any table: Table {
       every at in conflict.examples { at == left_out or fits(table, examples[at]) }
     }
+  }
+}
+
+// An example is never refused as a bad one if there's a table that parses it into its grouping.
+pub proof fn a_possible_example_is_not_refused(examples: [Example], table: Table) {
+  claim if optable.infer(examples) fails BadExample(bad) {
+    not parses_as_given(table, examples[bad.example])
   }
 }

@@ -2,7 +2,7 @@
 
 import ./expression { Expression, Operator, SyntaxError }
 import ./precedence { Direction, Table, neighbors_are_enough }
-import ./tree { Span, Tree, is_nested }
+import ./tree { Span, Tree, has_no_deeper_neighbor, is_nested, neighbors_show_respect }
 
 // An expression, and the fully parenthesized form that the old system gives it.
 pub data Example { expression: Text, grouping: Text }
@@ -55,6 +55,7 @@ Flaw is Shown {
 }
 
 pub fn Evidence.of(example: Example) -> Evidence fails Flaw {
+  claim succeeds == is_sound(example)
   claim if succeeds {
     every table: Table { result.allows(table) == fits(table, example) }
   }
@@ -66,6 +67,7 @@ pub fn Evidence.of(example: Example) -> Evidence fails Flaw {
     fail :different_tokens
   }
 
+  proof neighbors_show_respect(tree, expression)
   evidence = Evidence {
     operators: Set.of(tree.operators),
     constraints: constraints_of(operators, tree.spans),
@@ -84,6 +86,7 @@ pub fn Evidence.of(example: Example) -> Evidence fails Flaw {
 // Each operator has to be applied before the ones just outside its group.
 fn constraints_of(operators: [Operator], spans: [Span]) -> Set<Constraint> fails Flaw {
   proved require spans.size == operators.size and is_nested(spans)
+  claim succeeds == every at, span in spans { has_no_deeper_neighbor(operators, at, span) }
   claim if succeeds {
     every table: Table {
       if table.knows(operators) {
@@ -140,6 +143,17 @@ fn add_constraint(
 
   deeper: Direction = if first.depth > second.depth { :left } else { :right }
   if direction != deeper { fail :breaks_parentheses }
+}
+
+// Whether both texts can be read, and the grouping has the expression's operands and operators and
+// keeps its parentheses.
+pub spec fn is_sound(example: Example) -> Bool {
+  if Expression.read(example.expression) returns expression
+      and Tree.read(example.grouping) returns tree {
+    return tree.respects(expression)
+  }
+
+  false
 }
 
 // Whether the table gives the example's expression exactly its grouping.

@@ -1,6 +1,8 @@
 // A grouped expression. It's kept flat and nothing here is recursive, so it can be of any depth.
 
-import ./expression { Expression, SyntaxError }
+part proofs/tree
+
+import ./expression { Expression, Operator, SyntaxError }
 
 pub type Tree {
   internal readonly operands: List<Text>,
@@ -8,7 +10,7 @@ pub type Tree {
   internal readonly spans: List<Span>,
 }
   claim @operands.size == @operators.size + 1 and @spans.size == @operators.size
-  claim is_nested(@spans)
+  claim is_nested(@spans) and is_joined(@spans)
 
 Tree is Equal
 
@@ -83,6 +85,10 @@ fn last_operands(ranks: [Rank]) -> List<Size> {
 // Reads a fully parenthesized expression. The outermost pair is optional, and extra pairs are fine.
 pub fn Tree.read(grouping: Str) -> Tree fails SyntaxError {
   claim if succeeds and Expression.read(grouping) returns expression { result.respects(expression) }
+  claim if Expression.read(grouping) fails { fails }
+  claim if Expression.read(grouping) returns expression {
+    succeeds == is_fully_parenthesized(expression.operators)
+  }
 
   expression = Expression.read(grouping)
   operators = expression.operators
@@ -153,12 +159,36 @@ internal spec fn Tree.respects(self, expression: Expression) -> Bool {
   }
 }
 
+// Whether the operators just outside a group are in no more parentheses than its own operator.
+internal spec fn has_no_deeper_neighbor(operators: [Operator], at: Int, span: Span) -> Bool {
+  (span.first == 0 or operators[span.first - 1].depth <= operators[at].depth)
+    and (span.last == operators.size or operators[span.last].depth <= operators[at].depth)
+}
+
+// Whether no two operators share a pair of parentheses, or the outside of all of them.
+spec fn is_fully_parenthesized(operators: [Operator]) -> Bool {
+  every j in 0..operators.size {
+    every i in 0..j {
+      operators[i].depth != operators[j].depth
+        or any between in i + 1..j { operators[between].depth < operators[i].depth }
+    }
+  }
+}
+
 // Each operator is inside its own group, and no other group in there reaches past it.
 internal spec fn is_nested(spans: [Span]) -> Bool {
   every at, span in spans {
     span.first <= at < span.last <= spans.size
       and (every i in span.first..at { spans[i].last <= at })
       and (every i in at + 1..span.last { spans[i].first > at })
+  }
+}
+
+// The operators just outside a group have it in their own, so the groups make one tree.
+internal spec fn is_joined(spans: [Span]) -> Bool {
+  every at, span in spans {
+    (span.first == 0 or (span.first <= spans.size and spans[span.first - 1].last > at))
+      and (span.last >= spans.size or spans[span.last].first <= at)
   }
 }
 
