@@ -143,3 +143,20 @@ test "an operator's associativity can settle a pair that it's in" {
 test "an expression to try doesn't use an operator as an operand" {
   expect to_try(["x b y => x b y"]) == ["a b bb b c"]
 }
+
+test "each operand's letter is repeated until it isn't an operator" {
+  (taken, operands) = each(
+    ("a", ["aa", "b", "c"]),
+    ("c", ["a", "b", "cc"]),
+    ("aa bb cc", ["a", "b", "c"]),
+    ("a aa b bb bbb c cc cccc", ["aaa", "bbbb", "ccc"]),
+  )
+
+  lines = taken.words().map(operator => "x {operator} y => x {operator} y")
+  found = solution(lines.map(line => line[..]))
+  expect found.undecided().size == lines.size * lines.size
+  for pair in found.undecided() {
+    expect pair.expression.words().list()
+      == [operands[0], pair.first, operands[1], pair.second, operands[2]]
+  }
+}

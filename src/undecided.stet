@@ -14,6 +14,9 @@ import ./precedence { Direction, Table }
 // show which. Both can be the same operator.
 pub data UndecidedPair { first: Text, second: Text, expression: Text }
 
+// What the three operands are called in an expression to try.
+data Operands { a: Text, b: Text, c: Text }
+
 // The levels that chains from one level lead to: any chain, and those with a constraint of each
 // kind.
 data Reach { all: BitSet, through_left: BitSet, through_right: BitSet }
@@ -21,21 +24,36 @@ data Reach { all: BitSet, through_left: BitSet, through_right: BitSet }
 // The table has to be the solver's for these constraints, so that its operators only share a level
 // where they're forced to.
 pub fn undecided_pairs(table: Table, constraints: Set<Constraint>) -> List<UndecidedPair> {
+  claim every pair in result { has_plain_operands(pair, table) }
+
   reach = reach_by_level(table, constraints)
-  (a, b, c) = (operand_name(table, "a"), operand_name(table, "b"), operand_name(table, "c"))
+  names = Operands {
+    a: operand_name(table, "a"),
+    b: operand_name(table, "b"),
+    c: operand_name(table, "c"),
+  }
+
   var pairs = List<UndecidedPair>()
   for i, first_level in table.levels {
     for j, second_level in table.levels {
       if reach[i].through_left.has(j) or reach[j].through_right.has(i) { continue }
-      for first in first_level.operators {
-        for second in second_level.operators {
-          pairs.push(UndecidedPair { first, second, expression: "{a} {first} {b} {second} {c}" })
-        }
-      }
+      add_pairs(edit pairs, first_level.operators, second_level.operators, names)
     }
   }
 
   pairs
+}
+
+fn add_pairs(edit pairs: List<UndecidedPair>, firsts: [Text], seconds: [Text], names: Operands) {
+  proved require every pair in pairs { is_written_with(pair, names) }
+  claim every pair in pairs { is_written_with(pair, names) }
+
+  for first in firsts {
+    for second in seconds {
+      expression = "{names.a} {first} {names.b} {second} {names.c}"
+      pairs.push(UndecidedPair { first, second, expression })
+    }
+  }
 }
 
 fn reach_by_level(table: Table, constraints: Set<Constraint>) -> List<Reach> {
@@ -70,7 +88,21 @@ fn reach_by_level(table: Table, constraints: Set<Constraint>) -> List<Reach> {
 
 // Avoids a name that the old system would take for an operator.
 fn operand_name(table: Table, letter: Str) -> Text {
+  claim not table.has(result)
+
   var name: Text = letter
   while table.level_of(name) is not none { name += letter }
   name
+}
+
+// Whether the pair's expression has its two operators, between three names that aren't operators.
+pub spec fn has_plain_operands(pair: UndecidedPair, table: Table) -> Bool {
+  any names: Operands {
+    not (table.has(names.a) or table.has(names.b) or table.has(names.c))
+      and is_written_with(pair, names)
+  }
+}
+
+spec fn is_written_with(pair: UndecidedPair, names: Operands) -> Bool {
+  pair.expression == "{names.a} {pair.first} {names.b} {pair.second} {names.c}"
 }
