@@ -3,8 +3,9 @@
 
 pub module
 
-import ./src/evidence { Evidence, fits, fits_all, is_sound }
+import ./src/evidence { Evidence, fits, fits_all, is_sound, meets_all }
 import ./src/expression
+import ./src/forced
 import ./src/precedence
 import ./src/solver
 import ./src/tree
@@ -27,6 +28,7 @@ pub type Outcome = solved(Solution) | conflict(Conflict)
 
 // A table that parses every example into its grouping. For an undecided pair, it's only a guess.
 pub type Solution { pub readonly table: Table, constraints: Set<Constraint> }
+  claim meets_all(@table, @constraints) and forced.are_levels_forced(@table, @constraints)
 
 // Lists every ordered pair of operators that the examples allow to group either way. If there are
 // none, all the tables that fit the examples parse these operators alike.
@@ -94,12 +96,23 @@ pub fn infer(examples: [Example]) -> Outcome fails BadExample {
   }
 
   match solver.solve(gathered) {
-    :fits(table) => :solved(Solution { table, constraints: all_constraints(gathered) })
+    :fits(table) => {
+      constraints = all_constraints(gathered)
+      if not forced.has_only_forced_levels(table, constraints) {
+        panic("the solver has put operators on one level without need")
+      }
+
+      :solved(Solution { table, constraints })
+    }
     :cycle(cycle) => :conflict(Conflict { examples: solver.examples_in(cycle), cycle })
   }
 }
 
 fn all_constraints(gathered: [Evidence]) -> Set<Constraint> {
+  claim every constraint: Constraint {
+    result.has(constraint) == any each in gathered { each.constraints.has(constraint) }
+  }
+
   var constraints = Set<Constraint>()
   for each in gathered { constraints.add_all(each.constraints) }
   constraints

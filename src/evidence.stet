@@ -178,7 +178,7 @@ internal spec fn meets(table: Table, constraint: Constraint) -> Bool {
   table.direction(constraint.first, constraint.second) == constraint.direction
 }
 
-spec fn meets_all(table: Table, constraints: Set<Constraint>) -> Bool {
+pub spec fn meets_all(table: Table, constraints: Set<Constraint>) -> Bool {
   every constraint in constraints { meets(table, constraint) }
 }
 

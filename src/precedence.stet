@@ -114,6 +114,9 @@ Table is Shown {
 
 internal spec fn Table.has(self, operator: Str) -> Bool { @level_of(operator) is not none }
 
+// The operator's level as a plain number, which is -1 if the table lacks it.
+internal spec fn Table.height(self, operator: Str) -> Int { @level_of(operator) else -1 }
+
 internal spec fn Table.knows(self, operators: [Operator]) -> Bool {
   every operator in operators { @has(operator.symbol) }
 }

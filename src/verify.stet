@@ -66,8 +66,6 @@ spec fn leads_to_next(cycle: [Finding], at: Int) -> Bool {
       == cycle[if at + 1 < cycle.size { at + 1 } else { 0 }].constraint.earlier()
 }
 
-spec fn level(table: Table, symbol: Str) -> Int { table.level_of(symbol) else -1 }
-
 // Levels never rise along the cycle, and it ends where it began.
 proof fn is_on_one_level(table: Table, cycle: [Finding], at: Int) {
   require 0 <= at < cycle.size
@@ -75,8 +73,8 @@ proof fn is_on_one_level(table: Table, cycle: [Finding], at: Int) {
     leads_to_next(cycle, i) and meets(table, cycle[i].constraint)
   }
 
-  claim level(table, cycle[at].constraint.earlier()) == level(table, cycle[0].constraint.earlier())
-  claim level(table, cycle[at].constraint.later()) == level(table, cycle[0].constraint.earlier())
+  claim table.height(cycle[at].constraint.earlier()) == table.height(cycle[0].constraint.earlier())
+  claim table.height(cycle[at].constraint.later()) == table.height(cycle[0].constraint.earlier())
 
   never_rises(table, cycle, 0, at)
   never_rises(table, cycle, at, cycle.size - 1)
@@ -89,9 +87,9 @@ proof fn never_rises(table: Table, cycle: [Finding], from: Int, to: Int) {
   }
 
   decreases to - from
-  claim level(table, cycle[from].constraint.earlier())
-    >= level(table, cycle[to].constraint.earlier())
-  claim level(table, cycle[from].constraint.later()) >= level(table, cycle[to].constraint.later())
+  claim table.height(cycle[from].constraint.earlier())
+    >= table.height(cycle[to].constraint.earlier())
+  claim table.height(cycle[from].constraint.later()) >= table.height(cycle[to].constraint.later())
 
   if from < to { never_rises(table, cycle, from + 1, to) }
 }
