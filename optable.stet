@@ -3,6 +3,7 @@
 
 pub module
 
+import ./src/chains
 import ./src/evidence { Evidence, fits, fits_all, is_sound, meets_all }
 import ./src/expression
 import ./src/forced
@@ -34,8 +35,38 @@ pub type Solution { pub readonly table: Table, constraints: Set<Constraint> }
 // none, all the tables that fit the examples parse these operators alike.
 pub fn Solution.undecided(self) -> List<UndecidedPair> {
   claim every pair in result { undecided.has_plain_operands(pair, @table) }
+  claim every first: Text {
+    every second: Text {
+      if @is_open(first, second) { undecided.lists(result, first, second) }
+    }
+  }
+
+  prove every first: Text {
+    every second: Text {
+      if @is_open(first, second) { not chains.is_settled(@table, @constraints, first, second) }
+    }
+  } by {
+    if @table.has(first)
+        and @table.has(second)
+        and chains.is_settled(@table, @constraints, first, second) {
+      chains.a_settled_pair_has_one_grouping(@table, @constraints, first, second)
+    }
+  }
 
   undecided.undecided_pairs(@table, @constraints)
+}
+
+// Whether a table fits the examples that the solution came from, as `infer` claims.
+internal spec fn Solution.allows(self, table: Table) -> Bool {
+  table.covers(@table) and meets_all(table, @constraints)
+}
+
+// Whether two such tables group "a FIRST b SECOND c" differently.
+internal spec fn Solution.is_open(self, first: Str, second: Str) -> Bool {
+  @table.has(first)
+    and @table.has(second)
+    and (any table: Table { @allows(table) and table.direction(first, second) == :left })
+    and any table: Table { @allows(table) and table.direction(first, second) == :right }
 }
 
 // Examples that no table can fit, by their indexes in ascending order. Each is needed: without any
@@ -72,6 +103,12 @@ pub fn infer(examples: [Example]) -> Outcome fails BadExample {
     every example in examples { fits(solution.table, example) }
   }
 
+  claim if succeeds and result is :solved(solution) {
+    every table: Table {
+      solution.allows(table) == every example in examples { fits(table, example) }
+    }
+  }
+
   claim if succeeds and result is :conflict(conflict) {
     (every at in conflict.examples { at < examples.size })
       and every table: Table { not fits_all(table, examples, conflict.examples) }
@@ -96,21 +133,34 @@ pub fn infer(examples: [Example]) -> Outcome fails BadExample {
   }
 
   match solver.solve(gathered) {
-    :fits(table) => {
-      constraints = all_constraints(gathered)
-      if not forced.has_only_forced_levels(table, constraints) {
-        panic("the solver has put operators on one level without need")
-      }
-
-      :solved(Solution { table, constraints })
-    }
+    :fits(table) => :solved(solution_of(table, gathered))
     :cycle(cycle) => :conflict(Conflict { examples: solver.examples_in(cycle), cycle })
   }
 }
 
+fn solution_of(take table: Table, gathered: [Evidence]) -> Solution {
+  proved require every each in gathered { each.allows(table) }
+  proved require solver.has_no_other_operator(table, gathered)
+  claim identical(result.table, old table)
+  claim every other: Table {
+    result.allows(other) == every each in gathered { each.allows(other) }
+  }
+
+  constraints = all_constraints(gathered)
+  if not forced.has_only_forced_levels(table, constraints) {
+    panic("the solver has put operators on one level without need")
+  }
+
+  Solution { table, constraints }
+}
+
 fn all_constraints(gathered: [Evidence]) -> Set<Constraint> {
-  claim every constraint: Constraint {
-    result.has(constraint) == any each in gathered { each.constraints.has(constraint) }
+  claim every each in gathered {
+    every constraint in each.constraints { result.has(constraint) }
+  }
+
+  claim every constraint in result {
+    any each in gathered { each.constraints.has(constraint) }
   }
 
   var constraints = Set<Constraint>()

@@ -3,6 +3,8 @@
 
 import ./optable { BadExample, Example, Table, Tree }
 import ./src/evidence { fits, fits_means_parses_alike }
+import ./src/precedence { pairs_decide_the_parser }
+import ./src/undecided { lists }
 
 // The table accepts every example's expression, and parses it into exactly the example's grouping.
 pub proof fn a_solution_parses_every_example(examples: [Example], at: Size) {
@@ -42,5 +44,23 @@ pub proof fn a_conflict_needs_every_example(examples: [Example], left_out: Size)
 pub proof fn a_possible_example_is_not_refused(examples: [Example], table: Table) {
   claim if optable.infer(examples) fails BadExample(bad) {
     not parses_as_given(table, examples[bad.example])
+  }
+}
+
+// Once no pair is undecided, there's nothing left to ask. Any table that fits the examples, such as
+// the old system's, parses every expression that the returned table accepts into the same tree.
+pub proof fn nothing_undecided_means_one_parser(examples: [Example], other: Table, text: Str) {
+  require every example in examples { fits(other, example) }
+  claim if optable.infer(examples) returns :solved(solution)
+      and solution.undecided() returns pairs
+      and pairs.is_empty()
+      and solution.table.parse(text) returns tree {
+    not (other.parse(text) fails) and if other.parse(text) returns other_tree { other_tree == tree }
+  }
+
+  if optable.infer(examples) returns :solved(solution)
+      and solution.undecided() returns pairs
+      and pairs.is_empty() {
+    pairs_decide_the_parser(solution.table, other, text)
   }
 }

@@ -112,17 +112,24 @@ Table is Shown {
 
 // What a table means, for the claims.
 
-internal spec fn Table.has(self, operator: Str) -> Bool { @level_of(operator) is not none }
+pub spec fn Table.has(self, operator: Str) -> Bool { @level_of(operator) is not none }
 
 // The operator's level as a plain number, which is -1 if the table lacks it.
 internal spec fn Table.height(self, operator: Str) -> Int { @level_of(operator) else -1 }
+
+// Whether it has all the other table's operators.
+pub spec fn Table.covers(self, other: Table) -> Bool {
+  every symbol: Text {
+    if other.has(symbol) { @has(symbol) }
+  }
+}
 
 internal spec fn Table.knows(self, operators: [Operator]) -> Bool {
   every operator in operators { @has(operator.symbol) }
 }
 
 // Which way "a FIRST b SECOND c" groups, or none if the table lacks one of them.
-internal spec fn Table.direction(self, first: Str, second: Str) -> Direction? {
+pub spec fn Table.direction(self, first: Str, second: Str) -> Direction? {
   (left, right) = (try @level_of(first), try @level_of(second))
   if left == right { @levels[left].associativity } else if left > right { :left } else { :right }
 }

@@ -22,6 +22,7 @@ pub fn solve(evidence: [Evidence]) -> Answer {
     every each in evidence { each.allows(table) }
   }
 
+  claim if result is :fits(table) { has_no_other_operator(table, evidence) }
   claim if result is :cycle(cycle) { verify.rules_out_every_table(cycle, evidence) }
   claim if result is :cycle(cycle) {
     every finding in cycle { is_needed(finding.example, cycle, evidence) }
@@ -81,6 +82,7 @@ fn solve_some(evidence: [Evidence], chosen: [Size]) -> Answer {
     every at in chosen { at < evidence.size and evidence[at].allows(table) }
   }
 
+  claim if result is :fits(table) { has_no_other_operator(table, evidence) }
   claim if result is :cycle(cycle) {
     verify.rules_out_every_table(cycle, evidence)
       and every finding in cycle { chosen.has(finding.example) }
@@ -100,6 +102,9 @@ fn solve_some(evidence: [Evidence], chosen: [Size]) -> Answer {
 
 fn Ordering.of(evidence: [Evidence], chosen: [Size]) -> Ordering {
   claim every finding in result.findings { chosen.has(finding.example) }
+  claim every symbol in result.operators {
+    any each in evidence { each.operators.has(symbol) }
+  }
 
   var operators = Set<Text>(), seen = Set<Constraint>(), findings = List<Finding>()
   for example in chosen {
@@ -193,12 +198,20 @@ fn Ordering.trace_back(self, steps: [Step]) -> List<Finding> {
 
 // A component's number is higher than those that it leads to, so it serves as the level's number.
 fn Ordering.to_table(self, components: graph.Components) -> Table {
+  claim every symbol: Text {
+    if result.has(symbol) { @operators.has(symbol) }
+  }
+
   var levels = List.filled(components.count, Level { associativity: :left, operators: [] })
   for number, symbol in @operators.keys() {
     levels[components.labels[number]].operators.push(symbol)
   }
 
   for edge in @edges {
+    invariant every level in levels {
+      every each in level.operators { @operators.has(each) }
+    }
+
     if edge.is_on_cycle(components) {
       levels[components.labels[edge.from]].associativity = edge.direction
     }
@@ -206,6 +219,14 @@ fn Ordering.to_table(self, components: graph.Components) -> Table {
 
   Table.new(levels) catch e {
     panic("each operator was read from text, and is on one level: {e}")
+  }
+}
+
+pub spec fn has_no_other_operator(table: Table, evidence: [Evidence]) -> Bool {
+  every symbol: Text {
+    if table.has(symbol) {
+      any each in evidence { each.operators.has(symbol) }
+    }
   }
 }
 

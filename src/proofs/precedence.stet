@@ -52,3 +52,23 @@ proof fn right_side_goes_first(
     right_side_goes_first(table, operators, spans, at, spans[i].first - 1)
   }
 }
+
+// How a table groups each pair of operators is all that its parser goes by.
+pub proof fn pairs_decide_the_parser(table: Table, other: Table, text: Str) {
+  require other.covers(table)
+  require every first: Text {
+    every second: Text {
+      if table.has(first) and table.has(second) {
+        other.direction(first, second) == table.direction(first, second)
+      }
+    }
+  }
+
+  claim if table.parse(text) returns tree {
+    not (other.parse(text) fails) and if other.parse(text) returns other_tree { other_tree == tree }
+  }
+
+  if table.parse(text) returns tree and Expression.read(text) returns expression {
+    prove other.gives(expression, tree)
+  }
+}

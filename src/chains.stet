@@ -1,0 +1,130 @@
+// What chains of constraints say about a pair of operators. This module is only here for proofs.
+
+import ./evidence { Constraint, meets_all }
+import ./forced { are_levels_forced }
+import ./precedence { Direction, Table }
+
+// Whether a chain of constraints leads from one of the table's levels down to another, or they're
+// the same.
+internal spec fn leads(table: Table, constraints: Set<Constraint>, from: Int, to: Int) -> Bool {
+  decreases max(from, 0)
+
+  from == to or any constraint in constraints {
+    next = table.height(constraint.later())
+    table.height(constraint.earlier()) == from
+      and 0 <= next < from
+      and leads(table, constraints, next, to)
+  }
+}
+
+// Whether such a chain has a constraint in this direction.
+internal spec fn leads_through(
+  table: Table,
+  constraints: Set<Constraint>,
+  from: Int,
+  to: Int,
+  direction: Direction,
+) -> Bool {
+  decreases max(from, 0)
+  claim if result { leads(table, constraints, from, to) }
+
+  any constraint in constraints {
+    next = table.height(constraint.later())
+    table.height(constraint.earlier()) == from
+      and 0 <= next <= from
+      and ((constraint.direction == direction and leads(table, constraints, next, to))
+        or (next < from and leads_through(table, constraints, next, to, direction)))
+  }
+}
+
+// Whether a chain says how "a FIRST b SECOND c" groups.
+pub spec fn is_settled(
+  table: Table,
+  constraints: Set<Constraint>,
+  first: Str,
+  second: Str,
+) -> Bool {
+  (i, j) = (table.height(first), table.height(second))
+  leads_through(table, constraints, i, j, :left) or leads_through(table, constraints, j, i, :right)
+}
+
+// Whether some table with these operators meets the constraints, and groups "a FIRST b SECOND c" in
+// this direction.
+pub spec fn can_group(
+  table: Table,
+  constraints: Set<Constraint>,
+  first: Str,
+  second: Str,
+  direction: Direction,
+) -> Bool {
+  any other: Table {
+    other.covers(table)
+      and meets_all(other, constraints)
+      and other.direction(first, second) == direction
+  }
+}
+
+pub proof fn a_settled_pair_has_one_grouping(
+  table: Table,
+  constraints: Set<Constraint>,
+  first: Text,
+  second: Text,
+) {
+  require meets_all(table, constraints), are_levels_forced(table, constraints)
+  require table.has(first), table.has(second), is_settled(table, constraints, first, second)
+  claim not (can_group(table, constraints, first, second, :left)
+    and can_group(table, constraints, first, second, :right))
+
+  is_left = leads_through(table, constraints, table.height(first), table.height(second), :left)
+  prove every other: Table {
+    if meets_all(other, constraints) {
+      other.direction(first, second) != if is_left { :right } else { :left }
+    }
+  } by {
+    chains_bind_every_table(table, constraints, other, first, second, :left)
+    chains_bind_every_table(table, constraints, other, second, first, :right)
+  }
+}
+
+// A chain between two of the solver's levels orders their operators in any other table too.
+proof fn chains_bind_every_table(
+  table: Table,
+  constraints: Set<Constraint>,
+  other: Table,
+  high: Text,
+  low: Text,
+  direction: Direction,
+) {
+  require meets_all(table, constraints), are_levels_forced(table, constraints)
+  require meets_all(other, constraints), table.has(high), table.has(low)
+  decreases table.height(high)
+  claim if leads(table, constraints, table.height(high), table.height(low)) {
+    other.height(high) >= other.height(low)
+  }
+
+  claim if leads_through(table, constraints, table.height(high), table.height(low), direction) {
+    other.height(high) > other.height(low) or other.direction(high, high) == direction
+  }
+
+  prove every symbol: Text {
+    if table.height(symbol) == table.height(high) { other.height(symbol) == other.height(high) }
+  }
+
+  to = table.height(low)
+  prove every constraint in constraints {
+    next = table.height(constraint.later())
+    if table.height(constraint.earlier()) == table.height(high) and 0 <= next < table.height(high) {
+      (if leads(table, constraints, next, to) {
+        other.height(constraint.later()) >= other.height(low)
+      })
+        and if leads_through(table, constraints, next, to, direction) {
+          other.height(constraint.later()) > other.height(low)
+            or other.direction(constraint.later(), constraint.later()) == direction
+        }
+    }
+  } by {
+    if 0 <= table.height(constraint.later()) < table.height(high) {
+      chains_bind_every_table(table, constraints, other, constraint.later(), low, direction)
+    }
+  }
+}
