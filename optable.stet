@@ -30,6 +30,7 @@ pub type Outcome = solved(Solution) | conflict(Conflict)
 // A table that parses every example into its grouping. For an undecided pair, it's only a guess.
 pub type Solution { pub readonly table: Table, constraints: Set<Constraint> }
   claim meets_all(@table, @constraints) and forced.are_levels_forced(@table, @constraints)
+  claim @table.levels.size <= chains.max_levels
 
 // Lists every ordered pair of operators that the examples allow to group either way. If there are
 // none, all the tables that fit the examples parse these operators alike.
@@ -37,23 +38,20 @@ pub fn Solution.undecided(self) -> List<UndecidedPair> {
   claim every pair in result { undecided.has_plain_operands(pair, @table) }
   claim every first: Text {
     every second: Text {
-      if @is_open(first, second) { undecided.lists(result, first, second) }
+      undecided.lists(result, first, second) == @is_open(first, second)
     }
   }
 
+  pairs = undecided.undecided_pairs(@table, @constraints)
   prove every first: Text {
     every second: Text {
-      if @is_open(first, second) { not chains.is_settled(@table, @constraints, first, second) }
+      undecided.lists(pairs, first, second) == @is_open(first, second)
     }
   } by {
-    if @table.has(first)
-        and @table.has(second)
-        and chains.is_settled(@table, @constraints, first, second) {
-      chains.a_settled_pair_has_one_grouping(@table, @constraints, first, second)
-    }
+    chains.settled_means_one_grouping(@table, @constraints, first, second)
   }
 
-  undecided.undecided_pairs(@table, @constraints)
+  pairs
 }
 
 // Whether a table fits the examples that the solution came from, as `infer` claims.
@@ -141,6 +139,7 @@ pub fn infer(examples: [Example]) -> Outcome fails BadExample {
 fn solution_of(take table: Table, gathered: [Evidence]) -> Solution {
   proved require every each in gathered { each.allows(table) }
   proved require solver.has_no_other_operator(table, gathered)
+    and table.levels.size <= chains.max_levels
   claim identical(result.table, old table)
   claim every other: Table {
     result.allows(other) == every each in gathered { each.allows(other) }

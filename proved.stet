@@ -1,7 +1,7 @@
 // The package's promises, in terms of the calls that a user makes. This file is only here for its
 // proofs.
 
-import ./optable { BadExample, Example, Table, Tree }
+import ./optable { BadExample, Direction, Example, Table, Tree }
 import ./src/evidence { fits, fits_means_parses_alike }
 import ./src/precedence { pairs_decide_the_parser }
 import ./src/undecided { lists }
@@ -62,5 +62,26 @@ pub proof fn nothing_undecided_means_one_parser(examples: [Example], other: Tabl
       and solution.undecided() returns pairs
       and pairs.is_empty() {
     pairs_decide_the_parser(solution.table, other, text)
+  }
+}
+
+// Whether a table that fits every example groups "a FIRST b SECOND c" in this direction.
+spec fn allow(examples: [Example], first: Str, second: Str, direction: Direction) -> Bool {
+  any table: Table {
+    table.direction(first, second) == direction
+      and every example in examples { fits(table, example) }
+  }
+}
+
+// Two of the examples' operators are listed as undecided exactly if the examples allow both of
+// their groupings. No other pair is listed.
+pub proof fn the_undecided_pairs_are_exact(examples: [Example], first: Text, second: Text) {
+  claim if optable.infer(examples) returns :solved(solution)
+      and solution.undecided() returns pairs {
+    lists(pairs, first, second)
+      == (solution.table.has(first)
+        and solution.table.has(second)
+        and allow(examples, first, second, :left)
+        and allow(examples, first, second, :right))
   }
 }

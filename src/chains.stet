@@ -1,8 +1,11 @@
 // What chains of constraints say about a pair of operators. This module is only here for proofs.
 
-import ./evidence { Constraint, meets_all }
+import ./evidence { Constraint, meets, meets_all }
 import ./forced { are_levels_forced }
 import ./precedence { Direction, Table }
+
+// The most nodes that the solver's graph can have. A proof needs room for twice as many levels.
+pub const max_levels = 1 << 30
 
 // Whether a chain of constraints leads from one of the table's levels down to another, or they're
 // the same.
@@ -64,7 +67,32 @@ pub spec fn can_group(
   }
 }
 
-pub proof fn a_settled_pair_has_one_grouping(
+// The chains settle a pair exactly if the tables that meet the constraints can't group it both
+// ways.
+pub proof fn settled_means_one_grouping(
+  table: Table,
+  constraints: Set<Constraint>,
+  first: Text,
+  second: Text,
+) {
+  require meets_all(table, constraints), are_levels_forced(table, constraints)
+  require table.levels.size <= max_levels
+  claim if table.has(first) and table.has(second) {
+    is_settled(table, constraints, first, second)
+      != (can_group(table, constraints, first, second, :left)
+        and can_group(table, constraints, first, second, :right))
+  }
+
+  if table.has(first) and table.has(second) {
+    if is_settled(table, constraints, first, second) {
+      a_settled_pair_has_one_grouping(table, constraints, first, second)
+    } else {
+      an_unsettled_pair_has_both_groupings(table, constraints, first, second)
+    }
+  }
+}
+
+proof fn a_settled_pair_has_one_grouping(
   table: Table,
   constraints: Set<Constraint>,
   first: Text,
@@ -126,5 +154,95 @@ proof fn chains_bind_every_table(
     if 0 <= table.height(constraint.later()) < table.height(high) {
       chains_bind_every_table(table, constraints, other, constraint.later(), low, direction)
     }
+  }
+}
+
+proof fn an_unsettled_pair_has_both_groupings(
+  table: Table,
+  constraints: Set<Constraint>,
+  first: Text,
+  second: Text,
+) {
+  require meets_all(table, constraints), table.levels.size <= max_levels
+  require table.has(first), table.has(second), not is_settled(table, constraints, first, second)
+  claim can_group(table, constraints, first, second, :left)
+  claim can_group(table, constraints, first, second, :right)
+
+  can_go_first(table, constraints, first, second, :left)
+  can_go_first(table, constraints, second, first, :right)
+}
+
+// If no chain from `low` to `high` groups the other way, some table applies `high` earlier when it
+// stands on this side.
+proof fn can_go_first(
+  table: Table,
+  constraints: Set<Constraint>,
+  high: Text,
+  low: Text,
+  side: Direction,
+) {
+  require meets_all(table, constraints), table.levels.size <= max_levels
+  require table.has(high), table.has(low)
+  require not leads_through(
+    table,
+    constraints,
+    table.height(low),
+    table.height(high),
+    if side is :left { :right } else { :left },
+  )
+  claim if side is :left { can_group(table, constraints, high, low, :left) }
+  claim if side is :right { can_group(table, constraints, low, high, :right) }
+
+  (from, to) = (table.height(low), table.height(high))
+  places = range_list(0, table.levels.size).map(level => place(table, constraints, from, to, level))
+  directions = table.levels.map(level => level.associativity)
+  other = table.rearranged(places, directions + [side] + directions)
+  prove every symbol: Text {
+    if table.has(symbol) {
+      other.height(symbol) == place(table, constraints, from, to, table.height(symbol))
+    }
+  }
+
+  prove other.covers(table)
+  prove every constraint in constraints { meets(other, constraint) } by {
+    chains_join(table, constraints, from, constraint, to)
+    chains_join(table, constraints, table.height(constraint.earlier()), constraint, to)
+  }
+}
+
+// Where a level goes in that table. The levels on chains from `from` to `to` are merged into one.
+// The others that `from` leads to stay below it, and the rest move above it, in their old order.
+spec fn place(table: Table, constraints: Set<Constraint>, from: Int, to: Int, level: Int) -> Int {
+  merged = table.levels.size
+  if not leads(table, constraints, from, level) { return merged + 1 + level }
+  if leads(table, constraints, level, to) { merged } else { level }
+}
+
+// A chain to a constraint, the constraint itself, and a chain on from it make one chain.
+proof fn chains_join(
+  table: Table,
+  constraints: Set<Constraint>,
+  from: Int,
+  link: Constraint,
+  to: Int,
+) {
+  require constraints.has(link), meets(table, link)
+  decreases max(from, 0)
+  claim if leads(table, constraints, from, table.height(link.earlier())) {
+    leads(table, constraints, from, table.height(link.later()))
+      and if leads(table, constraints, table.height(link.later()), to) {
+        leads_through(table, constraints, from, to, link.direction)
+      }
+  }
+
+  prove every next in 0..from {
+    if leads(table, constraints, next, table.height(link.earlier())) {
+      leads(table, constraints, next, table.height(link.later()))
+        and if leads(table, constraints, table.height(link.later()), to) {
+          leads_through(table, constraints, next, to, link.direction)
+        }
+    }
+  } by {
+    chains_join(table, constraints, next, link, to)
   }
 }

@@ -6,6 +6,7 @@
 // themselves.
 
 import graph { Network }
+import ./chains { max_levels }
 import ./evidence { Constraint, Evidence, Finding }
 import ./precedence { Direction, Level, Table }
 import ./verify
@@ -22,7 +23,10 @@ pub fn solve(evidence: [Evidence]) -> Answer {
     every each in evidence { each.allows(table) }
   }
 
-  claim if result is :fits(table) { has_no_other_operator(table, evidence) }
+  claim if result is :fits(table) {
+    has_no_other_operator(table, evidence) and table.levels.size <= max_levels
+  }
+
   claim if result is :cycle(cycle) { verify.rules_out_every_table(cycle, evidence) }
   claim if result is :cycle(cycle) {
     every finding in cycle { is_needed(finding.example, cycle, evidence) }
@@ -82,7 +86,10 @@ fn solve_some(evidence: [Evidence], chosen: [Size]) -> Answer {
     every at in chosen { at < evidence.size and evidence[at].allows(table) }
   }
 
-  claim if result is :fits(table) { has_no_other_operator(table, evidence) }
+  claim if result is :fits(table) {
+    has_no_other_operator(table, evidence) and table.levels.size <= max_levels
+  }
+
   claim if result is :cycle(cycle) {
     verify.rules_out_every_table(cycle, evidence)
       and every finding in cycle { chosen.has(finding.example) }
@@ -198,6 +205,7 @@ fn Ordering.trace_back(self, steps: [Step]) -> List<Finding> {
 
 // A component's number is higher than those that it leads to, so it serves as the level's number.
 fn Ordering.to_table(self, components: graph.Components) -> Table {
+  claim result.levels.size == components.count
   claim every symbol: Text {
     if result.has(symbol) { @operators.has(symbol) }
   }

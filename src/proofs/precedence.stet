@@ -72,3 +72,37 @@ pub proof fn pairs_decide_the_parser(table: Table, other: Table, text: Str) {
     prove other.gives(expression, tree)
   }
 }
+
+// The table that has the operators of level i on level `places[i]` instead, and a level for each of
+// `directions`. Only proofs call it, to show that a table exists, but a spec can't build a Map.
+internal fn Table.rearranged(self, places: [Int], directions: [Direction]) -> Table {
+  require places.size == @levels.size, directions.size <= 1 << 40
+  require every place in places { 0 <= place < directions.size }
+  claim never panics
+  claim terminates
+  claim result.levels.size == directions.size
+  claim every number, level in result.levels { level.associativity == directions[number] }
+  claim every symbol: Text {
+    result.height(symbol) == if @level_of(symbol) is some(number) { places[number] } else { -1 }
+  }
+
+  symbols = @level_numbers.keys()
+  var level_numbers = Map<Text, Size>()
+  for at, symbol in symbols {
+    invariant level_numbers.size <= at
+    invariant every key, number in level_numbers {
+      @level_of(key) is some(was) and number == places[was]
+    }
+
+    invariant every i in 0..at { level_numbers.has(symbols[i]) }
+
+    level_numbers[symbol] = places[@level_numbers[symbol]]
+  }
+
+  levels = List.filled_by(directions.size, number => Level {
+    associativity: directions[number],
+    operators: symbols.filter(symbol => level_numbers.get(symbol) == number),
+  })
+
+  Table { levels, level_numbers }
+}
