@@ -35,6 +35,7 @@ pub type Solution { pub readonly table: Table, constraints: Set<Constraint> }
 // Lists every ordered pair of operators that the examples allow to group either way. If there are
 // none, all the tables that fit the examples parse these operators alike.
 pub fn Solution.undecided(self) -> List<UndecidedPair> {
+  claim never panics
   claim every pair in result { undecided.has_plain_operands(pair, @table) }
   claim every first: Text {
     every second: Text {

@@ -55,6 +55,8 @@ Flaw is Shown {
 }
 
 pub fn Evidence.of(example: Example) -> Evidence fails Flaw {
+  claim never panics
+  claim terminates
   claim succeeds == is_sound(example)
   claim if succeeds {
     every table: Table { result.allows(table) == fits(table, example) }

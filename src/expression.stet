@@ -41,6 +41,10 @@ SyntaxError is Shown {
 }
 
 pub fn Expression.read(text: Str) -> Expression fails SyntaxError {
+  claim never panics
+  claim terminates
+  claim if fails SyntaxError(error) { error.offset <= text.size }
+
   var input = scan.new(text), operands = List<Text>(), operators = List<Operator>()
   var open_offsets = List<Size>()
   loop {

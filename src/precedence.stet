@@ -52,10 +52,19 @@ pub fn Table.new(take levels: List<Level>) -> Table fails BadTable {
 }
 
 // The operator's index in `levels`, so that a higher number binds more tightly.
-pub fn Table.level_of(self, operator: Str) -> Size? { try @level_numbers.get(operator) }
+pub fn Table.level_of(self, operator: Str) -> Size? {
+  claim if result is some(number) { number < @levels.size }
+  claim every number, level in @levels {
+    (result == number) == level.operators.any(symbol => symbol == operator)
+  }
+
+  try @level_numbers.get(operator)
+}
 
 // Groups an expression by its own parentheses, and then by this table.
 pub fn Table.parse(self, text: Str) -> Tree fails SyntaxError {
+  claim never panics
+  claim terminates
   claim if Expression.read(text) returns expression {
     if @knows(expression.operators) { succeeds and @gives(expression, result) } else { fails }
   }

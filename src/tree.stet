@@ -84,6 +84,8 @@ fn last_operands(ranks: [Rank]) -> List<Size> {
 
 // Reads a fully parenthesized expression. The outermost pair is optional, and extra pairs are fine.
 pub fn Tree.read(grouping: Str) -> Tree fails SyntaxError {
+  claim never panics
+  claim terminates
   claim if succeeds and Expression.read(grouping) returns expression { result.respects(expression) }
   claim if Expression.read(grouping) fails { fails }
   claim if Expression.read(grouping) returns expression {
@@ -127,6 +129,8 @@ pub fn Tree.fold<T: Owned, E>(
 Tree is Shown {
   // The fully parenthesized form, such as "(a + (b * c))".
   fn text(self) -> Text {
+    claim never panics
+
     var opening = List.filled(@operands.size, 0), closing = List.filled(@operands.size, 0)
     for span in @spans {
       opening[span.first] += 1

@@ -108,6 +108,8 @@ fn reach_by_level(table: Table, constraints: Set<Constraint>) -> List<Reach> {
 
 // For each level, where its constraints lead and in which direction they group.
 fn edges_by_level(table: Table, constraints: Set<Constraint>) -> List<Set<Edge>> {
+  proved require meets_all(table, constraints)
+  claim never panics
   claim result.size == table.levels.size
   claim every constraint in constraints {
     table.level_of(constraint.earlier()) is some(from)
