@@ -1,0 +1,171 @@
+// Tries languages of 12 to 25 operators, which have too many tables to list. The model has no
+// graph: it looks for a table by peeling off the loosest level, again and again.
+
+import optable { Direction, Example, Solution }
+import random { Rng }
+
+// Operators are numbers here, and are written as op0, op1 and so on.
+data Language { levels: List<Int>, directions: List<Direction> }
+
+// One operator is at least as tight as another, and if they share a level, it has this direction.
+data Need { tighter: Int, looser: Int, direction: Direction }
+
+// An example, with all that it asks of a table.
+data Sample { example: Example, needs: List<Need> }
+
+fn random_language(edit rng: Rng) -> Language {
+  size = rng.between(12, 25)
+  level_count = rng.between(4, size)
+  Language {
+    levels: List.filled_by(size, _ => rng.below(level_count)),
+    directions: List.filled_by(level_count, _ => if rng.chance(0.6) { :left } else { :right }),
+  }
+}
+
+// Groups a chain of operators by splitting it at the loosest.
+fn Language.sample(self, operators: [Int]) -> Sample {
+  loosest = operators.map(operator => @levels[operator]).min()
+    else return Sample { example: Example { expression: "x", grouping: "x" }, needs: [] }
+  tied = List.filled_by(operators.size, at => at).filter(at => @levels[operators[at]] == loosest)
+  at = if @directions[loosest] is :right { tied[0] } else { tied[tied.size - 1] }
+  (root, left, right) = (operators[at], @sample(operators[..at]), @sample(operators[at + 1..]))
+  var needs = left.needs + right.needs
+  for i, operator in operators {
+    direction: Direction = if i < at { :left } else { :right }
+    if i != at {
+      needs.push(Need { tighter: operator, looser: root, direction })
+    }
+  }
+
+  example = Example {
+    expression: "{left.example.expression} op{root} {right.example.expression}",
+    grouping: "({left.example.grouping} op{root} {right.example.grouping})",
+  }
+
+  Sample { example, needs }
+}
+
+fn Language.random_sample(self, edit rng: Rng) -> Sample {
+  @sample(List.filled_by(rng.between(2, 5), _ => rng.below(@levels.size)))
+}
+
+// One example for each operator, with no evidence, and then this many random ones.
+fn Language.random_samples(self, edit rng: Rng, count: Int) -> List<Sample> {
+  List.filled_by(@levels.size, operator => @sample([operator]))
+    + List.filled_by(count, _ => @random_sample(edit rng))
+}
+
+// Whether any table meets these needs.
+fn is_possible(take needs: List<Need>) -> Bool {
+  while not needs.is_empty() {
+    size = needs.size
+    for direction in Direction.all {
+      is_loosest = loosest_level(needs, direction)
+      needs.retain(need => not is_loosest[need.looser])
+    }
+
+    if needs.size == size { return false }
+  }
+
+  true
+}
+
+// The most operators that can share the loosest level, if it has this direction.
+fn loosest_level(needs: [Need], direction: Direction) -> [Bool; 25] {
+  var is_loosest = [true; 25]
+  loop {
+    before = is_loosest
+    for need in needs {
+      if need.direction != direction or not is_loosest[need.looser] {
+        is_loosest[need.tighter] = false
+      }
+    }
+
+    if is_loosest == before { return is_loosest }
+  }
+}
+
+fn needs_of(samples: [Sample]) -> List<Need> { samples.flat_map(sample => sample.needs) }
+
+fn solve(samples: [Sample]) -> Solution {
+  :solved(solution) =
+    optable.infer(samples.map(sample => sample.example)) else panic("the language's own table fits")
+  solution
+}
+
+fn number_of(symbol: Str) -> Int { symbol[2..].to_int() else panic("not an operator") }
+
+test "the undecided pairs are those that the model can group either way" {
+  set_time_limit(120s)
+
+  var rng = random.new(each(0..6))
+  language = random_language(edit rng)
+  samples = language.random_samples(edit rng, each(5, 20, 60))
+  needs = needs_of(samples)
+  var open = List<Text>()
+  for first in 0..language.levels.size {
+    for second in 0..language.levels.size {
+      if is_possible(needs + [Need { tighter: first, looser: second, direction: :left }])
+          and is_possible(needs + [Need { tighter: second, looser: first, direction: :right }]) {
+        open.push("a op{first} b op{second} c")
+      }
+    }
+  }
+
+  expect solve(samples).undecided().map(pair => pair.expression).sorted() == open.sorted()
+}
+
+test "a level only associates to the right if the model can't have it go to the left" (seed: u64) {
+  var rng = random.new(seed)
+  samples = random_language(edit rng).random_samples(edit rng, 20)
+  for level in solve(samples).table.levels {
+    operator = number_of(level.operators[0])
+    to_left = Need { tighter: operator, looser: operator, direction: :left }
+    expect (level.associativity is :left) == is_possible(needs_of(samples) + [to_left])
+  }
+}
+
+test "asking until nothing is undecided recovers the language" {
+  set_time_limit(120s)
+
+  var rng = random.new(each(0..10))
+  language = random_language(edit rng)
+  var samples = language.random_samples(edit rng, 5)
+  while rng.choice(solve(samples).undecided()) is some(pair) {
+    answer = language.sample([number_of(pair.first), number_of(pair.second)])
+    expect not samples.has(answer)
+    samples.push(answer)
+  }
+
+  table = solve(samples).table
+  expect table.levels.size == Set.of(language.levels).size
+  for _ in 0..100 {
+    example = language.random_sample(edit rng).example
+    expect table.parse(example.expression).text() == example.grouping
+  }
+}
+
+test "examples from another language conflict when the model says so, and all are needed" {
+  set_time_limit(120s)
+
+  var rng = random.new(each(0..4)), sizes = Set<Int>()
+  for _ in 0..400 {
+    language = random_language(edit rng)
+    var other = copy language
+    rng.shuffle(edit other.levels)
+    samples = language.random_samples(edit rng, 15) + other.random_samples(edit rng, 2)
+    blamed: List<Size> = match optable.infer(samples.map(sample => sample.example)) {
+      :solved(_) => []
+      :conflict(conflict) => conflict.examples
+    }
+
+    sizes.add(blamed.size)
+    expect blamed.is_empty() == is_possible(needs_of(samples))
+    expect blamed.is_empty() or not is_possible(blamed.flat_map(at => samples[at].needs))
+    for left_out in blamed {
+      expect is_possible(blamed.filter(at => at != left_out).flat_map(at => samples[at].needs))
+    }
+  }
+
+  expect [0, 2, 3, 4].all(size => sizes.has(size))
+}
