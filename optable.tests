@@ -36,6 +36,28 @@ test "an operator with no evidence is still in the table" {
   expect solution([]).table.levels.is_empty()
 }
 
+test "operators and operands that differ in case are different" {
+  table = solution(["a AND b and c => a AND (b and c)"]).table
+  expect table.text() == "left  AND\nleft  and"
+  expect table.parse("a And b") fails SyntaxError { offset: 2, reason: :unknown_operator("And") }
+  expect infer(examples_from(["a + b => A + b"])) fails BadExample {
+    example: 0,
+    flaw: :different_tokens,
+  }
+}
+
+test "any operator that can be read can be in a table" (first: Char, second: Char) {
+  text = each("a {first} b", "a {first}{second} b", "(a){first}(b)")
+  tree = Tree.read(text) catch _ { return }
+  :solved(found) =
+    infer([Example { expression: text, grouping: text }]) else panic("expected a table")
+  expect found.table.parse(text) == tree
+  for pair in found.undecided() {
+    probe = expression.Expression.read(pair.expression)
+    expect probe.operators.map(each => each.symbol) == [pair.first, pair.second]
+  }
+}
+
 test "parentheses that go against the table are no conflict" {
   table = solution(["(a + b) * c => (a + b) * c", "a + b * c => a + (b * c)"]).table
   expect table.text() == "left  +\nleft  *"

@@ -40,3 +40,11 @@ test "a syntax error says which of the two texts it's in" {
   expect constraints("a +", "a") fails :in_expression(SyntaxError { offset: 3, .. })
   expect constraints("a+b+c", "a+b+c") fails :in_grouping(SyntaxError { offset: 3, .. })
 }
+
+fn message(flaw: Flaw) -> Text { "{flaw}" }
+
+test message {
+  :in_grouping(SyntaxError { offset: 3, reason: :expected_operand }) => "in its grouping, expected an operand at byte 3"
+  :different_tokens   => "its grouping doesn't have the expression's operands and operators"
+  :breaks_parentheses => "its grouping breaks up parentheses that the expression has"
+}

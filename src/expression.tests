@@ -41,6 +41,16 @@ expect Expression.read("a + (b") fails SyntaxError { offset: 4, reason: :unclose
 expect Expression.read("a) + (b") fails SyntaxError { offset: 1, reason: :unopened_parenthesis }
 expect "{SyntaxError { offset: 4, reason: :expected_operand }}" == "expected an operand at byte 4"
 
+fn message(take reason: Reason) -> Text { "{SyntaxError { offset: 7, reason }}" }
+
+test message {
+  :expected_operator       => "expected an operator at byte 7"
+  :unclosed_parenthesis    => "a parenthesis is never closed at byte 7"
+  :unopened_parenthesis    => "a parenthesis was never opened at byte 7"
+  :not_fully_parenthesized => "a second operator shares one pair of parentheses at byte 7"
+  :unknown_operator("%")   => "the table has no operator % at byte 7"
+}
+
 test "of several unclosed parentheses, the last is reported" {
   expect Expression.read("(a + (b * (c)") fails SyntaxError {
     offset: 5,

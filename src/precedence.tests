@@ -29,6 +29,10 @@ test "an operator that isn't in the table is refused, even if it has only one gr
   expect parsed("a*-b") fails SyntaxError { offset: 1, reason: :unknown_operator("*-") }
 }
 
+test "of several unknown operators, the first is reported" {
+  expect parsed("a % (b / c)") fails SyntaxError { offset: 2, reason: :unknown_operator("%") }
+}
+
 test "a table lists its levels from the loosest" {
   expect arithmetic().text() == "left  + -\nleft  * mod\nright ^ **"
   expect arithmetic().level_of("mod") == 1 and arithmetic().level_of("/") is none
@@ -37,9 +41,17 @@ test "a table lists its levels from the loosest" {
 test "a table can't have an operator twice" {
   level = Level { associativity: :left, operators: ["+"] }
   expect Table.new([level, level]) fails :listed_twice("+")
+  expect Table.new([Level { ..level, operators: ["+", "-", "+"] }]) fails :listed_twice("+")
 }
 
 test "a table can't have an operator that no expression could hold" {
   symbol: Text = each("", " +", "not in", "%in%", "2", "(", ")", ") + (", "+ b +")
   expect Table.new([Level { associativity: :left, operators: [symbol] }]) fails :not_an_operator(_)
+}
+
+fn message(problem: BadTable) -> Text { "{problem}" }
+
+test message {
+  :not_an_operator("not in") => "\"not in\" isn't one word or one run of symbols"
+  :listed_twice("+")         => "the operator + is listed twice"
 }

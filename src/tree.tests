@@ -10,6 +10,7 @@ test "a grouping that leaves a choice open is refused" {
   expect Tree.read("a + b * c") fails SyntaxError { offset: 6, reason: :not_fully_parenthesized }
   expect Tree.read("a + (b * c) + d") fails SyntaxError { offset: 12, .. }
   expect Tree.read("a + (b * c * d)") fails SyntaxError { offset: 11, .. }
+  expect Tree.read("a + b + c + d") fails SyntaxError { offset: 6, .. }
 }
 
 data NotANumber {}
