@@ -14,6 +14,11 @@ pub proof fn a_solution_parses_every_example(examples: [Example], at: Size) {
       and not (solution.table.parse(examples[at].expression) fails)
       and if solution.table.parse(examples[at].expression) returns tree { tree == wanted }
   }
+
+  // `infer` claims `fits`, and this lemma ties that to the parser.
+  if optable.infer(examples) returns :solved(solution) {
+    fits_means_parses_alike(solution.table, examples[at])
+  }
 }
 
 spec fn parses_as_given(table: Table, example: Example) -> Bool {
