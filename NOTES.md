@@ -21,5 +21,6 @@
 - One example can be a conflict by itself, as `a - b - c - d` grouped as `(a - b) - (c - d)` is.
 - Only one conflict is reported at a time. It starts from a shortest cycle of constraints, but another conflict may have fewer examples.
 - A bad example is reported before any conflict.
+- Of several unclosed parentheses, the last is reported. Of several operators that the table lacks, the first is.
 - An expression to try has the operands `a`, `b` and `c`. If one of those is an operator, its letter is repeated until it isn't.
 - `Table.new` refuses an operator that's listed twice, or that no expression could hold.

@@ -58,20 +58,31 @@ try a * b * c
 
 ## What's proved
 
-These start from the operands, operators and parentheses that were read from a text. Reading them is only tested.
+The proofs start from the operands, operators and parentheses that were read from a text. That those are the right ones, and that the right texts are refused, is only tested. proved.stet states the main promises in terms of the public calls.
 
 - The parser accepts any expression whose operators are in its table, and groups it as the table's levels say. It keeps every operand and operator in order, and never overrides parentheses.
+- `Tree.read` accepts a grouping exactly if each operator has its own parentheses.
+- `infer` refuses an example exactly if one of its texts is refused, or its grouping changes the expression's operands or operators or breaks up its parentheses. It names the first such example, and never one that some table parses into its grouping.
 - A table that has an example's operators meets its constraints exactly if it parses the example into its grouping. So they ask for nothing that the example's parentheses have already decided.
+- An expression to try is its pair's operators between three names, none of which is an operator of the table.
+- `table.parse` and `Tree.read` always finish, and neither they, `tree.text` nor `solution.undecided` can panic, at any length or depth that fits in memory.
 
 ## What's checked on every call
 
-`infer` checks its own answer, and panics instead of returning a wrong one. The checks are proved to guarantee these two (proved.stet). That they never fire is only tested.
+The graph search inside `infer` isn't proved. Each table and each cycle that it finds is checked, and so is that operators only share a level where the examples force them to. If a check fails, `infer` panics instead of returning a wrong answer. The checks, and the code that uses their results, are proved to guarantee the following whenever `infer` returns, for any number of operators.
 
 - A returned table parses every example into exactly its grouping.
 - No table parses all the examples of a returned conflict into their groupings.
+- A conflict needs each of its examples: without any one of them, some table fits the others.
+- A pair of the examples' operators is listed as undecided exactly if one table that fits the examples groups it to the left, and another to the right.
+- Once nothing is undecided, you can stop asking. Every table that fits the examples parses every expression of their operators as the returned one does.
 
 ## What's only tested
 
-- The undecided pairs are exactly those that the examples allow to group either way, and a conflict needs each of its examples. tests/model.tests compares both with trying all 730 tables of four operators.
-- Sound examples aren't refused, a grouping that lacks parentheses is, errors give the right place, and trees are printed and folded rightly.
-- Size and depth aren't limited. test/large.stet runs expressions of a million operators, parentheses a million deep, 250,000 examples, and a conflict of 1,000 examples, in under two seconds altogether. Parsing takes linear time. Narrowing a conflict takes time quadratic in its size, and n operators can have n² undecided pairs.
+- `infer` finishes, and its checks never fire. tests/model.tests compares its answers with trying all 730 tables of four operators, and tests/real_size.tests compares them with a second model, on languages of 12 to 25 operators.
+- Reading text. tests/reading.tests compares the tokens, and each error's place and reason, with a model, on every short text of a few characters and on random longer ones.
+- A conflict starts from a shortest cycle, which src/solver.tests compares with a model. Its `examples` are in ascending order, and the `cycle` that you're shown is made of their constraints.
+- No pair is listed twice, and an expression to try is read as its two operators.
+- A level associates to the left unless the examples force the right.
+- Which levels `Table.new` accepts, which flaw a bad example is said to have, the places and wording of errors, and that trees are printed and folded rightly.
+- Size and depth aren't limited. test/large.stet runs expressions of a million operators, parentheses a million deep, 250,000 examples, and a conflict of 1,000 examples, in about three seconds altogether. Parsing takes linear time. Narrowing a conflict takes time quadratic in its size, and n operators can have n² undecided pairs.
