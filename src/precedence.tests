@@ -29,6 +29,16 @@ test "an operator that isn't in the table is refused, even if it has only one gr
   expect parsed("a*-b") fails SyntaxError { offset: 1, reason: :unknown_operator("*-") }
 }
 
+// U+0338 strikes out the symbol before it, and U+FE0F shows it as an emoji.
+test "an operator with a combining mark isn't taken for the one without" {
+  (plain, marked) = each(("=", "=\u{338}"), ("✖", "✖\u{fe0f}"))
+  without = Table.new([Level { associativity: :left, operators: [plain] }])
+  expect without.parse("a{marked}b") fails SyntaxError { offset: 1, reason: :unknown_operator(_) }
+
+  both = Table.new([Level { associativity: :left, operators: [plain, marked] }])
+  expect both.parse("a{marked}b {marked} c").text() == "((a {marked} b) {marked} c)"
+}
+
 test "of several unknown operators, the first is reported" {
   expect parsed("a % (b / c)") fails SyntaxError { offset: 2, reason: :unknown_operator("%") }
 }
