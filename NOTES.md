@@ -17,7 +17,7 @@
 ## Other rules
 - Operators only share a level if the examples force them to, and a level associates to the left unless they force the right. Levels that the examples don't order come in an arbitrary order, which is the same for the same list of examples.
 - The table has every operator that's in an example, even one with no evidence. The parser refuses any other, even where parentheses leave no choice.
-- Operators and operands are compared exactly, so `AND` and `and` are different operators. An operator can't begin with a digit from 0 to 9.
+- Operators and operands are compared exactly, so `AND` and `and` are different operators, and so are the composed and decomposed spellings of `≠`. An operator can't begin with a digit from 0 to 9.
 - One example can be a conflict by itself, as `a - b - c - d` grouped as `(a - b) - (c - d)` is.
 - Only one conflict is reported at a time. It starts from a shortest cycle of constraints, but another conflict may have fewer examples.
 - A bad example is reported before any conflict.

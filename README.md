@@ -52,6 +52,7 @@ try a * b * c
 
 - An operand is a word of letters, digits and underscores, or a number such as `1.5e-3`.
 - An operator is one word, such as `mod`, or one run of symbols, such as `<=` or `×`. So `a*-b` has the single operator `*-`.
+- A combining mark belongs to the letter, digit or symbol before it, and is refused anywhere else.
 - There are no unary operators, function calls or quoted strings. Put a name in place of each.
 - Parentheses in an expression give no evidence about the operators that they separate. `(a + b) * c` says nothing, while `a + (b < c) * d` still says how `+` and `*` group.
 - In a grouping, each operator needs its own parentheses. The outermost pair is optional, and extra pairs are ignored.
@@ -80,7 +81,7 @@ The graph search inside `infer` isn't proved. Each table and each cycle that it 
 ## What's only tested
 
 - `infer` finishes, and its checks never fire. tests/model.tests compares its answers with trying all 730 tables of four operators, and tests/real_size.tests compares them with a second model, on languages of 12 to 25 operators.
-- Reading text. tests/reading.tests compares the tokens, and each error's place and reason, with a model, on every short text of a few characters and on random longer ones.
+- Reading text. tests/reading.tests compares the tokens, and each error's place and reason, with a model, on every short text of a few characters and on random longer ones. tests/marks.tests tries every combining mark in Unicode.
 - A conflict starts from a shortest cycle, which src/solver.tests compares with a model. Its `examples` are in ascending order, and the `cycle` that you're shown is made of their constraints.
 - No pair is listed twice, and an expression to try is read as its two operators.
 - A level associates to the left unless the examples force the right.

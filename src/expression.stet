@@ -80,8 +80,11 @@ fn eat_parenthesis(edit input: Scanner, parenthesis: Str) -> Size? {
 
 fn read_operand(edit input: Scanner) -> Text fails SyntaxError {
   offset = input.offset()
-  skip_number(edit input)
-  _ = input.eat_chars_while(is_word_char)
+  if input.peek() is some(first) and is_word_char(first) {
+    skip_number(edit input)
+    _ = input.eat_chars_while(c => is_word_char(c) or is_mark(c))
+  }
+
   if input.offset() == offset { fail SyntaxError { offset, reason: :expected_operand } }
   input.text_since(offset)
 }
@@ -90,9 +93,14 @@ fn read_operand(edit input: Scanner) -> Text fails SyntaxError {
 fn read_operator(edit input: Scanner, depth: Size) -> Operator fails SyntaxError {
   offset = input.offset()
   first = input.peek() else panic("the caller has checked that text remains")
-  if first.is_digit() or first == '(' { fail SyntaxError { offset, reason: :expected_operator } }
+  if first.is_digit() or first == '(' or is_mark(first) {
+    fail SyntaxError { offset, reason: :expected_operator }
+  }
+
   is_word = is_word_char(first)
-  symbol = input.eat_chars_while(c => if is_word { is_word_char(c) } else { is_symbol_char(c) })
+  symbol = input.eat_chars_while(
+    c => is_mark(c) or if is_word { is_word_char(c) } else { is_symbol_char(c) }
+  )
   Operator { symbol, depth, offset }
 }
 
@@ -113,10 +121,14 @@ fn skip_digits_after(edit input: Scanner, marker: Str) -> ignorable Bool {
   true
 }
 
-fn is_word_char(c: Char) -> Bool {
-  c == '_'
-    or unicode.is_letter(c)
-    or unicode.category(c) is :decimal_number | :nonspacing_mark | :spacing_mark
+// A combining mark is part of the character before it, as the slash is in a decomposed "≠". So it
+// continues a word or a run of symbols, and can't begin either.
+fn is_mark(c: Char) -> Bool {
+  unicode.category(c) is :nonspacing_mark | :spacing_mark | :enclosing_mark
 }
 
-fn is_symbol_char(c: Char) -> Bool { not (is_word_char(c) or c.is_space() or c is '(' | ')') }
+fn is_word_char(c: Char) -> Bool { c == '_' or unicode.is_letter(c) or unicode.is_digit(c) }
+
+fn is_symbol_char(c: Char) -> Bool {
+  not (is_word_char(c) or is_mark(c) or c.is_space() or c is '(' | ')')
+}

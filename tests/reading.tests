@@ -4,14 +4,20 @@
 import random
 import /src/expression { Expression, Operator, Reason, SyntaxError }
 
-// The model only knows these characters. The last two word characters are combining marks.
+// The model only knows these characters.
 const digits: Str = "0123456789"
-const word_chars: Str = "0123456789_aeEZöम٣\u{301}\u{93e}"
+const word_chars: Str = "0123456789_aeEZöम٣"
+const marks: Str = "\u{301}\u{93e}\u{20dd}"
 const symbol_chars: Str = ".+-*<=,[×€½😀"
 const spaces: Str = " \t\r\n\u{a0}\u{2003}"
 
 fn is_run_of(chars: Str, text: Str) -> Bool {
   not text.is_empty() and text.chars.all(c => chars.chars.has(c))
+}
+
+// The same, but each character may have combining marks after it.
+fn is_marked_run_of(chars: Str, text: Str) -> Bool {
+  is_run_of(chars + marks, text) and not marks.chars.has(text.char_list()[0])
 }
 
 fn is_number(text: Str) -> Bool {
@@ -28,13 +34,14 @@ fn is_signed(text: Str) -> Bool {
 
 // A word, or a number with any word characters that follow it.
 fn is_operand(text: Str) -> Bool {
-  is_run_of(word_chars, text) or prefixes(text).any(number => {
-    is_number(number) and (number == text or is_run_of(word_chars, text[number.size..]))
+  is_marked_run_of(word_chars, text) or prefixes(text).any(number => {
+    is_number(number) and (number == text or is_run_of(word_chars + marks, text[number.size..]))
   })
 }
 
 fn is_operator(text: Str) -> Bool {
-  is_run_of(symbol_chars, text) or (is_run_of(word_chars, text) and not text[0].is_digit())
+  is_marked_run_of(symbol_chars, text)
+    or (is_marked_run_of(word_chars, text) and not text[0].is_digit())
 }
 
 fn prefixes(text: Str) -> List<Text> {
@@ -116,7 +123,7 @@ test "every short text of parentheses is read as the model reads it" {
 
 test "every character is read as the model reads it, wherever it stands" {
   before = each("", "a", "a ", "a+", "1", "1.", "1e-", "(a)")
-  for c in "{word_chars}{symbol_chars}{spaces}".chars {
+  for c in "{word_chars}{marks}{symbol_chars}{spaces}".chars {
     compare_all("{before}{c}", ["a", "+", " a", "1"], 1)
   }
 }
@@ -125,7 +132,7 @@ test "long texts are read as the model reads them, with or without a slip" (seed
   set_time_limit(120s)
 
   operands = ["a", "_1", "öम\u{93e}", "٣", "90", "1.5", "6e+8", "7e-1", "2.0E+3", "4E-2a", "1e"]
-  operators = ["+", "-", ".", "<=", " ×\t", "€😀", " e ", "\nZ_1\u{a0}"]
+  operators = ["+", "-", ".", "<=", " ×\t", "€😀", "=\u{301}", " e ", "\nZ_1\u{a0}"]
   var rng = random.new(seed), pieces = List<Str>(), depth = 0
   for at in 0..rng.between(1, 8) {
     if at > 0 { pieces.push(operators[rng.below(operators.size)]) }
