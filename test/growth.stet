@@ -1,0 +1,50 @@
+// Checks that the time to narrow a conflict grows with the square of its size, as the README says.
+
+import optable { Direction, Example }
+import unix { Process }
+
+// Operators in a ring, where each is applied before the next. The ith link groups in the direction
+// `directions[i]`, and the ith example has `overlap` links from that one on.
+fn ring(directions: [Direction], overlap: Int) -> List<Example> {
+  size = directions.size
+  List.filled_by(size, start => {
+    var example = Example { expression: "x", grouping: "x" }
+    for at in start..start + overlap {
+      (earlier, later) = ("op{at % size}", "op{(at + 1) % size}")
+      link: Text = match directions[at % size] {
+        :left => "(a {earlier} b) {later} c"
+        :right => "a {later} (b {earlier} c)"
+      }
+
+      example.expression = "({example.expression}), ({link.replace("(", "").replace(")", "")})"
+      example.grouping = "({example.grouping}), ({link})"
+    }
+
+    example
+  })
+}
+
+// This is the processor's time, so that other work on the machine doesn't count.
+fn nanoseconds_to_narrow(examples: [Example]) -> Int {
+  start = Process.read_clock(:thread)
+  if optable.infer(examples) is not :conflict(_) { panic("expected a conflict") }
+  Process.read_clock(:thread) - start
+}
+
+// Eight times the size should take about 64 times as long. If the time were cubic, it would be 512.
+fn check_growth(examples_of_size: fn(Int) -> List<Example>, what: Str) {
+  small = examples_of_size(80)
+  factor = nanoseconds_to_narrow(examples_of_size(640)) / nanoseconds_to_narrow(small)
+  if factor > 180 {
+    panic("{what}: 8 times the size took {factor} times as long")
+  }
+
+  Console.print("ok: {what} ({factor} times as long)")
+}
+
+fn main() {
+  check_growth(
+    size => ring(List.filled_by(size, at => Direction.all[at % 2]), 2),
+    "examples that repeat their neighbors' evidence",
+  )
+}
