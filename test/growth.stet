@@ -1,6 +1,7 @@
 // Checks that the time to narrow a conflict grows with the square of its size, as the README says.
 
 import optable { Direction, Example }
+import random { Rng }
 import unix { Process }
 
 // Operators in a ring, where each is applied before the next. The ith link groups in the direction
@@ -42,9 +43,30 @@ fn check_growth(examples_of_size: fn(Int) -> List<Example>, what: Str) {
   Console.print("ok: {what} ({factor} times as long)")
 }
 
+fn drawn_ring(edit rng: Rng, size: Int, share_to_right: F64, overlap: Int) -> List<Example> {
+  var directions: List<Direction> = [:left, :right]
+  while directions.size < size {
+    directions.push(if rng.chance(share_to_right) { :right } else { :left })
+  }
+
+  var examples = ring(directions, overlap)
+  rng.shuffle(edit examples)
+  examples
+}
+
 fn main() {
   check_growth(
     size => ring(List.filled_by(size, at => Direction.all[at % 2]), 2),
     "examples that repeat their neighbors' evidence",
   )
+
+  var rng = random.new(1)
+  for share_to_right in [0.0, 0.5, 0.8] {
+    for overlap in [1, 3, 6] {
+      check_growth(
+        size => drawn_ring(edit rng, size, share_to_right, overlap),
+        "shuffled examples of {overlap} links, {share_to_right} of them to the right",
+      )
+    }
+  }
 }
