@@ -17,6 +17,9 @@ pub type Answer = fits(Table) | cycle(List<Finding>)
 type Ordering { operators: Set<Text>, findings: List<Finding>, edges: List<Edge>, network: Network }
 data Edge { from: Size, to: Size, direction: Direction }
 
+// Finding a shortest cycle takes a search from each operator, where any other takes just one.
+type Wanted = shortest_cycle | any_cycle
+
 // A cycle's examples are all needed: without any one of them, a table would fit the rest.
 pub fn solve(evidence: [Evidence]) -> Answer {
   claim if result is :fits(table) {
@@ -32,7 +35,7 @@ pub fn solve(evidence: [Evidence]) -> Answer {
     every finding in cycle { is_needed(finding.example, cycle, evidence) }
   }
 
-  match solve_some(evidence, List.filled_by(evidence.size, at => Size(at))) {
+  match solve_some(evidence, List.filled_by(evidence.size, at => Size(at)), :shortest_cycle) {
     :fits(table) => :fits(table)
     :cycle(first_cycle) => :cycle(shrink(evidence, first_cycle))
   }
@@ -57,6 +60,7 @@ fn shrink(evidence: [Evidence], take first_cycle: List<Finding>) -> List<Finding
   claim every finding in result { is_needed(finding.example, result, evidence) }
 
   candidates = examples_in(first_cycle)
+  shortest_size = first_cycle.size
   var cycle = first_cycle
   for at, candidate in candidates {
     invariant every finding in cycle {
@@ -65,7 +69,7 @@ fn shrink(evidence: [Evidence], take first_cycle: List<Finding>) -> List<Finding
 
     kept = examples_in(cycle)
     if not kept.has(candidate) { continue }
-    match solve_some(evidence, kept.filter(each => each != candidate)) {
+    match solve_some(evidence, kept.filter(each => each != candidate), :any_cycle) {
       :fits(table) => {
         prove fits_the_rest(table, candidate, cycle, evidence)
       }
@@ -76,12 +80,18 @@ fn shrink(evidence: [Evidence], take first_cycle: List<Finding>) -> List<Finding
     }
   }
 
-  cycle
+  if cycle.size == shortest_size { return cycle }
+
+  // The examples that are left may have a shorter cycle, which is a clearer reason to show.
+  :cycle(shortest) = solve_some(evidence, examples_in(cycle), :shortest_cycle)
+    else panic("these examples have a cycle")
+  proof stays_needed(cycle, shortest, evidence)
+  shortest
 }
 
 // Only the examples whose indexes are in `chosen` count. Both kinds of answer are checked here,
 // since the tables that `shrink` finds are what shows that an example is needed.
-fn solve_some(evidence: [Evidence], chosen: [Size]) -> Answer {
+fn solve_some(evidence: [Evidence], chosen: [Size], wanted: Wanted) -> Answer {
   claim if result is :fits(table) {
     every at in chosen { at < evidence.size and evidence[at].allows(table) }
   }
@@ -97,7 +107,7 @@ fn solve_some(evidence: [Evidence], chosen: [Size]) -> Answer {
 
   ordering = Ordering.of(evidence, chosen)
   components = ordering.network.graph.strongly_connected_components()
-  if ordering.find_cycle(components) is some(cycle) {
+  if ordering.find_cycle(components, wanted) is some(cycle) {
     if not verify.is_contradiction(cycle, evidence) { panic("the solver's cycle is wrong") }
     return :cycle(cycle)
   }
@@ -140,9 +150,9 @@ fn Edge.is_on_cycle(self, components: graph.Components) -> Bool {
   components.labels[@from] == components.labels[@to]
 }
 
-// Finds a shortest cycle that has edges of both directions, since that's the easiest to act on.
-// Somewhere on it, an operator is entered by a left edge and then exited by a right one.
-fn Ordering.find_cycle(self, components: graph.Components) -> List<Finding>? {
+// Finds a cycle that has edges of both directions. Somewhere on it, an operator is entered by a
+// left edge and then exited by a right one.
+fn Ordering.find_cycle(self, components: graph.Components, wanted: Wanted) -> List<Finding>? {
   claim if result is some(cycle) {
     every finding in cycle { @findings.has(finding) }
   }
@@ -153,7 +163,7 @@ fn Ordering.find_cycle(self, components: graph.Components) -> List<Finding>? {
   var shortest: List<Finding>? = none
   for start in entered.intersection(exited) {
     cycle = @shortest_cycle_from(start)
-    if cycle.size == 2 { return cycle }
+    if wanted is :any_cycle or cycle.size == 2 { return cycle }
     if shortest is some(best) and best.size <= cycle.size { continue }
     shortest = cycle
   }

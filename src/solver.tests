@@ -52,11 +52,30 @@ test "the first cycle is a shortest one, and there's none only if the model find
       constraints: Set.of([each]),
     })
 
-    answer = solve_some(evidence, List.filled_by(evidence.size, at => Size(at)))
+    answer = solve_some(evidence, List.filled_by(evidence.size, at => Size(at)), :shortest_cycle)
     size: Int? = if answer is :cycle(cycle) { cycle.size } else { none }
     expect size == size_of_shortest_cycle(constraints)
     sizes.put(size)
   }
 
   expect sizes.has(none) and [2, 3, 4, 5].all(size => sizes.has(size))
+}
+
+test "the cycle that's shown is a shortest one of the examples that it names" {
+  set_time_limit(120s)
+
+  var rng = random.new(each(0..4))
+  for _ in 0..150 {
+    evidence = List.filled_by(6, _ => {
+      constraints = List.filled_by(4, _ => random_constraint(edit rng))
+      Evidence {
+        operators: Set.of(constraints.flat_map(each => [each.first, each.second])),
+        constraints: Set.of(constraints),
+      }
+    })
+
+    :cycle(cycle) = solve(evidence) else continue
+    named = examples_in(cycle).flat_map(at => evidence[at].constraints.keys())
+    expect size_of_shortest_cycle(named) == cycle.size
+  }
 }
