@@ -75,6 +75,7 @@ The graph search inside `infer` isn't proved. Each table and each cycle that it 
 - A returned table parses every example into exactly its grouping.
 - No table parses all the examples of a returned conflict into their groupings.
 - A conflict needs each of its examples: without any one of them, some table fits the others.
+- A conflict's `examples` are in ascending order, with none twice. Its `cycle` is made of their constraints, each of which leads to the next and the last to the first, and it has both directions.
 - A pair of the examples' operators is listed as undecided exactly if one table that fits the examples groups it to the left, and another to the right.
 - Once nothing is undecided, you can stop asking. Every table that fits the examples parses every expression of their operators as the returned one does.
 
@@ -82,7 +83,7 @@ The graph search inside `infer` isn't proved. Each table and each cycle that it 
 
 - `infer` finishes, and its checks never fire. tests/model.tests compares its answers with trying all 730 tables of four operators, and tests/real_size.tests compares them with a second model, on languages of 12 to 25 operators.
 - Reading text. tests/reading.tests compares the tokens, and each error's place and reason, with a model, on every short text of a few characters and on random longer ones. tests/marks.tests tries every combining mark in Unicode.
-- A conflict starts from a shortest cycle, which src/solver.tests compares with a model. Its `examples` are in ascending order, and the `cycle` that you're shown is made of their constraints.
+- A conflict starts from a shortest cycle, and the `cycle` that you're shown is a shortest one of its examples. src/solver.tests compares both with a model.
 - No pair is listed twice, and an expression to try is read as its two operators.
 - A level associates to the left unless the examples force the right.
 - Which levels `Table.new` accepts, which flaw a bad example is said to have, the places and wording of errors, and that trees are printed and folded rightly.

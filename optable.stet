@@ -4,13 +4,14 @@
 pub module
 
 import ./src/chains
-import ./src/evidence { Evidence, fits, fits_all, is_sound, meets_all }
+import ./src/evidence { Evidence, asks_for, fits, fits_all, is_sound, meets_all }
 import ./src/expression
 import ./src/forced
 import ./src/precedence
 import ./src/solver
 import ./src/tree
 import ./src/undecided
+import ./src/verify
 
 pub type Example = evidence.Example
 pub type Constraint = evidence.Constraint
@@ -121,6 +122,18 @@ pub fn infer(examples: [Example]) -> Outcome fails BadExample {
     }
   }
 
+  // The reason that's shown is a whole contradiction, made of what the named examples ask for.
+  claim if succeeds and result is :conflict(conflict) {
+    verify.is_two_way_cycle(conflict.cycle) and every finding in conflict.cycle {
+      conflict.examples.has(finding.example)
+        and asks_for(examples[finding.example], finding.constraint)
+    }
+  }
+
+  claim if succeeds and result is :conflict(conflict) {
+    every at in 1..conflict.examples.size { conflict.examples[at - 1] < conflict.examples[at] }
+  }
+
   var gathered = List<Evidence>()
   for at, example in examples {
     invariant gathered.size == at
@@ -128,12 +141,28 @@ pub fn infer(examples: [Example]) -> Outcome fails BadExample {
       every table: Table { gathered[i].allows(table) == fits(table, examples[i]) }
     }
 
+    invariant every i in 0..at {
+      every constraint in gathered[i].constraints { asks_for(examples[i], constraint) }
+    }
+
     gathered.push(Evidence.of(example) catch flaw { fail BadExample { example: at, flaw } })
   }
 
   match solver.solve(gathered) {
     :fits(table) => :solved(solution_of(table, gathered))
-    :cycle(cycle) => :conflict(Conflict { examples: solver.examples_in(cycle), cycle })
+    :cycle(cycle) => {
+      named = solver.examples_in(cycle)
+      prove every left_out in named { solver.is_needed(left_out, cycle, gathered) }
+      prove every left_out in named {
+        every table: Table {
+          if solver.fits_the_rest(table, left_out, cycle, gathered) {
+            every at in named { at == left_out or fits(table, examples[at]) }
+          }
+        }
+      }
+
+      :conflict(Conflict { examples: named, cycle })
+    }
   }
 }
 

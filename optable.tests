@@ -83,6 +83,17 @@ test "a cycle only conflicts if it goes in both directions" {
   expect conflict([first, second, "a + b & c => a + (b & c)"]).examples == [0, 1, 2]
 }
 
+test "a conflict is printed with every step of its cycle, in order" {
+  found =
+    conflict(["a * b & c => (a * b) & c", "a + b & c => a + (b & c)", "a + b * c => (a + b) * c"])
+  expect found.text() == """
+    these put their operators on one level, and have it group both ways:
+      example 1 needs _ + (_ & _)
+      example 2 needs (_ + _) * _
+      example 0 needs (_ * _) & _
+    """
+}
+
 test "a conflict leaves out an example whose evidence another one repeats" {
   found = conflict([
     "a + b * c => (a + b) * c",

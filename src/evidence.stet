@@ -168,6 +168,11 @@ pub spec fn fits(table: Table, example: Example) -> Bool {
   false
 }
 
+// Whether this is one of the example's constraints.
+pub spec fn asks_for(example: Example, constraint: Constraint) -> Bool {
+  Evidence.of(example) returns evidence and evidence.constraints.has(constraint)
+}
+
 pub spec fn fits_all(table: Table, examples: [Example], chosen: [Size]) -> Bool {
   every at in chosen { at < examples.size and fits(table, examples[at]) }
 }

@@ -30,6 +30,7 @@ pub fn solve(evidence: [Evidence]) -> Answer {
     has_no_other_operator(table, evidence) and table.levels.size <= max_levels
   }
 
+  claim if result is :cycle(cycle) { verify.is_reason(cycle, evidence) }
   claim if result is :cycle(cycle) { verify.rules_out_every_table(cycle, evidence) }
   claim if result is :cycle(cycle) {
     every finding in cycle { is_needed(finding.example, cycle, evidence) }
@@ -43,6 +44,7 @@ pub fn solve(evidence: [Evidence]) -> Answer {
 
 // The indexes of the examples that a cycle draws on, in ascending order.
 pub fn examples_in(cycle: [Finding]) -> List<Size> {
+  claim every at in 1..result.size { result[at - 1] < result[at] }
   claim every finding in cycle { result.has(finding.example) }
   claim every example in result {
     any finding in cycle { finding.example == example }
@@ -55,8 +57,9 @@ pub fn examples_in(cycle: [Finding]) -> List<Size> {
 // examples have other constraints too. One pass is enough, because fewer examples never conflict
 // more.
 fn shrink(evidence: [Evidence], take first_cycle: List<Finding>) -> List<Finding> {
+  proved require verify.is_reason(first_cycle, evidence)
   proved require verify.rules_out_every_table(first_cycle, evidence)
-  claim verify.rules_out_every_table(result, evidence)
+  claim verify.is_reason(result, evidence) and verify.rules_out_every_table(result, evidence)
   claim every finding in result { is_needed(finding.example, result, evidence) }
 
   candidates = examples_in(first_cycle)
@@ -101,7 +104,8 @@ fn solve_some(evidence: [Evidence], chosen: [Size], wanted: Wanted) -> Answer {
   }
 
   claim if result is :cycle(cycle) {
-    verify.rules_out_every_table(cycle, evidence)
+    verify.is_reason(cycle, evidence)
+      and verify.rules_out_every_table(cycle, evidence)
       and every finding in cycle { chosen.has(finding.example) }
   }
 
@@ -253,7 +257,12 @@ pub spec fn is_needed(example: Int, cycle: [Finding], evidence: [Evidence]) -> B
   any table: Table { fits_the_rest(table, example, cycle, evidence) }
 }
 
-spec fn fits_the_rest(table: Table, left_out: Int, cycle: [Finding], evidence: [Evidence]) -> Bool {
+pub spec fn fits_the_rest(
+  table: Table,
+  left_out: Int,
+  cycle: [Finding],
+  evidence: [Evidence],
+) -> Bool {
   every other in cycle {
     other.example == left_out
       or (other.example < evidence.size and evidence[other.example].allows(table))

@@ -25,6 +25,7 @@ fn is_met(table: Table, constraint: Constraint) -> Bool {
 
 // Whether the findings really come from their examples, and form a cycle that goes both ways.
 internal fn is_contradiction(cycle: [Finding], evidence: [Evidence]) -> Bool {
+  claim result == is_reason(cycle, evidence)
   claim if result { rules_out_every_table(cycle, evidence) }
 
   for at, finding in cycle {
@@ -54,6 +55,17 @@ pub spec fn rules_out_every_table(cycle: [Finding], evidence: [Evidence]) -> Boo
   (every finding in cycle { finding.example < evidence.size }) and every table: Table {
     any finding in cycle { not evidence[finding.example].allows(table) }
   }
+}
+
+pub spec fn is_reason(cycle: [Finding], evidence: [Evidence]) -> Bool {
+  is_two_way_cycle(cycle) and every finding in cycle { is_supported(finding, evidence) }
+}
+
+// Whether each constraint leads to the next and the last to the first, and both directions occur.
+pub spec fn is_two_way_cycle(cycle: [Finding]) -> Bool {
+  (every at in 0..cycle.size { leads_to_next(cycle, at) })
+    and (any finding in cycle { finding.constraint.direction is :left })
+    and any finding in cycle { finding.constraint.direction is :right }
 }
 
 spec fn is_supported(finding: Finding, evidence: [Evidence]) -> Bool {
