@@ -23,4 +23,4 @@
 - A bad example is reported before any conflict.
 - Of several unclosed parentheses, the last is reported. Of several operators that the table lacks, the first is.
 - An expression to try has the operands `a`, `b` and `c`. If one of those is an operator, its letter is repeated until it isn't.
-- `Table.new` refuses an operator that's listed twice, or that no expression could hold.
+- `Table.new` accepts a level with no operators.

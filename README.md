@@ -62,6 +62,7 @@ try a * b * c
 The proofs start from the operands, operators and parentheses that were read from a text. That those are the right ones, and that the right texts are refused, is only tested. proved.stet states the main promises in terms of the public calls.
 
 - The parser accepts any expression whose operators are in its table, and groups it as the table's levels say. It keeps every operand and operator in order, and never overrides parentheses.
+- `Table.new` keeps the levels that it's given. It refuses them exactly if an operator is listed twice or isn't read as one operator, and names such an operator.
 - `Tree.read` accepts a grouping exactly if each operator has its own parentheses.
 - `infer` refuses an example exactly if one of its texts is refused, or its grouping changes the expression's operands or operators or breaks up its parentheses. It names the first such example, and never one that some table parses into its grouping.
 - A table that has an example's operators meets its constraints exactly if it parses the example into its grouping. So they ask for nothing that the example's parentheses have already decided.
@@ -82,9 +83,9 @@ The graph search inside `infer` isn't proved. Each table and each cycle that it 
 ## What's only tested
 
 - `infer` finishes, and its checks never fire. tests/model.tests compares its answers with trying all 730 tables of four operators, and tests/real_size.tests compares them with a second model, on languages of 12 to 25 operators.
-- Reading text. tests/reading.tests compares the tokens, and each error's place and reason, with a model, on every short text of a few characters and on random longer ones. tests/marks.tests tries every combining mark in Unicode.
+- Reading text. tests/reading.tests compares the tokens, each error's place and reason, and what `Table.new` takes for one operator with a model, on every short text of a few characters and on random longer ones. tests/marks.tests tries every combining mark in Unicode.
 - A conflict starts from a shortest cycle, and the `cycle` that you're shown is a shortest one of its examples. src/solver.tests compares both with a model.
 - No pair is listed twice, and an expression to try is read as its two operators.
 - A level associates to the left unless the examples force the right.
-- Which levels `Table.new` accepts, which flaw a bad example is said to have, the places and wording of errors, and that trees are printed and folded rightly.
+- Which flaw a bad example is said to have, the places and wording of errors, and that trees are printed and folded rightly.
 - Size and depth aren't limited. test/large.stet runs expressions of a million operators, parentheses a million deep, 250,000 examples, and a conflict of 1,000 examples, in about three seconds altogether. Parsing takes linear time. Narrowing a conflict takes time quadratic in its size, and n operators can have n² undecided pairs.

@@ -38,10 +38,36 @@ BadTable is Shown {
 // Makes a table from its levels, loosest first.
 pub fn Table.new(take levels: List<Level>) -> Table fails BadTable {
   claim if succeeds { result.levels == old levels }
+  claim if succeeds {
+    every level in old levels {
+      every symbol in level.operators { is_operator(symbol) }
+    }
+  }
+
+  claim if succeeds {
+    every symbol: Text { times_listed(old levels, symbol) <= 1 }
+  }
+
+  claim if fails BadTable(problem) {
+    match problem {
+      :not_an_operator(symbol) => not is_operator(symbol)
+        and any level in old levels { level.operators.has(symbol) }
+      :listed_twice(symbol) => times_listed(old levels, symbol) > 1
+    }
+  }
 
   var level_numbers = Map<Text, Size>()
   for number, level in levels {
-    for symbol in level.operators {
+    invariant every each: Text {
+      times_listed(levels[..number], each) == if level_numbers.has(each) { 1 } else { 0 }
+    }
+
+    for at, symbol in level.operators {
+      invariant every each: Text {
+        times_listed(levels[..number], each) + level.operators[..at].count(other => other == each)
+          == if level_numbers.has(each) { 1 } else { 0 }
+      }
+
       if not is_operator(symbol) { fail :not_an_operator(symbol) }
       if level_numbers.has(symbol) { fail :listed_twice(symbol) }
       level_numbers[symbol] = number
@@ -120,6 +146,10 @@ Table is Shown {
 }
 
 // What a table means, for the claims.
+
+spec fn times_listed(levels: [Level], symbol: Str) -> Int {
+  levels.sum(level => level.operators.count(each => each == symbol))
+}
 
 pub spec fn Table.has(self, operator: Str) -> Bool { @level_of(operator) is not none }
 

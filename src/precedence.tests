@@ -59,6 +59,17 @@ test "a table can't have an operator that no expression could hold" {
   expect Table.new([Level { associativity: :left, operators: [symbol] }]) fails :not_an_operator(_)
 }
 
+test "a refusal names the operator at fault, wherever it's listed" {
+  level = Level { associativity: :left, operators: ["+", "-"] }
+  expect Table.new([level, Level { ..level, operators: ["*", "2"] }]) fails :not_an_operator("2")
+  expect Table.new([level, Level { ..level, operators: ["*", "-"] }]) fails :listed_twice("-")
+}
+
+test "a level can be empty" {
+  empty = Level { associativity: :left, operators: [] }
+  expect Table.new([empty, Level { ..empty, operators: ["+"] }]).level_of("+") == 1
+}
+
 fn message(problem: BadTable) -> Text { "{problem}" }
 
 test message {

@@ -107,6 +107,7 @@ fn real_reading(text: Str) -> Reading {
 // Compares this text, and each that's made by adding up to `count` pieces to it.
 fn compare_all(text: Str, pieces: [Str], count: Int) {
   expect (text, real_reading(text)) == (text, model_reading(text))
+  expect (text, expression.is_operator(text)) == (text, is_operator(text))
   if count == 0 { return }
   for piece in pieces { compare_all(text + piece, pieces, count - 1) }
 }
