@@ -20,7 +20,7 @@
 - Operators and operands are compared exactly, so `AND` and `and` are different operators, and so are the composed and decomposed spellings of `≠`. An operator can't begin with a digit from 0 to 9.
 - One example can be a conflict by itself, as `a - b - c - d` grouped as `(a - b) - (c - d)` is.
 - Only one conflict is reported at a time. It starts from a shortest cycle of constraints, but another conflict may have fewer examples. The cycle that's shown is a shortest one among its own examples.
-- A bad example is reported before any conflict.
+- A bad example is reported before any conflict. If neither of its texts can be read, its expression is reported.
 - Of several unclosed parentheses, the last is reported. Of several operators that the table lacks, the first is.
 - An expression to try has the operands `a`, `b` and `c`. If one of those is an operator, its letter is repeated until it isn't.
 - `Table.new` accepts a level with no operators.

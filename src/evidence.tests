@@ -41,6 +41,10 @@ test "a syntax error says which of the two texts it's in" {
   expect constraints("a+b+c", "a+b+c") fails :in_grouping(SyntaxError { offset: 3, .. })
 }
 
+test "if neither text can be read, the expression is reported" {
+  expect constraints("a +", "(a") fails :in_expression(SyntaxError { offset: 3, .. })
+}
+
 fn message(flaw: Flaw) -> Text { "{flaw}" }
 
 test message {
