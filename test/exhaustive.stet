@@ -67,7 +67,7 @@ fn main() {
   no_evidence = symbols.map(op => Example { expression: "a {op} b", grouping: "a {op} b" })
   for set in 0..1 << 18 {
     bits = List.filled_by(18, bit => bit).filter(bit => has_bit(set, bit))
-    is_right = match optable.infer(bits.map(example_of) + no_evidence) {
+    is_right = match optable.infer(bits.map(example_of) + copy no_evidence) {
       :solved(solution) => is_right_solution(solution, set, tables)
       :conflict(conflict) => is_right_conflict(conflict, bits, tables)
     }
