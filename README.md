@@ -88,4 +88,5 @@ The graph search inside `infer` isn't proved. Each table and each cycle that it 
 - No pair is listed twice, and an expression to try is read as its two operators.
 - A level associates to the left unless the examples force the right.
 - Which flaw a bad example is said to have, the places and wording of errors, and that trees are printed and folded rightly.
-- Size and depth aren't limited. test/large.stet runs expressions of a million operators, parentheses a million deep, 250,000 examples, and a conflict of 1,000 examples, in about three seconds altogether. Parsing takes linear time. Narrowing a conflict takes time quadratic in its size, and n operators can have n² undecided pairs.
+- Size and depth aren't limited. test/large.stet runs expressions of a million operators, parentheses a million deep, 250,000 examples, and a conflict of 1,000 examples, in about three seconds altogether. Parsing takes linear time, and n operators can have n² undecided pairs.
+- Finding a conflict's shortest cycle can take the number of operators times the number of constraints. Narrowing it takes time quadratic in the size of its examples, which test/growth.stet measures.
