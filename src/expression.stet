@@ -48,6 +48,11 @@ pub fn Expression.read(text: Str) -> Expression fails SyntaxError {
   var input = scan.new(text), operands = List<Text>(), operators = List<Operator>()
   var open_offsets = List<Size>()
   loop {
+    decreases input.rest.size
+
+    // This keeps the proof about an error's offset quick.
+    invariant input.text.size == text.size and every offset in open_offsets { offset <= text.size }
+
     while eat_parenthesis(edit input, "(") is some(offset) { open_offsets.push(offset) }
     operands.push(read_operand(edit input))
     while eat_parenthesis(edit input, ")") is some(offset) {
