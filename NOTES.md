@@ -1,14 +1,11 @@
 # Notes
 
 ## Open questions about the spec
-- **What is a table?** It's taken to be a list of levels, each of which associates to the left or to the right as a whole. Several operators may share a level. There are no non-associative levels, since an example always has a grouping and so can't show one.
-- **What is a pair?** It's taken to be ordered, since `a * b + c` can be settled while `a + b * c` is still open: the two might share a level. An operator also makes a pair with itself, which asks for its associativity.
-- **What if a grouping breaks up its own expression's parentheses,** as `a + (b * c)` does for `(a + b) * c`? No table could help, and no other example is involved, so it's refused as a bad example and not reported as a conflict.
-- **Should the parser refuse an expression that depends on an undecided pair?** It doesn't: it groups it by the table's guess, and only `undecided()` shows that it was one. The alternative is a parser that fails until the pair is settled.
-- **Which texts are operands and operators?** Only words, plain numbers and runs of symbols, as the README says. Anything else is usually refused, but its symbols can join an operator's: `a*-b`, `a+.5`, `a+$b` and `a&"x"&b` teach the operators `*-`, `+.`, `+$`, `&"` and `"&` if the grouping is spelled the same way. An invisible joiner, as in some Persian words, is a symbol too. The alternative is for the caller to list the operators, or to pass tokens.
-- **Should a conflict have the fewest examples possible?** It's only taken to need each of its own, since the smallest can be far harder to find. So a conflict of three may be reported where another has two.
+- **If a text has an unknown operator and a later syntax error, which is reported?** A run that can't be cut is refused at its start, but a table with no prefix level has to answer as it always has, and that puts the syntax error first. So `a % b +` is refused for `%` if there's a prefix operator in the table or the lists, and otherwise for its missing operand. The alternative is one order for all, which changes either the old answers or the rule about runs.
 
 ## Rules that must always hold
+They hold with prefix operators too.
+
 1. The table that I get parses each of my examples into exactly the grouping that I gave.
 2. I'm only told of a conflict if no table can fit the examples that it names.
 3. A conflict names no example that it doesn't need.
@@ -16,15 +13,27 @@
 5. A pair is listed as undecided exactly when my examples allow both groupings of its expression.
 6. The parser never drops, adds or reorders an operand or an operator, and it obeys my parentheses.
 7. Text that can't be read is refused with the place and the reason, and no length or depth crashes the package.
+8. Evidence about a prefix operator is never taken for evidence about the binary operator of the same spelling, or the reverse.
+9. With lists, no table, pair, conflict or tree ever has an operator that I didn't list as that kind.
 
 ## Other rules
-- Operators only share a level if the examples force them to, and a level associates to the left unless they force the right. Levels that the examples don't order come in an arbitrary order, which is the same for the same list of examples.
-- The table has every operator that's in an example, even one with no evidence. The parser refuses any other, even where parentheses leave no choice.
+- A table is a list of levels, each of which is left, right or prefix as a whole. Several operators may share a level. There are no non-associative levels, since an example always has a grouping and so can't show one.
+- A pair is ordered, since `a * b + c` can be settled while `a + b * c` is still open: the two might share a level. A binary operator also makes a pair with itself, which asks for its associativity. A prefix operator is only ever first in a pair.
+- A grouping that breaks up its own expression's parentheses, as `a + (b * c)` does for `(a + b) * c`, is a bad example and not a conflict.
+- The parser groups an expression that depends on an undecided pair by the table's guess. Only `undecided()` shows that it was one.
+- A conflict needs each of its examples, but needn't have the fewest possible. So a conflict of three may be reported where another has two.
+- The caller may list the binary and the prefix operators, and then an example that uses any other is a bad one. Without lists, each run of symbols is a binary operator, so `a*-b`, `a+.5` and `a&"x"&b` teach `*-`, `+.`, `&"` and `"&` if the grouping is spelled the same way. An invisible joiner, as in some Persian words, is a symbol too.
+- A spelling that's twice in one list, or isn't one operator, is refused by name before any example. Of several, the first in the binary list is named, or else the first in the prefix list. The order of a list makes no other difference.
+- Examples are read by the lists, and parsed text by the table's operators, in the same way. A run of symbols is cut from the left into the longest operators that can stand there, with no second try. It's never cut just before a combining mark, and a word is never cut.
+- A prefix operator takes in what follows it, whatever stands before it. It stops at the first looser binary operator that's outside any later parentheses and isn't taken in by a later prefix operator.
+- A table made from another's levels parses just as that one does.
+- In an inferred table, each prefix operator has a level to itself. Binary operators only share a level if the examples force them to, and a level associates to the left unless they force the right. Levels that the examples don't order come in an arbitrary order, which is the same for the same examples and lists.
+- The table has exactly the listed operators, or without lists, those in the examples, even one with no evidence. The parser refuses any other, even where parentheses leave no choice.
 - Operators and operands are compared exactly, so `AND` and `and` are different operators, and so are the composed and decomposed spellings of `≠`. An operator can't begin with a digit from 0 to 9.
 - One example can be a conflict by itself, as `a - b - c - d` grouped as `(a - b) - (c - d)` is.
 - Only one conflict is reported at a time. It starts from a shortest cycle of constraints, but another conflict may have fewer examples. The cycle that's shown is a shortest one among its own examples.
 - A bad example is reported before any conflict. If neither of its texts can be read, its expression is reported.
 - Of several unclosed parentheses, the last is reported. Of several operators that the table lacks, the first is.
-- A word is an operand or an operator by where it stands, so `a + mod` is accepted even if `mod` is an operator.
-- An expression to try has the operands `a`, `b` and `c`. If one of those is an operator, its letter is repeated until it isn't.
+- A word is an operand or an operator by where it stands, so `a + mod` is accepted even if `mod` is a binary operator. But a word that's a prefix operator is never an operand.
+- An expression to try has the operands `a`, `b` and `c`. If one of those is an operator of either kind, its letter is repeated until it isn't.
 - `Table.new` accepts a level with no operators.
