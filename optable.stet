@@ -7,6 +7,7 @@ import ./src/chains
 import ./src/evidence { Evidence, asks_for, fits, fits_all, is_sound, meets_all }
 import ./src/expression
 import ./src/forced
+import ./src/lists as operator_lists
 import ./src/precedence
 import ./src/solver
 import ./src/tree
@@ -21,7 +22,9 @@ pub type UndecidedPair = undecided.UndecidedPair
 pub type Table = precedence.Table
 pub type Level = precedence.Level
 pub type Direction = precedence.Direction
-pub type BadTable = precedence.BadTable
+pub type OperatorLists = operator_lists.OperatorLists
+pub type Kind = operator_lists.Kind
+pub type BadTable = operator_lists.BadTable
 pub type Tree = tree.Tree
 pub type SyntaxError = expression.SyntaxError
 pub type Reason = expression.Reason

@@ -3,6 +3,7 @@
 part proofs/precedence
 
 import ./expression { Expression, Operator, SyntaxError, is_operator }
+import ./lists { BadTable }
 import ./tree { Rank, Span, Tree, is_nested }
 
 // Which way "a + b + c" groups: `left` is "(a + b) + c", and `right` is "a + (b + c)".
@@ -23,17 +24,6 @@ pub type Table { pub readonly levels: List<Level>, level_numbers: Map<Text, Size
   }
 
 Table is Equal
-
-pub type BadTable = not_an_operator(Text) | listed_twice(Text)
-
-BadTable is Shown {
-  fn text(self) -> Text {
-    match self {
-      :not_an_operator(symbol) => "\"{symbol}\" isn't one word or one run of symbols"
-      :listed_twice(symbol) => "the operator {symbol} is listed twice"
-    }
-  }
-}
 
 // Makes a table from its levels, loosest first.
 pub fn Table.new(take levels: List<Level>) -> Table fails BadTable {

@@ -1,0 +1,75 @@
+// Which operators a language has, of each kind.
+
+import ./expression { is_operator }
+
+pub type Kind = binary | prefix
+
+// Which operator is meant. One spelling can be two independent operators, one of each kind.
+pub data Name { kind: Kind, symbol: Text }
+
+// Each list is sorted. So the same operators always make the same value, and read a text alike.
+pub type OperatorLists { pub readonly binary: List<Text>, pub readonly prefix: List<Text> }
+  claim is_ascending(@binary) and is_ascending(@prefix)
+
+OperatorLists is Equal
+
+// Why a list of operators was refused, or a table's levels.
+pub type BadTable = not_an_operator(Text) | listed_twice(Text)
+
+BadTable is Shown {
+  fn text(self) -> Text {
+    match self {
+      :not_an_operator(symbol) => "\"{symbol}\" isn't one word or one run of symbols"
+      :listed_twice(symbol) => "the operator {symbol} is listed twice"
+    }
+  }
+}
+
+// A spelling may be in both lists. Their order doesn't matter.
+pub fn OperatorLists.new(binary: [Text], prefix: [Text]) -> OperatorLists fails BadTable {
+  claim if succeeds {
+    every symbol in binary + prefix {
+      is_operator(symbol) and not is_repeated(binary, symbol) and not is_repeated(prefix, symbol)
+    }
+  }
+
+  claim if succeeds {
+    every name: Name {
+      result.has(name)
+        == if name.kind is :binary { binary.has(name.symbol) } else { prefix.has(name.symbol) }
+    }
+  }
+
+  claim if fails BadTable(problem) {
+    match problem {
+      :not_an_operator(symbol) => not is_operator(symbol) and (binary + prefix).has(symbol)
+      :listed_twice(symbol) => is_repeated(binary, symbol) or is_repeated(prefix, symbol)
+    }
+  }
+
+  OperatorLists { binary: sorted_operators(binary), prefix: sorted_operators(prefix) }
+}
+
+fn sorted_operators(symbols: [Text]) -> List<Text> fails BadTable {
+  var seen = Set<Text>()
+  for symbol in symbols {
+    if not is_operator(symbol) { fail :not_an_operator(symbol) }
+    if not seen.add(symbol) { fail :listed_twice(symbol) }
+  }
+
+  symbols.sorted()
+}
+
+internal fn OperatorLists.has(self, name: Name) -> Bool {
+  claim result
+    == if name.kind is :binary { @binary.has(name.symbol) } else { @prefix.has(name.symbol) }
+
+  symbols = if name.kind is :binary { @binary[..] } else { @prefix[..] }
+  symbols.get(symbols.partition_point(each => each < name.symbol)) == name.symbol
+}
+
+spec fn is_ascending(symbols: [Text]) -> Bool { symbols.strictly_sorted((a, b) => a < b) }
+
+spec fn is_repeated(symbols: [Text], symbol: Str) -> Bool {
+  symbols.count(each => each == symbol) > 1
+}
