@@ -54,7 +54,7 @@ test "any operator that can be read can be in a table" (first: Char, second: Cha
   expect found.table.parse(text) == tree
   for pair in found.undecided() {
     probe = expression.Expression.read(pair.expression)
-    expect probe.operators.map(each => each.symbol) == [pair.first, pair.second]
+    expect probe.operators.map(each => each.name.symbol) == [pair.first, pair.second]
   }
 }
 

@@ -65,7 +65,8 @@ pub fn Evidence.of(example: Example) -> Evidence fails Flaw {
   expression = Expression.read(example.expression) catch e { fail :in_expression(e) }
   tree = Tree.read(example.grouping) catch e { fail :in_grouping(e) }
   operators = expression.operators
-  if tree.operands != expression.operands or tree.operators != operators.map(each => each.symbol) {
+  if tree.operands != expression.operands
+      or tree.operators != operators.map(each => each.name.symbol) {
     fail :different_tokens
   }
 
@@ -130,7 +131,7 @@ fn add_constraint(
   claim if first.depth != second.depth { identical(constraints, old constraints) }
   claim if succeeds {
     every table: Table {
-      if table.has(first.symbol) and table.has(second.symbol) {
+      if table.has(first.name.symbol) and table.has(second.name.symbol) {
         meets_all(table, constraints)
           == (meets_all(table, old constraints)
             and table.goes_first(first, second) == (direction is :left))
@@ -139,7 +140,7 @@ fn add_constraint(
   }
 
   if first.depth == second.depth {
-    constraints.put(Constraint { first: first.symbol, second: second.symbol, direction })
+    constraints.put(Constraint { first: first.name.symbol, second: second.name.symbol, direction })
     return
   }
 

@@ -1,18 +1,21 @@
-// Reads text as operands with binary operators between them. It needs no table, since whether a
-// word is an operand or an operator follows from where it stands.
+// Reads text as operands and operators. Without prefix operators it needs no lists, since whether a
+// word is an operand or an operator then follows from where it stands.
 
 import scan { Scanner }
 import unicode
+import ./lists { Kind, Name, OperatorLists }
 
 const digits = ascii_set("0123456789")
 
 // An expression that hasn't been grouped yet. Operator i stands between operands i and i + 1.
+// A prefix operator has nothing on its left, so the operand before it is empty.
 pub type Expression { pub readonly operands: List<Text>, pub readonly operators: List<Operator> }
   claim @operands.size == @operators.size + 1
+  claim has_no_prefix_after_group(@operators)
 
 // The depth is how many pairs of parentheses are around the operator. That's all that has to be
 // kept of them, since two separate groups always have a shallower operator between them.
-pub data Operator { symbol: Text, depth: Size, offset: Size }
+pub data Operator { name: Name, depth: Size, offset: Size }
 
 // Why a text was refused. The offset counts bytes from its start.
 pub data SyntaxError { offset: Size, reason: Reason }
@@ -40,7 +43,37 @@ SyntaxError is Shown {
   }
 }
 
-pub fn Expression.read(text: Str) -> Expression fails SyntaxError {
+// With lists, any other operator is refused. Without them, every operator is a binary one.
+pub fn Expression.read(text: Str, lists: OperatorLists? = none) -> Expression fails SyntaxError {
+  claim never panics
+  claim terminates
+  claim if fails SyntaxError(error) { error.offset <= text.size }
+  claim if succeeds {
+    every operator in result.operators { permits(lists, operator.name) }
+  }
+
+  listed = lists else return read_tokens(text, none)
+
+  // With no prefix operator, no run can be cut. The text is then read as by a table that has none,
+  // which reports a syntax error before an unknown operator.
+  expression = if listed.prefix.is_empty() {
+    read_tokens(text, none)
+  } else {
+    read_tokens(text, lists)
+  }
+
+  for operator in expression.operators {
+    if not listed.has(operator.name) { fail operator.unknown() }
+  }
+
+  expression
+}
+
+internal fn Operator.unknown(self) -> SyntaxError {
+  SyntaxError { offset: @offset, reason: :unknown_operator(@name.symbol) }
+}
+
+fn read_tokens(text: Str, lists: OperatorLists?) -> Expression fails SyntaxError {
   claim never panics
   claim terminates
   claim if fails SyntaxError(error) { error.offset <= text.size }
@@ -54,13 +87,25 @@ pub fn Expression.read(text: Str) -> Expression fails SyntaxError {
     invariant input.text.size == text.size and every offset in open_offsets { offset <= text.size }
 
     while eat_parenthesis(edit input, "(") is some(offset) { open_offsets.push(offset) }
+    if lists is some(listed)
+        and eat_prefixes(edit input, open_offsets.size, listed) is some(found) {
+      operators.append(found)
+      continue
+    }
+
+    operands.grow_to(operators.size, "")
     operands.push(read_operand(edit input))
     while eat_parenthesis(edit input, ")") is some(offset) {
       _ = open_offsets.pop() else fail SyntaxError { offset, reason: :unopened_parenthesis }
     }
 
     if input.is_at_end() { break }
-    operators.push(read_operator(edit input, open_offsets.size))
+    whole = read_operator(edit input, :binary, open_offsets.size)
+    if lists is some(listed) {
+      operators.append(cut(whole, listed) else fail whole.unknown())
+    } else {
+      operators.push(whole)
+    }
   }
 
   if open_offsets.last() is some(offset) {
@@ -73,7 +118,7 @@ pub fn Expression.read(text: Str) -> Expression fails SyntaxError {
 // Whether this text would be read as exactly one operator.
 pub fn is_operator(symbol: Str) -> Bool {
   between = Expression.read("a {symbol} b") catch _ { return false }
-  between.operators.first() is some(operator) and operator.symbol == symbol
+  between.operators.first() is some(operator) and operator.name.symbol == symbol
 }
 
 // Skips any spaces. If the parenthesis comes next, this consumes it and returns its offset.
@@ -95,10 +140,10 @@ fn read_operand(edit input: Scanner) -> Text fails SyntaxError {
 }
 
 // An operator is a word or a run of symbols. A number is neither, or "1 2 3" would be accepted.
-fn read_operator(edit input: Scanner, depth: Size) -> Operator fails SyntaxError {
+fn read_operator(edit input: Scanner, kind: Kind, depth: Size) -> Operator fails SyntaxError {
   offset = input.offset()
-  first = input.peek() else panic("the caller has checked that text remains")
-  if first.is_digit() or first == '(' or is_mark(first) {
+  first = input.peek() else fail SyntaxError { offset, reason: :expected_operator }
+  if first.is_digit() or first is '(' | ')' or is_mark(first) {
     fail SyntaxError { offset, reason: :expected_operator }
   }
 
@@ -106,7 +151,55 @@ fn read_operator(edit input: Scanner, depth: Size) -> Operator fails SyntaxError
   symbol = input.eat_chars_while(
     c => is_mark(c) or if is_word { is_word_char(c) } else { is_symbol_char(c) }
   )
-  Operator { symbol, depth, offset }
+  Operator { name: Name { kind, symbol }, depth, offset }
+}
+
+// Consumes the next word or run of symbols, if all of it is prefix operators.
+fn eat_prefixes(edit input: Scanner, depth: Size, lists: OperatorLists) -> List<Operator>? {
+  var ahead = copy input
+  whole = read_operator(edit ahead, :prefix, depth) catch _ { return none }
+  operators = try cut(whole, lists)
+  input = ahead
+  operators
+}
+
+// Cuts a run of symbols into one operator of its own kind and then prefix ones, or returns none if
+// that leaves anything. A word is never cut.
+fn cut(whole: Operator, lists: OperatorLists) -> List<Operator>? {
+  if lists.has(whole.name) { return [whole] }
+
+  var run = scan.new(whole.name.symbol), kind = whole.name.kind, operators = List<Operator>()
+  if run.peek() is some(first) and is_word_char(first) { return none }
+  while not run.is_at_end() {
+    decreases run.rest.size
+
+    offset = whole.offset + run.offset()
+    symbol = try eat_longest(edit run, lists.of_kind(kind))
+    operators.push(Operator { name: Name { kind, symbol }, depth: whole.depth, offset })
+    kind = :prefix
+  }
+
+  operators
+}
+
+// Consumes the longest of these sorted symbols that comes next, and that no combining mark follows.
+fn eat_longest(edit run: Scanner, symbols: [Text]) -> Text? {
+  var limit = run.rest.bytes
+  while not limit.is_empty() {
+    decreases limit.size
+
+    // Any symbol that `limit` begins with is also at the start of the last one that isn't above it.
+    nearest = try symbols.get(symbols.partition_point(each => each.bytes[..] <= limit) - 1)
+    var ahead = copy run
+    if ahead.eat(nearest) and not (ahead.peek() is some(next) and is_mark(next)) {
+      run = ahead
+      return nearest
+    }
+
+    limit = limit.common_prefix(nearest.bytes[..nearest.size - 1])
+  }
+
+  none
 }
 
 // Skips a decimal number, so that the point and the sign in 1.5e-3 aren't taken for operators.
@@ -136,4 +229,16 @@ fn is_word_char(c: Char) -> Bool { c == '_' or unicode.is_letter(c) or unicode.i
 
 fn is_symbol_char(c: Char) -> Bool {
   not (is_word_char(c) or is_mark(c) or c.is_space() or c is '(' | ')')
+}
+
+// Whether a text that's read by these lists may have this operator.
+pub spec fn permits(lists: OperatorLists?, name: Name) -> Bool {
+  if lists is some(listed) { listed.has(name) } else { name.kind is :binary }
+}
+
+// No parenthesis closes between a prefix operator and the operator before it.
+spec fn has_no_prefix_after_group(operators: [Operator]) -> Bool {
+  every at in 1..operators.size {
+    operators[at].name.kind is :binary or operators[at - 1].depth <= operators[at].depth
+  }
 }

@@ -60,11 +60,14 @@ fn sorted_operators(symbols: [Text]) -> List<Text> fails BadTable {
   symbols.sorted()
 }
 
-internal fn OperatorLists.has(self, name: Name) -> Bool {
-  claim result
-    == if name.kind is :binary { @binary.has(name.symbol) } else { @prefix.has(name.symbol) }
+internal fn OperatorLists.of_kind(self, kind: Kind) -> [Text] {
+  if kind is :binary { @binary } else { @prefix }
+}
 
-  symbols = if name.kind is :binary { @binary[..] } else { @prefix[..] }
+internal fn OperatorLists.has(self, name: Name) -> Bool {
+  claim result == @of_kind(name.kind).has(name.symbol)
+
+  symbols = @of_kind(name.kind)
   symbols.get(symbols.partition_point(each => each < name.symbol)) == name.symbol
 }
 

@@ -108,7 +108,7 @@ fn Table.ranks(self, operators: [Operator]) -> List<Rank> fails SyntaxError {
   var ranks = List<Rank>()
   for at, operator in operators {
     invariant every i in 0..at {
-      @has(operators[i].symbol) and ranks[i] == @rank(operators[i], i)
+      @has(operators[i].name.symbol) and ranks[i] == @rank(operators[i], i)
     }
 
     ranks.push(@rank(operator, at))
@@ -119,9 +119,7 @@ fn Table.ranks(self, operators: [Operator]) -> List<Rank> fails SyntaxError {
 
 // On a level that associates to the right, a later position ranks higher.
 fn Table.rank(self, operator: Operator, position: Size) -> Rank fails SyntaxError {
-  level = @level_of(operator.symbol)
-    else fail SyntaxError { offset: operator.offset, reason: :unknown_operator(operator.symbol) }
-
+  level = @level_of(operator.name.symbol) else fail operator.unknown()
   tiebreak = if @levels[level].associativity is :right { position } else { 0 }
   Rank { depth: operator.depth, level, tiebreak }
 }
@@ -154,7 +152,7 @@ pub spec fn Table.covers(self, other: Table) -> Bool {
 }
 
 internal spec fn Table.knows(self, operators: [Operator]) -> Bool {
-  every operator in operators { @has(operator.symbol) }
+  every operator in operators { @has(operator.name.symbol) }
 }
 
 // Which way "a FIRST b SECOND c" groups, or none if the table lacks one of them.
@@ -166,7 +164,7 @@ pub spec fn Table.direction(self, first: Str, second: Str) -> Direction? {
 // Whether an operator is applied before one that's further right, if they compete for an operand.
 internal spec fn Table.goes_first(self, first: Operator, second: Operator) -> Bool {
   if first.depth == second.depth {
-    @direction(first.symbol, second.symbol) == :left
+    @direction(first.name.symbol, second.name.symbol) == :left
   } else {
     first.depth > second.depth
   }

@@ -36,7 +36,7 @@ internal fn Tree.of(expression: Expression, ranks: [Rank]) -> Tree {
   lasts = last_operands(ranks)
   Tree {
     operands: expression.operands,
-    operators: expression.operators.map(operator => operator.symbol),
+    operators: expression.operators.map(operator => operator.name.symbol),
     spans: List.filled_by(ranks.size, at => Span { first: firsts[at], last: lasts[at] }),
   }
 }
@@ -151,7 +151,7 @@ Tree is Shown {
 internal spec fn Tree.has_tokens_of(self, expression: Expression) -> Bool {
   @operands == expression.operands
     and @operators.size == expression.operators.size
-    and every at, operator in expression.operators { @operators[at] == operator.symbol }
+    and every at, operator in expression.operators { @operators[at] == operator.name.symbol }
 }
 
 // Whether it also keeps the expression's parentheses: an operator's group never takes in one that's

@@ -21,7 +21,7 @@ fn tokens(text: Str) -> List<Text>? {
   expression = Expression.read(text) catch _ { return none }
   var all: List<Text> = [expression.operands[0]]
   for at, operator in expression.operators {
-    all.append([operator.symbol, expression.operands[at + 1]])
+    all.append([operator.name.symbol, expression.operands[at + 1]])
   }
 
   all

@@ -1,8 +1,9 @@
 // Compares the reading of text, which every proof starts from, with a model of the README's rules.
 // The model recurses at each parenthesis, and finds a token by trying every prefix.
 
-import random
+import random { Rng }
 import /src/expression { Expression, Operator, Reason, SyntaxError }
+import /src/lists { Kind, Name, OperatorLists }
 
 // The model only knows these characters.
 const digits: Str = "0123456789"
@@ -54,7 +55,13 @@ fn prefixes(text: Str) -> List<Text> {
   all
 }
 
-type Reader { text: Str, at: Size = 0, operands: List<Text> = [], operators: List<Operator> = [] }
+type Reader {
+  text: Str,
+  lists: OperatorLists?,
+  at: Size = 0,
+  operands: List<Text> = [],
+  operators: List<Operator> = [],
+}
 
 // Consumes the longest text that passes the test.
 fn Reader.longest(edit self, accepts: fn(Str) -> Bool) -> Text? {
@@ -74,8 +81,26 @@ fn Reader.read_chain(edit self, depth: Size) fails SyntaxError {
   offset = @at
   if @text.get(offset) is none | some(')') { return }
   symbol = @longest(is_operator) else refuse(offset, :expected_operator)
-  @operators.push(Operator { symbol, depth, offset })
+  if not @take_operators(symbol, :binary, depth) { refuse(offset, :unknown_operator(symbol)) }
   @read_chain(depth)
+}
+
+// Notes the operators in the word or run that was just consumed, or returns false if any is left.
+fn Reader.take_operators(edit self, run: Str, kind: Kind, depth: Size) -> Bool {
+  if run.is_empty() { return true }
+  symbol = prefixes(run).last_where(each => @can_begin(run, each, kind)) else return false
+  if kind is :prefix { @operands.push("") }
+  @operators.push(Operator { name: Name { kind, symbol }, depth, offset: @at - run.size })
+  @take_operators(run[symbol.size..], :prefix, depth)
+}
+
+fn Reader.can_begin(self, run: Str, symbol: Text, kind: Kind) -> Bool {
+  if @lists is some(lists) and not lists.prefix.is_empty() {
+    is_listed = if kind is :binary { lists.binary.has(symbol) } else { lists.prefix.has(symbol) }
+    return is_listed and (symbol == run or is_marked_run_of(symbol_chars, run[symbol.size..]))
+  }
+
+  kind is :binary and symbol == run
 }
 
 fn Reader.read_term(edit self, depth: Size) fails SyntaxError {
@@ -84,32 +109,49 @@ fn Reader.read_term(edit self, depth: Size) fails SyntaxError {
   if @eat("(") {
     @read_chain(depth + 1)
     if not @eat(")") { refuse(offset, :unclosed_parenthesis) }
+  } else if @longest(is_operand) is some(word) {
+    if @take_operators(word, :prefix, depth) { @read_term(depth) } else { @operands.push(word) }
   } else {
-    operand = @longest(is_operand) else refuse(offset, :expected_operand)
-    @operands.push(operand)
+    run = @longest(is_operator) else refuse(offset, :expected_operand)
+    if not @take_operators(run, :prefix, depth) { refuse(offset, :expected_operand) }
+    @read_term(depth)
   }
 }
 
 type Reading = tokens(List<Text>, List<Operator>) | refused(SyntaxError)
 
-fn model_reading(text: Str) -> Reading {
-  var reader = Reader { text }
+fn model_reading(text: Str, lists: OperatorLists?) -> Reading {
+  var reader = Reader { text, lists }
   reader.read_chain(0) catch e { return :refused(e) }
-  if reader.at == text.size { return :tokens(reader.operands, reader.operators) }
-  :refused(SyntaxError { offset: reader.at, reason: :unopened_parenthesis })
+  if reader.at < text.size {
+    return :refused(SyntaxError { offset: reader.at, reason: :unopened_parenthesis })
+  }
+
+  for each in reader.operators {
+    if lists is some(listed)
+        and each.name.kind is :binary
+        and not listed.binary.has(each.name.symbol) {
+      return :refused(SyntaxError {
+        offset: each.offset,
+        reason: :unknown_operator(each.name.symbol),
+      })
+    }
+  }
+
+  :tokens(reader.operands, reader.operators)
 }
 
-fn real_reading(text: Str) -> Reading {
-  expression = Expression.read(text) catch e { return :refused(e) }
+fn real_reading(text: Str, lists: OperatorLists? = none) -> Reading {
+  expression = Expression.read(text, lists) catch e { return :refused(e) }
   :tokens(expression.operands, expression.operators)
 }
 
 // Compares this text, and each that's made by adding up to `count` pieces to it.
-fn compare_all(text: Str, pieces: [Str], count: Int) {
-  expect (text, real_reading(text)) == (text, model_reading(text))
+fn compare_all(text: Str, pieces: [Str], count: Int, lists: OperatorLists? = none) {
+  expect (text, real_reading(text, lists)) == (text, model_reading(text, lists))
   expect (text, expression.is_operator(text)) == (text, is_operator(text))
   if count == 0 { return }
-  for piece in pieces { compare_all(text + piece, pieces, count - 1) }
+  for piece in pieces { compare_all(text + piece, pieces, count - 1, lists) }
 }
 
 test "every short text that begins like a number is read as the model reads it" {
@@ -155,4 +197,30 @@ test "long texts are read as the model reads them, with or without a slip" (seed
 
   pieces.remove(rng.below(pieces.size))
   compare_all(pieces.join(""), [], 0)
+}
+
+test "every short text is read by lists as the model reads it" {
+  set_time_limit(120s)
+
+  lists = OperatorLists.new(["-", "<-", "a"], each([], ["-", "Z"]))
+  compare_all("", ["(", ")", "a", "Z", "-", "<", " "], 5, lists)
+}
+
+fn random_run(edit rng: Rng, most: Int) -> Text {
+  pieces = ["-", "-", "<", "=", "=\u{301}", "×"]
+  List.filled_by(rng.between(1, most), _ => pieces[rng.below(pieces.size)]).join("")
+}
+
+test "runs are cut as the model cuts them, by lists that overlap" (seed: u64) {
+  set_time_limit(120s)
+
+  var rng = random.new(seed)
+  binary = Set.of(List.filled_by(8, _ => random_run(edit rng, 3))).keys()
+  prefix = Set.of(List.filled_by(8, _ => random_run(edit rng, 2))).keys()
+  lists = OperatorLists.new(binary, prefix)
+  for _ in 0..10 {
+    run = binary[rng.below(binary.size)] + prefix[rng.below(prefix.size)] + random_run(edit rng, 2)
+    compare_all(run, ["a"], 1, lists)
+    compare_all("(a{run}", ["1)", " a)"], 1, lists)
+  }
 }
