@@ -65,14 +65,13 @@ pub fn Evidence.of(example: Example) -> Evidence fails Flaw {
   expression = Expression.read(example.expression) catch e { fail :in_expression(e) }
   tree = Tree.read(example.grouping) catch e { fail :in_grouping(e) }
   operators = expression.operators
-  if tree.operands != expression.operands
-      or tree.operators != operators.map(each => each.name.symbol) {
+  if tree.operands != expression.operands or tree.operators != operators.map(each => each.name) {
     fail :different_tokens
   }
 
   proof neighbors_show_respect(tree, expression)
   evidence = Evidence {
-    operators: Set.of(tree.operators),
+    operators: Set.of(tree.operators.map(name => name.symbol)),
     constraints: constraints_of(operators, tree.spans),
   }
 

@@ -3,14 +3,17 @@
 part proofs/tree
 
 import ./expression { Expression, Operator, SyntaxError }
+import ./lists { Name, OperatorLists }
 
+// As in an Expression, the operand before a prefix operator is empty. Its group begins there.
 pub type Tree {
   internal readonly operands: List<Text>,
-  internal readonly operators: List<Text>,
+  internal readonly operators: List<Name>,
   internal readonly spans: List<Span>,
 }
   claim @operands.size == @operators.size + 1 and @spans.size == @operators.size
   claim is_nested(@spans) and is_joined(@spans)
+  claim every at, span in @spans { @operators[at].kind is :binary or span.first == at }
 
 Tree is Equal
 
@@ -24,54 +27,57 @@ internal data Rank { depth: Int, level: Int = 0, tiebreak: Int = 0 }
 Rank is Ordered
 
 // Groups an expression, given a rank for each operator. A higher rank is applied earlier, and equal
-// ranks are applied from left to right.
+// ranks are applied from left to right. But nothing is applied before a prefix operator that
+// follows it.
 internal fn Tree.of(expression: Expression, ranks: [Rank]) -> Tree {
   require ranks.size == expression.operators.size
   claim result.has_tokens_of(expression)
-  claim every at, span in result.spans {
-    is_first(ranks, at, span.first) and is_last(ranks, at, span.last)
-  }
+  claim every at, span in result.spans { is_first(expression.operators, ranks, at, span.first) }
 
-  firsts = first_operands(ranks)
-  lasts = last_operands(ranks)
+  firsts = first_operands(expression.operators, ranks)
+  lasts = last_operands(firsts)
   Tree {
     operands: expression.operands,
-    operators: expression.operators.map(operator => operator.name.symbol),
+    operators: expression.operators.map(operator => operator.name),
     spans: List.filled_by(ranks.size, at => Span { first: firsts[at], last: lasts[at] }),
   }
 }
 
 // Each operator's group grows to the left by taking in whole groups that are applied before it. A
 // group that has been taken in is never looked at again, so this takes linear time.
-fn first_operands(ranks: [Rank]) -> List<Size> {
+fn first_operands(operators: [Operator], ranks: [Rank]) -> List<Size> {
+  require operators.size == ranks.size
   claim result.size == ranks.size
-  claim every at, first in result { is_first(ranks, at, first) }
+  claim every at, first in result { is_first(operators, ranks, at, first) }
 
   var firsts = List<Size>()
   for at, rank in ranks {
     // The groups that this pass jumps over are already right.
-    invariant firsts.size == at and every i in 0..at { is_first(ranks, i, firsts[i]) }
+    invariant firsts.size == at and every i in 0..at { is_first(operators, ranks, i, firsts[i]) }
 
     var first: Size = at
-    while first > 0 and ranks[first - 1] >= rank { first = firsts[first - 1] }
+    if operators[at].name.kind is :binary {
+      while first > 0 and ranks[first - 1] >= rank { first = firsts[first - 1] }
+    }
+
     firsts.push(first)
   }
 
   firsts
 }
 
-// The same, to the right.
-fn last_operands(ranks: [Rank]) -> List<Size> {
-  claim result.size == ranks.size
-  claim every at, last in result { is_last(ranks, at, last) }
+// It grows to the right in the same way, until it meets an operator that has taken it in.
+fn last_operands(firsts: [Size]) -> List<Size> {
+  claim result.size == firsts.size
+  claim every at, last in result { is_last(firsts, at, last) }
 
-  var lasts = List<Size>.filled(ranks.size, 0)
-  for at, rank in reverse ranks {
-    invariant every i in at..ranks.size { is_last(ranks, i, lasts[i]) }
+  var lasts = List<Size>.filled(firsts.size, 0)
+  for at in reverse 0..firsts.size {
+    invariant every i in at..firsts.size { is_last(firsts, i, lasts[i]) }
 
     var last: Size = at + 1
-    while last < ranks.size and ranks[last] > rank {
-      invariant at < last <= ranks.size and every i in at + 1..last { ranks[i] > rank }
+    while last < firsts.size and firsts[last] > at {
+      invariant at < last <= firsts.size and every i in at + 1..last { firsts[i] > at }
 
       last = lasts[last]
     }
@@ -83,21 +89,27 @@ fn last_operands(ranks: [Rank]) -> List<Size> {
 }
 
 // Reads a fully parenthesized expression. The outermost pair is optional, and extra pairs are fine.
-pub fn Tree.read(grouping: Str) -> Tree fails SyntaxError {
+pub fn Tree.read(grouping: Str, lists: OperatorLists? = none) -> Tree fails SyntaxError {
   claim never panics
   claim terminates
-  claim if succeeds and Expression.read(grouping) returns expression { result.respects(expression) }
-  claim if Expression.read(grouping) fails { fails }
-  claim if Expression.read(grouping) returns expression {
+  claim if succeeds and Expression.read(grouping, lists) returns expression {
+    result.respects(expression)
+  }
+
+  claim if Expression.read(grouping, lists) fails { fails }
+  claim if Expression.read(grouping, lists) returns expression {
     succeeds == is_fully_parenthesized(expression.operators)
   }
 
-  expression = Expression.read(grouping)
+  expression = Expression.read(grouping, lists)
   operators = expression.operators
   tree = Tree.of(expression, operators.map(operator => Rank { depth: operator.depth }))
   for at, span in tree.spans {
-    if operators.get(span.last) is some(next) and next.depth == operators[at].depth {
-      fail SyntaxError { offset: next.offset, reason: :not_fully_parenthesized }
+    // A second operator in the same parentheses either begins this one's right side, or ends it.
+    for position in [at + 1, span.last] {
+      if operators.get(position) is some(next) and next.depth == operators[at].depth {
+        fail SyntaxError { offset: next.offset, reason: :not_fully_parenthesized }
+      }
     }
   }
 
@@ -105,29 +117,42 @@ pub fn Tree.read(grouping: Str) -> Tree fails SyntaxError {
 }
 
 // Works out a value from the bottom up, as when evaluating the expression or building a tree of
-// your own. `apply` is given the left value, the operator and the right value.
+// your own. `apply` is given the left value, the operator and the right value, and
+// `apply_prefix` is given a prefix operator and the value of its one operand.
 pub fn Tree.fold<T: Owned, E>(
   self,
   operand: fn(Str) -> T fails E,
   apply: fn(take T, Str, take T) -> T fails E,
+  apply_prefix: fn(Str, take T) -> T fails E,
 ) -> T fails E {
-  // The operators whose right sides aren't finished, each with its left value.
-  var waiting = List<(Size, T)>()
-  var value = operand(@operands[0])
-  for at in 0..@operators.size {
-    waiting.push((at, value))
-    value = operand(@operands[at + 1])
-    while waiting.last() is some((next, _)) and @spans[next].last == at + 1 {
-      (ready, left) = waiting.pop() else panic("it has a last item")
-      value = apply(left, @operators[ready], value)
+  // The operators whose right sides aren't finished, and the left values of the binary ones.
+  var waiting = List<Size>(), lefts = List<T>()
+  for at, text in @operands {
+    if @operators.get(at) is some(next) and next.kind is :prefix {
+      waiting.push(at)
+      continue
     }
+
+    var value = operand(text)
+    while waiting.last() is some(ready) and @spans[ready].last == at {
+      operator = @operators[ready]
+      value = match operator.kind {
+        :binary => apply(lefts.pop() else panic("it has a left value"), operator.symbol, value)
+        :prefix => apply_prefix(operator.symbol, value)
+      }
+
+      _ = waiting.pop()
+    }
+
+    waiting.push(at)
+    lefts.push(value)
   }
 
-  value
+  lefts.pop() else panic("the last operand finishes every group")
 }
 
 Tree is Shown {
-  // The fully parenthesized form, such as "(a + (b * c))".
+  // The fully parenthesized form, such as "(a + ((- b) * c))".
   fn text(self) -> Text {
     claim never panics
 
@@ -139,7 +164,11 @@ Tree is Shown {
 
     var out = ""
     for at, operand in @operands {
-      if at > 0 { out.add(" {@operators[at - 1]} ") }
+      if @operators.get(at - 1) is some(operator) {
+        if operator.kind is :binary { out.push(' ') }
+        out.add("{operator.symbol} ")
+      }
+
       out.add("{"(".repeat(opening[at])}{operand}{")".repeat(closing[at])}")
     }
 
@@ -151,7 +180,7 @@ Tree is Shown {
 internal spec fn Tree.has_tokens_of(self, expression: Expression) -> Bool {
   @operands == expression.operands
     and @operators.size == expression.operators.size
-    and every at, operator in expression.operators { @operators[at] == operator.name.symbol }
+    and every at, operator in expression.operators { @operators[at] == operator.name }
 }
 
 // Whether it also keeps the expression's parentheses: an operator's group never takes in one that's
@@ -197,15 +226,20 @@ internal spec fn is_joined(spans: [Span]) -> Bool {
 }
 
 // An operator's group starts just after the nearest operator on its left that's applied later.
-internal spec fn is_first(ranks: [Rank], at: Int, first: Int) -> Bool {
+internal spec fn is_first(operators: [Operator], ranks: [Rank], at: Int, first: Int) -> Bool {
   0 <= first <= at < ranks.size
+    and operators.size == ranks.size
     and (every i in first..at { ranks[i] >= ranks[at] })
-    and (first == 0 or ranks[first - 1] < ranks[at])
+    and if operators[at].name.kind is :prefix {
+      first == at
+    } else {
+      first == 0 or ranks[first - 1] < ranks[at]
+    }
 }
 
-// It ends just before the nearest one on its right that's applied later.
-internal spec fn is_last(ranks: [Rank], at: Int, last: Int) -> Bool {
-  0 <= at < last <= ranks.size
-    and (every i in at + 1..last { ranks[i] > ranks[at] })
-    and (last == ranks.size or ranks[last] <= ranks[at])
+// It ends just before the nearest one on its right that has it in its own group.
+spec fn is_last(firsts: [Size], at: Int, last: Int) -> Bool {
+  0 <= at < last <= firsts.size
+    and (every i in at + 1..last { firsts[i] > at })
+    and (last == firsts.size or firsts[last] <= at)
 }

@@ -32,7 +32,10 @@ fn long_expressions() {
     tree = solution.table.parse(example.expression)
     check(tree.text() == example.grouping, "a chain of a million operators")
     check(solution.table.parse(example.grouping) == tree, "parentheses a million deep")
-    check(tree.fold<Int>(_ => 1, (left, _, right) => left + right) == size + 1, "folding its tree")
+    check(
+      tree.fold<Int>(_ => 1, (left, _, right) => left + right, (_, n) => n) == size + 1,
+      "folding its tree",
+    )
   }
 }
 
