@@ -21,9 +21,11 @@ pub type Finding = evidence.Finding
 pub type UndecidedPair = undecided.UndecidedPair
 pub type Table = precedence.Table
 pub type Level = precedence.Level
+pub type Associativity = precedence.Associativity
 pub type Direction = precedence.Direction
 pub type OperatorLists = operator_lists.OperatorLists
 pub type Kind = operator_lists.Kind
+pub type Name = operator_lists.Name
 pub type BadTable = operator_lists.BadTable
 pub type Tree = tree.Tree
 pub type SyntaxError = expression.SyntaxError
@@ -41,16 +43,16 @@ pub type Solution { pub readonly table: Table, constraints: Set<Constraint> }
 pub fn Solution.undecided(self) -> List<UndecidedPair> {
   claim never panics
   claim every pair in result { undecided.has_plain_operands(pair, @table) }
-  claim every first: Text {
-    every second: Text {
-      undecided.lists(result, first, second) == @is_open(first, second)
+  claim every first: Name {
+    every second: Name {
+      undecided.has_pair(result, first, second) == @is_open(first, second)
     }
   }
 
   pairs = undecided.undecided_pairs(@table, @constraints)
-  prove every first: Text {
-    every second: Text {
-      undecided.lists(pairs, first, second) == @is_open(first, second)
+  prove every first: Name {
+    every second: Name {
+      undecided.has_pair(pairs, first, second) == @is_open(first, second)
     }
   } by {
     chains.settled_means_one_grouping(@table, @constraints, first, second)
@@ -65,7 +67,7 @@ internal spec fn Solution.allows(self, table: Table) -> Bool {
 }
 
 // Whether two such tables group "a FIRST b SECOND c" differently.
-internal spec fn Solution.is_open(self, first: Str, second: Str) -> Bool {
+internal spec fn Solution.is_open(self, first: Name, second: Name) -> Bool {
   @table.has(first)
     and @table.has(second)
     and (any table: Table { @allows(table) and table.direction(first, second) == :left })

@@ -3,8 +3,9 @@
 
 import ./optable { BadExample, Direction, Example, Table, Tree }
 import ./src/evidence { fits, fits_means_parses_alike }
+import ./src/lists { Name }
 import ./src/precedence { pairs_decide_the_parser }
-import ./src/undecided { lists }
+import ./src/undecided { has_pair }
 
 // The table accepts every example's expression, and parses it into exactly the example's grouping.
 pub proof fn a_solution_parses_every_example(examples: [Example], at: Size) {
@@ -71,7 +72,7 @@ pub proof fn nothing_undecided_means_one_parser(examples: [Example], other: Tabl
 }
 
 // Whether a table that fits every example groups "a FIRST b SECOND c" in this direction.
-spec fn allow(examples: [Example], first: Str, second: Str, direction: Direction) -> Bool {
+spec fn allow(examples: [Example], first: Name, second: Name, direction: Direction) -> Bool {
   any table: Table {
     table.direction(first, second) == direction
       and every example in examples { fits(table, example) }
@@ -80,10 +81,10 @@ spec fn allow(examples: [Example], first: Str, second: Str, direction: Direction
 
 // Two of the examples' operators are listed as undecided exactly if the examples allow both of
 // their groupings. No other pair is listed.
-pub proof fn the_undecided_pairs_are_exact(examples: [Example], first: Text, second: Text) {
+pub proof fn the_undecided_pairs_are_exact(examples: [Example], first: Name, second: Name) {
   claim if optable.infer(examples) returns :solved(solution)
       and solution.undecided() returns pairs {
-    lists(pairs, first, second)
+    has_pair(pairs, first, second)
       == (solution.table.has(first)
         and solution.table.has(second)
         and allow(examples, first, second, :left)

@@ -2,7 +2,8 @@
 
 import ./evidence { Constraint, meets, meets_all }
 import ./forced { are_levels_forced }
-import ./precedence { Direction, Table }
+import ./lists { Name }
+import ./precedence { Direction, Table, associativity_of }
 
 // The most nodes that the solver's graph can have. A proof needs room for twice as many levels.
 pub const max_levels = 1 << 30
@@ -44,8 +45,8 @@ internal spec fn leads_through(
 pub spec fn is_settled(
   table: Table,
   constraints: Set<Constraint>,
-  first: Str,
-  second: Str,
+  first: Name,
+  second: Name,
 ) -> Bool {
   (i, j) = (table.height(first), table.height(second))
   leads_through(table, constraints, i, j, :left) or leads_through(table, constraints, j, i, :right)
@@ -56,8 +57,8 @@ pub spec fn is_settled(
 pub spec fn can_group(
   table: Table,
   constraints: Set<Constraint>,
-  first: Str,
-  second: Str,
+  first: Name,
+  second: Name,
   direction: Direction,
 ) -> Bool {
   any other: Table {
@@ -72,8 +73,8 @@ pub spec fn can_group(
 pub proof fn settled_means_one_grouping(
   table: Table,
   constraints: Set<Constraint>,
-  first: Text,
-  second: Text,
+  first: Name,
+  second: Name,
 ) {
   require meets_all(table, constraints), are_levels_forced(table, constraints)
   require table.levels.size <= max_levels
@@ -95,8 +96,8 @@ pub proof fn settled_means_one_grouping(
 proof fn a_settled_pair_has_one_grouping(
   table: Table,
   constraints: Set<Constraint>,
-  first: Text,
-  second: Text,
+  first: Name,
+  second: Name,
 ) {
   require meets_all(table, constraints), are_levels_forced(table, constraints)
   require table.has(first), table.has(second), is_settled(table, constraints, first, second)
@@ -119,8 +120,8 @@ proof fn chains_bind_every_table(
   table: Table,
   constraints: Set<Constraint>,
   other: Table,
-  high: Text,
-  low: Text,
+  high: Name,
+  low: Name,
   direction: Direction,
 ) {
   require meets_all(table, constraints), are_levels_forced(table, constraints)
@@ -134,8 +135,8 @@ proof fn chains_bind_every_table(
     other.height(high) > other.height(low) or other.direction(high, high) == direction
   }
 
-  prove every symbol: Text {
-    if table.height(symbol) == table.height(high) { other.height(symbol) == other.height(high) }
+  prove every name: Name {
+    if table.height(name) == table.height(high) { other.height(name) == other.height(high) }
   }
 
   to = table.height(low)
@@ -160,8 +161,8 @@ proof fn chains_bind_every_table(
 proof fn an_unsettled_pair_has_both_groupings(
   table: Table,
   constraints: Set<Constraint>,
-  first: Text,
-  second: Text,
+  first: Name,
+  second: Name,
 ) {
   require meets_all(table, constraints), table.levels.size <= max_levels
   require table.has(first), table.has(second), not is_settled(table, constraints, first, second)
@@ -177,8 +178,8 @@ proof fn an_unsettled_pair_has_both_groupings(
 proof fn can_go_first(
   table: Table,
   constraints: Set<Constraint>,
-  high: Text,
-  low: Text,
+  high: Name,
+  low: Name,
   side: Direction,
 ) {
   require meets_all(table, constraints), table.levels.size <= max_levels
@@ -195,11 +196,11 @@ proof fn can_go_first(
 
   (from, to) = (table.height(low), table.height(high))
   places = range_list(0, table.levels.size).map(level => place(table, constraints, from, to, level))
-  directions = table.levels.map(level => level.associativity)
-  other = table.rearranged(places, directions + [side] + directions)
-  prove every symbol: Text {
-    if table.has(symbol) {
-      other.height(symbol) == place(table, constraints, from, to, table.height(symbol))
+  associativities = table.levels.map(level => level.associativity)
+  other = table.rearranged(places, associativities + [associativity_of(side)] + associativities)
+  prove every name: Name {
+    if table.has(name) {
+      other.height(name) == place(table, constraints, from, to, table.height(name))
     }
   }
 

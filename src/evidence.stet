@@ -1,6 +1,7 @@
 // Turns an example into the constraints that it puts on a table.
 
 import ./expression { Expression, Operator, SyntaxError }
+import ./lists { Name }
 import ./precedence { Direction, Table, neighbors_are_enough }
 import ./tree { Span, Tree, has_no_deeper_neighbor, is_nested, neighbors_show_respect }
 
@@ -11,13 +12,16 @@ pub data Example { expression: Text, grouping: Text }
 // binds more tightly than the other, or shares a level with it that associates that way.
 pub data Constraint { first: Text, second: Text, direction: Direction }
 
+internal fn Constraint.first_name(self) -> Name { Name { kind: :binary, symbol: @first } }
+internal fn Constraint.second_name(self) -> Name { Name { kind: :binary, symbol: @second } }
+
 // The operator that's applied first, which is at least as tight as the other.
-internal fn Constraint.earlier(self) -> Str {
-  if @direction is :left { @first } else { @second }
+internal fn Constraint.earlier(self) -> Name {
+  if @direction is :left { @first_name() } else { @second_name() }
 }
 
-internal fn Constraint.later(self) -> Str {
-  if @direction is :left { @second } else { @first }
+internal fn Constraint.later(self) -> Name {
+  if @direction is :left { @second_name() } else { @first_name() }
 }
 
 Constraint is Shown {
@@ -31,7 +35,7 @@ Constraint is Shown {
 
 // All that one example asks of a table. The table parses it into its grouping exactly if it has
 // these operators and meets these constraints.
-pub data Evidence { operators: Set<Text>, constraints: Set<Constraint> }
+pub data Evidence { operators: Set<Name>, constraints: Set<Constraint> }
 
 // A constraint, with the index of an example that it comes from.
 pub data Finding { example: Size, constraint: Constraint }
@@ -71,7 +75,7 @@ pub fn Evidence.of(example: Example) -> Evidence fails Flaw {
 
   proof neighbors_show_respect(tree, expression)
   evidence = Evidence {
-    operators: Set.of(tree.operators.map(name => name.symbol)),
+    operators: Set.of(tree.operators),
     constraints: constraints_of(operators, tree.spans),
   }
 
@@ -130,7 +134,7 @@ fn add_constraint(
   claim if first.depth != second.depth { identical(constraints, old constraints) }
   claim if succeeds {
     every table: Table {
-      if table.has(first.name.symbol) and table.has(second.name.symbol) {
+      if table.has(first.name) and table.has(second.name) {
         meets_all(table, constraints)
           == (meets_all(table, old constraints)
             and table.goes_first(first, second) == (direction is :left))
@@ -178,11 +182,11 @@ pub spec fn fits_all(table: Table, examples: [Example], chosen: [Size]) -> Bool 
 }
 
 pub spec fn Evidence.allows(self, table: Table) -> Bool {
-  (every symbol in @operators { table.has(symbol) }) and meets_all(table, @constraints)
+  (every name in @operators { table.has(name) }) and meets_all(table, @constraints)
 }
 
 internal spec fn meets(table: Table, constraint: Constraint) -> Bool {
-  table.direction(constraint.first, constraint.second) == constraint.direction
+  table.direction(constraint.first_name(), constraint.second_name()) == constraint.direction
 }
 
 pub spec fn meets_all(table: Table, constraints: Set<Constraint>) -> Bool {

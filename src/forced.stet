@@ -2,6 +2,7 @@
 // undecided pairs are worked out a level at a time, so they rely on that.
 
 import ./evidence { Constraint, meets_all }
+import ./lists { Name }
 import ./precedence { Table }
 
 // Along the constraints, toward looser operators, or against them.
@@ -15,12 +16,15 @@ pub fn has_only_forced_levels(table: Table, constraints: Set<Constraint>) -> Boo
     (steps_within_levels(table, constraints, :down), steps_within_levels(table, constraints, :up))
   for number, level in table.levels {
     invariant every done in table.levels[..number] {
-      every symbol in done.operators { always_share_level(constraints, done.operators[0], symbol) }
+      every symbol in done.operators {
+        always_share_level(constraints, done.name_of(done.operators[0]), done.name_of(symbol))
+      }
     }
 
-    start = level.operators.first() else continue
+    names = level.operators.map(symbol => level.name_of(symbol))
+    start = names.first() else continue
     (below, above) = (reached_from(start, down), reached_from(start, up))
-    if not level.operators.all(symbol => below.has(symbol) and above.has(symbol)) { return false }
+    if not names.all(name => below.has(name) and above.has(name)) { return false }
   }
 
   true
@@ -31,13 +35,13 @@ fn steps_within_levels(
   table: Table,
   constraints: Set<Constraint>,
   way: Way,
-) -> Map<Text, List<Text>> {
+) -> Map<Name, List<Name>> {
   claim all_lead(result, constraints, way)
 
-  var steps = Map<Text, List<Text>>()
+  var steps = Map<Name, List<Name>>()
   for constraint in constraints {
     (earlier, later) = (constraint.earlier(), constraint.later())
-    if table.level_of(earlier) != table.level_of(later) { continue }
+    if table.number_of(earlier) != table.number_of(later) { continue }
     (from, to) = if way is :down { (earlier, later) } else { (later, earlier) }
     steps.get_or_insert(from, []).push(to)
   }
@@ -45,16 +49,16 @@ fn steps_within_levels(
   steps
 }
 
-fn reached_from(start: Str, steps: Map<Text, List<Text>>) -> Set<Text> {
+fn reached_from(start: Name, steps: Map<Name, List<Name>>) -> Set<Name> {
   claim every constraints: Set<Constraint> {
     every way: Way {
       if all_lead(steps, constraints, way) {
-        every symbol in result { leads(constraints, way, start, symbol) }
+        every name in result { leads(constraints, way, start, name) }
       }
     }
   }
 
-  var reached = Set<Text>(), at: Size = 0
+  var reached = Set<Name>(), at: Size = 0
   reached.add(start)
   while at < reached.size {
     if steps.get(reached.key_at(at)) is some(next) { reached.extend(next) }
@@ -69,19 +73,21 @@ fn reached_from(start: Str, steps: Map<Text, List<Text>>) -> Set<Text> {
 pub spec fn are_levels_forced(table: Table, constraints: Set<Constraint>) -> Bool {
   every level in table.levels {
     every first in level.operators {
-      every second in level.operators { always_share_level(constraints, first, second) }
+      every second in level.operators {
+        always_share_level(constraints, level.name_of(first), level.name_of(second))
+      }
     }
   }
 }
 
-spec fn always_share_level(constraints: Set<Constraint>, first: Str, second: Str) -> Bool {
+spec fn always_share_level(constraints: Set<Constraint>, first: Name, second: Name) -> Bool {
   every table: Table {
     if meets_all(table, constraints) { table.height(first) == table.height(second) }
   }
 }
 
 // Whether `to` is never tighter than `from`, or going up, never looser.
-spec fn leads(constraints: Set<Constraint>, way: Way, from: Str, to: Str) -> Bool {
+spec fn leads(constraints: Set<Constraint>, way: Way, from: Name, to: Name) -> Bool {
   every table: Table {
     if meets_all(table, constraints) {
       if way is :down {
@@ -93,7 +99,7 @@ spec fn leads(constraints: Set<Constraint>, way: Way, from: Str, to: Str) -> Boo
   }
 }
 
-spec fn all_lead(steps: Map<Text, List<Text>>, constraints: Set<Constraint>, way: Way) -> Bool {
+spec fn all_lead(steps: Map<Name, List<Name>>, constraints: Set<Constraint>, way: Way) -> Bool {
   every from, next in steps {
     every to in next { leads(constraints, way, from, to) }
   }

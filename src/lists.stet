@@ -47,17 +47,33 @@ pub fn OperatorLists.new(binary: [Text], prefix: [Text]) -> OperatorLists fails 
     }
   }
 
-  OperatorLists { binary: sorted_operators(binary), prefix: sorted_operators(prefix) }
+  check_list(binary)
+  check_list(prefix)
+  OperatorLists { binary: ascending(binary), prefix: ascending(prefix) }
 }
 
-fn sorted_operators(symbols: [Text]) -> List<Text> fails BadTable {
+fn check_list(symbols: [Text]) fails BadTable {
   var seen = Set<Text>()
   for symbol in symbols {
     if not is_operator(symbol) { fail :not_an_operator(symbol) }
     if not seen.add(symbol) { fail :listed_twice(symbol) }
   }
+}
 
-  symbols.sorted()
+// The lists of operators that are known to be good ones.
+internal fn OperatorLists.of(names: [Name]) -> OperatorLists {
+  claim every name: Name { result.has(name) == names.has(name) }
+
+  OperatorLists {
+    binary: ascending(names.filter(name => name.kind is :binary).map(name => name.symbol)),
+    prefix: ascending(names.filter(name => name.kind is :prefix).map(name => name.symbol)),
+  }
+}
+
+fn ascending(symbols: [Text]) -> List<Text> {
+  claim is_ascending(result) and every symbol: Text { result.has(symbol) == symbols.has(symbol) }
+
+  Set.of(symbols).keys().sorted()
 }
 
 internal fn OperatorLists.of_kind(self, kind: Kind) -> [Text] {

@@ -3,29 +3,52 @@
 part proofs/precedence
 
 import ./expression { Expression, Operator, SyntaxError, is_operator }
-import ./lists { BadTable }
+import ./lists { BadTable, Kind, Name, OperatorLists }
 import ./tree { Rank, Span, Tree, is_nested }
 
 // Which way "a + b + c" groups: `left` is "(a + b) + c", and `right` is "a + (b + c)".
 pub type Direction = left | right
 
+// A level has binary operators that group to the left or to the right, or else prefix operators.
+pub type Associativity = left | right | prefix
+
 // Operators that bind equally tightly.
-pub data Level { associativity: Direction, operators: List<Text> }
+pub data Level { associativity: Associativity, operators: List<Text> }
+
+internal fn Level.kind(self) -> Kind {
+  if @associativity is :prefix { :prefix } else { :binary }
+}
+
+internal fn Level.name_of(self, symbol: Str) -> Name { Name { kind: @kind(), symbol } }
+
+// The associativity of a level of binary operators.
+internal fn associativity_of(direction: Direction) -> Associativity {
+  if direction is :left { :left } else { :right }
+}
 
 // The levels go from the loosest to the tightest.
-pub type Table { pub readonly levels: List<Level>, level_numbers: Map<Text, Size> }
+pub type Table {
+  pub readonly levels: List<Level>,
+  level_numbers: Map<Name, Size>,
+  // What text is read by. Without a prefix operator, there's nothing to cut a run of symbols into.
+  lists: OperatorLists?,
+}
   // The parser goes by exactly the levels that a caller sees.
-  claim every symbol, number in @level_numbers {
-    number < @levels.size and @levels[number].operators.has(symbol)
-  }
+  claim every name, number in @level_numbers { number < @levels.size and @levels[number].has(name) }
 
   claim every number, level in @levels {
-    every symbol in level.operators { @level_numbers.get(symbol) == number }
+    every symbol in level.operators { @level_numbers.get(level.name_of(symbol)) == number }
+  }
+
+  claim if @lists is some(lists) {
+    not lists.prefix.is_empty() and every name: Name { lists.has(name) == @level_numbers.has(name) }
+  } else {
+    every name, _ in @level_numbers { name.kind is :binary }
   }
 
 Table is Equal
 
-// Makes a table from its levels, loosest first.
+// Makes a table from its levels, loosest first. A spelling may be on a binary and a prefix level.
 pub fn Table.new(take levels: List<Level>) -> Table fails BadTable {
   claim if succeeds { result.levels == old levels }
   claim if succeeds {
@@ -35,63 +58,80 @@ pub fn Table.new(take levels: List<Level>) -> Table fails BadTable {
   }
 
   claim if succeeds {
-    every symbol: Text { times_listed(old levels, symbol) <= 1 }
+    every name: Name { times_listed(old levels, name) <= 1 }
   }
 
   claim if fails BadTable(problem) {
     match problem {
       :not_an_operator(symbol) => not is_operator(symbol)
         and any level in old levels { level.operators.has(symbol) }
-      :listed_twice(symbol) => times_listed(old levels, symbol) > 1
+      :listed_twice(symbol) => times_listed(old levels, Name { kind: :binary, symbol }) > 1
+        or times_listed(old levels, Name { kind: :prefix, symbol }) > 1
     }
   }
 
-  var level_numbers = Map<Text, Size>()
+  var level_numbers = Map<Name, Size>()
   for number, level in levels {
-    invariant every each: Text {
+    invariant every each: Name {
       times_listed(levels[..number], each) == if level_numbers.has(each) { 1 } else { 0 }
     }
 
     for at, symbol in level.operators {
-      invariant every each: Text {
-        times_listed(levels[..number], each) + level.operators[..at].count(other => other == each)
+      invariant every each: Name {
+        times_listed(levels[..number], each)
+            + level.operators[..at].count(other => level.name_of(other) == each)
           == if level_numbers.has(each) { 1 } else { 0 }
       }
 
       if not is_operator(symbol) { fail :not_an_operator(symbol) }
-      if level_numbers.has(symbol) { fail :listed_twice(symbol) }
-      level_numbers[symbol] = number
+      name = level.name_of(symbol)
+      if level_numbers.has(name) { fail :listed_twice(symbol) }
+      level_numbers[name] = number
     }
   }
 
-  Table { levels, level_numbers }
+  has_prefix = level_numbers.any((name, _) => name.kind is :prefix)
+  lists: OperatorLists? = if has_prefix { OperatorLists.of(level_numbers.keys()) } else { none }
+  Table { levels, level_numbers, lists }
 }
 
 // The operator's index in `levels`, so that a higher number binds more tightly.
-pub fn Table.level_of(self, operator: Str) -> Size? {
+pub fn Table.level_of(self, operator: Str, kind: Kind = :binary) -> Size? {
   claim if result is some(number) { number < @levels.size }
   claim every number, level in @levels {
-    (result == number) == level.operators.any(symbol => symbol == operator)
+    (result == number)
+      == (level.kind() == kind and level.operators.any(symbol => symbol == operator))
   }
 
-  try @level_numbers.get(operator)
+  @number_of(Name { kind, symbol: operator })
+}
+
+internal fn Table.number_of(self, name: Name) -> Size? {
+  claim if result is some(number) { number < @levels.size }
+  claim every number, level in @levels { (result == number) == level.has(name) }
+
+  try @level_numbers.get(name)
 }
 
 // Groups an expression by its own parentheses, and then by this table.
 pub fn Table.parse(self, text: Str) -> Tree fails SyntaxError {
   claim never panics
   claim terminates
-  claim if Expression.read(text) returns expression {
+  claim if @read(text) returns expression {
     if @knows(expression.operators) { succeeds and @gives(expression, result) } else { fails }
   }
 
-  claim if Expression.read(text) fails { fails }
+  claim if @read(text) fails { fails }
 
   // Nothing is lost or moved, and no table overrides the text's parentheses.
-  claim if succeeds and Expression.read(text) returns expression { result.respects(expression) }
+  claim if succeeds and @read(text) returns expression { result.respects(expression) }
 
-  expression = Expression.read(text)
+  expression = @read(text)
   Tree.of(expression, @ranks(expression.operators))
+}
+
+internal fn Table.read(self, text: Str) -> Expression fails SyntaxError {
+  Expression.read(text, @lists)
 }
 
 fn Table.ranks(self, operators: [Operator]) -> List<Rank> fails SyntaxError {
@@ -100,7 +140,8 @@ fn Table.ranks(self, operators: [Operator]) -> List<Rank> fails SyntaxError {
   claim if succeeds {
     every j in 0..operators.size {
       every i in 0..j {
-        (result[i] >= result[j]) == @goes_first(operators[i], operators[j])
+        (operators[j].name.kind is :binary and result[i] >= result[j])
+          == @goes_first(operators[i], operators[j])
       }
     }
   }
@@ -108,7 +149,7 @@ fn Table.ranks(self, operators: [Operator]) -> List<Rank> fails SyntaxError {
   var ranks = List<Rank>()
   for at, operator in operators {
     invariant every i in 0..at {
-      @has(operators[i].name.symbol) and ranks[i] == @rank(operators[i], i)
+      @has(operators[i].name) and ranks[i] == @rank(operators[i], i)
     }
 
     ranks.push(@rank(operator, at))
@@ -119,13 +160,13 @@ fn Table.ranks(self, operators: [Operator]) -> List<Rank> fails SyntaxError {
 
 // On a level that associates to the right, a later position ranks higher.
 fn Table.rank(self, operator: Operator, position: Size) -> Rank fails SyntaxError {
-  level = @level_of(operator.name.symbol) else fail operator.unknown()
+  level = @number_of(operator.name) else fail operator.unknown()
   tiebreak = if @levels[level].associativity is :right { position } else { 0 }
   Rank { depth: operator.depth, level, tiebreak }
 }
 
 Table is Shown {
-  // A line for each level, loosest first, such as "left  + -".
+  // A line for each level, loosest first, such as "left  + -" or "prefix -".
   fn text(self) -> Text {
     lines =
       @levels.map(level => "{level.associativity.name.pad_end(5)} {level.operators.join(" ")}")
@@ -135,49 +176,71 @@ Table is Shown {
 
 // What a table means, for the claims.
 
-spec fn times_listed(levels: [Level], symbol: Str) -> Int {
-  levels.sum(level => level.operators.count(each => each == symbol))
+internal spec fn Level.has(self, name: Name) -> Bool {
+  @kind() == name.kind and @operators.has(name.symbol)
 }
 
-pub spec fn Table.has(self, operator: Str) -> Bool { @level_of(operator) is not none }
+spec fn times_listed(levels: [Level], name: Name) -> Int {
+  levels.sum(level => level.operators.count(each => level.name_of(each) == name))
+}
+
+pub spec fn Table.has(self, operator: Name) -> Bool { @number_of(operator) is not none }
 
 // The operator's level as a plain number, which is -1 if the table lacks it.
-internal spec fn Table.height(self, operator: Str) -> Int { @level_of(operator) else -1 }
+internal spec fn Table.height(self, operator: Name) -> Int { @number_of(operator) else -1 }
 
 // Whether it has all the other table's operators.
 pub spec fn Table.covers(self, other: Table) -> Bool {
-  every symbol: Text {
-    if other.has(symbol) { @has(symbol) }
+  every name: Name {
+    if other.has(name) { @has(name) }
   }
 }
 
 internal spec fn Table.knows(self, operators: [Operator]) -> Bool {
-  every operator in operators { @has(operator.name.symbol) }
+  every operator in operators { @has(operator.name) }
 }
 
-// Which way "a FIRST b SECOND c" groups, or none if the table lacks one of them.
-pub spec fn Table.direction(self, first: Str, second: Str) -> Direction? {
-  (left, right) = (try @level_of(first), try @level_of(second))
-  if left == right { @levels[left].associativity } else if left > right { :left } else { :right }
-}
-
-// Whether an operator is applied before one that's further right, if they compete for an operand.
-internal spec fn Table.goes_first(self, first: Operator, second: Operator) -> Bool {
-  if first.depth == second.depth {
-    @direction(first.name.symbol, second.name.symbol) == :left
+// Which way "a FIRST b SECOND c" groups, or "FIRST a SECOND b" if the first is a prefix operator.
+// It's none if the table lacks one of them, or the second isn't binary.
+pub spec fn Table.direction(self, first: Name, second: Name) -> Direction? {
+  (left, right) = (try @number_of(first), try @number_of(second))
+  if second.kind is :prefix { return none }
+  if left > right or (left == right and @levels[left].associativity is :left) {
+    :left
   } else {
-    first.depth > second.depth
+    :right
   }
 }
 
+// Whether an operator is applied before one that's further right, if they compete for an operand.
+// A prefix operator never competes for what's on its left.
+internal spec fn Table.goes_first(self, first: Operator, second: Operator) -> Bool {
+  second.name.kind is :binary
+    and if first.depth == second.depth {
+      @direction(first.name, second.name) == :left
+    } else {
+      first.depth > second.depth
+    }
+}
+
 // Whether this is the expression's tree. Each operator is applied after all the others in its
-// group, and before the ones just outside it.
+// group, and before the ones just outside it. Its group only has one that it would go before if a
+// later prefix operator has taken that in.
 internal spec fn Table.gives(self, expression: Expression, tree: Tree) -> Bool {
   operators = expression.operators
   @knows(operators) and tree.has_tokens_of(expression) and every at, span in tree.spans {
     (every i in span.first..at { @goes_first(operators[i], operators[at]) })
-      and (every i in at + 1..span.last { not @goes_first(operators[at], operators[i]) })
+      and (every i in at + 1..span.last {
+        not @goes_first(operators[at], operators[i]) or is_taken_in(operators, tree.spans, at, i)
+      })
       and @keeps_together(operators, at, span)
+  }
+}
+
+// Whether operator i is in the group of a prefix operator that comes after operator `at`.
+spec fn is_taken_in(operators: [Operator], spans: [Span], at: Int, i: Int) -> Bool {
+  0 <= at and i <= spans.size == operators.size and any between in at + 1..i {
+    operators[between].name.kind is :prefix and spans[between].last > i
   }
 }
 

@@ -76,3 +76,52 @@ test message {
   :not_an_operator("not in") => "\"not in\" isn't one word or one run of symbols"
   :listed_twice("+")         => "the operator + is listed twice"
 }
+
+fn with_prefixes() -> Table {
+  Table.new([
+    Level { associativity: :left, operators: ["and"] },
+    Level { associativity: :prefix, operators: ["not"] },
+    Level { associativity: :left, operators: ["<", "<-", "<="] },
+    Level { associativity: :left, operators: ["+", "-", "&&"] },
+    Level { associativity: :prefix, operators: ["-", "&", "!"] },
+  ])
+}
+
+fn prefixed(text: Str) -> Text { with_prefixes().parse(text).text() }
+
+test prefixed {
+  "not a and not b"     => "((not a) and (not b))"
+  "a + not b < c and d" => "((a + (not (b < c))) and d)"
+  "- not a < b"         => "(- (not (a < b)))"
+  "a<-b"                => "(a <- b)"
+  "a< -b"               => "(a < (- b))"
+  "a<=-!b"              => "(a <= (- (! b)))"
+  "a&&&b"               => "(a && (& b))"
+  "nota"                => "nota"
+  "-1e-3"               => "(- 1e-3)"
+  "-(a and b) + c"      => "((- (a and b)) + c)"
+  "(not a) < b"         => "((not a) < b)"
+  "-(not a) < b"        => "((- (not a)) < b)"
+}
+
+expect prefixed("a+.5") fails SyntaxError { offset: 1, reason: :unknown_operator("+.") }
+expect prefixed("a not b") fails SyntaxError { offset: 2, reason: :unknown_operator("not") }
+expect prefixed("a + -*b") fails SyntaxError { offset: 4, reason: :expected_operand }
+expect prefixed("a + not") fails SyntaxError { offset: 7, reason: :expected_operand }
+
+test "a table prints its prefix levels, and looks up either kind of operator" {
+  table = with_prefixes()
+  expect table.text() == "left  and\nprefix not\nleft  < <- <=\nleft  + - &&\nprefix - & !"
+  expect table.level_of("-") == 3 and table.level_of("-", :prefix) == 4
+  expect table.level_of("not") is none and table.level_of("+", :prefix) is none
+}
+
+test "a table can't have a prefix operator twice" {
+  level = Level { associativity: :prefix, operators: ["-"] }
+  expect Table.new([level, level]) fails :listed_twice("-")
+  expect Table.new([Level { ..level, operators: ["-x"] }]) fails :not_an_operator("-x")
+}
+
+test "a table with no prefix operator reports a syntax error before an unknown operator" {
+  expect parsed("a % b +") fails SyntaxError { offset: 7, reason: :expected_operand }
+}

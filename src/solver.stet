@@ -8,13 +8,14 @@
 import graph { Network }
 import ./chains { max_levels }
 import ./evidence { Constraint, Evidence, Finding }
-import ./precedence { Direction, Level, Table }
+import ./lists { Name }
+import ./precedence { Direction, Level, Table, associativity_of }
 import ./verify
 
 pub type Answer = fits(Table) | cycle(List<Finding>)
 
 // Operators are numbered by their positions in `operators`, and edge i stands for `findings[i]`.
-type Ordering { operators: Set<Text>, findings: List<Finding>, edges: List<Edge>, network: Network }
+type Ordering { operators: Set<Name>, findings: List<Finding>, edges: List<Edge>, network: Network }
 data Edge { from: Size, to: Size, direction: Direction }
 
 // Finding a shortest cycle takes a search from each operator, where any other takes just one.
@@ -123,11 +124,11 @@ fn solve_some(evidence: [Evidence], chosen: [Size], wanted: Wanted) -> Answer {
 
 fn Ordering.of(evidence: [Evidence], chosen: [Size]) -> Ordering {
   claim every finding in result.findings { chosen.has(finding.example) }
-  claim every symbol in result.operators {
-    any each in evidence { each.operators.has(symbol) }
+  claim every name in result.operators {
+    any each in evidence { each.operators.has(name) }
   }
 
-  var operators = Set<Text>(), seen = Set<Constraint>(), findings = List<Finding>()
+  var operators = Set<Name>(), seen = Set<Constraint>(), findings = List<Finding>()
   for example in chosen {
     operators.add_all(evidence[example].operators)
     for constraint in evidence[example].constraints {
@@ -146,8 +147,8 @@ fn Ordering.of(evidence: [Evidence], chosen: [Size]) -> Ordering {
   Ordering { operators, findings, edges, network }
 }
 
-fn number_of(operators: Set<Text>, symbol: Str) -> Size {
-  operators.position(symbol) else panic("a constraint only names its example's operators")
+fn number_of(operators: Set<Name>, name: Name) -> Size {
+  operators.position(name) else panic("a constraint only names its example's operators")
 }
 
 fn Edge.is_on_cycle(self, components: graph.Components) -> Bool {
@@ -220,22 +221,22 @@ fn Ordering.trace_back(self, steps: [Step]) -> List<Finding> {
 // A component's number is higher than those that it leads to, so it serves as the level's number.
 fn Ordering.to_table(self, components: graph.Components) -> Table {
   claim result.levels.size == components.count
-  claim every symbol: Text {
-    if result.has(symbol) { @operators.has(symbol) }
+  claim every name: Name {
+    if result.has(name) { @operators.has(name) }
   }
 
   var levels = List.filled(components.count, Level { associativity: :left, operators: [] })
-  for number, symbol in @operators.keys() {
-    levels[components.labels[number]].operators.push(symbol)
+  for number, name in @operators.keys() {
+    levels[components.labels[number]].operators.push(name.symbol)
   }
 
   for edge in @edges {
     invariant every level in levels {
-      every each in level.operators { @operators.has(each) }
+      every each in level.operators { @operators.has(level.name_of(each)) }
     }
 
     if edge.is_on_cycle(components) {
-      levels[components.labels[edge.from]].associativity = edge.direction
+      levels[components.labels[edge.from]].associativity = associativity_of(edge.direction)
     }
   }
 
@@ -245,9 +246,9 @@ fn Ordering.to_table(self, components: graph.Components) -> Table {
 }
 
 pub spec fn has_no_other_operator(table: Table, evidence: [Evidence]) -> Bool {
-  every symbol: Text {
-    if table.has(symbol) {
-      any each in evidence { each.operators.has(symbol) }
+  every name: Name {
+    if table.has(name) {
+      any each in evidence { each.operators.has(name) }
     }
   }
 }

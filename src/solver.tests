@@ -48,7 +48,7 @@ test "the first cycle is a shortest one, and there's none only if the model find
   for _ in 0..150 {
     constraints = List.filled_by(rng.between(8, 20), _ => random_constraint(edit rng))
     evidence = constraints.map(each => Evidence {
-      operators: Set.of([each.first, each.second]),
+      operators: Set.of([each.first_name(), each.second_name()]),
       constraints: Set.of([each]),
     })
 
@@ -69,7 +69,7 @@ test "the cycle that's shown is a shortest one of the examples that it names" {
     evidence = List.filled_by(6, _ => {
       constraints = List.filled_by(4, _ => random_constraint(edit rng))
       Evidence {
-        operators: Set.of(constraints.flat_map(each => [each.first, each.second])),
+        operators: Set.of(constraints.flat_map(each => [each.first_name(), each.second_name()])),
         constraints: Set.of(constraints),
       }
     })

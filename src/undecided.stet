@@ -9,7 +9,8 @@
 import bitset { BitSet }
 import ./chains { is_settled, leads, leads_through }
 import ./evidence { Constraint, meets_all }
-import ./precedence { Direction, Table }
+import ./lists { Name }
+import ./precedence { Direction, Level, Table }
 
 // Two operators that may group either way when they come in this order, and an expression that will
 // show which. Both can be the same operator.
@@ -30,9 +31,9 @@ data Reach { all: BitSet, through_left: BitSet, through_right: BitSet }
 pub fn undecided_pairs(table: Table, constraints: Set<Constraint>) -> List<UndecidedPair> {
   proved require meets_all(table, constraints)
   claim every pair in result { has_plain_operands(pair, table) }
-  claim every first: Text {
-    every second: Text {
-      lists(result, first, second)
+  claim every first: Name {
+    every second: Name {
+      has_pair(result, first, second)
         == (table.has(first)
           and table.has(second)
           and not is_settled(table, constraints, first, second))
@@ -54,25 +55,25 @@ pub fn undecided_pairs(table: Table, constraints: Set<Constraint>) -> List<Undec
       invariant is_listed_up_to(pairs, table, constraints, i, j)
 
       if reach[i].through_left.has(j) or reach[j].through_right.has(i) { continue }
-      add_pairs(edit pairs, first_level.operators, second_level.operators, names)
+      add_pairs(edit pairs, first_level, second_level, names)
     }
   }
 
   pairs
 }
 
-fn add_pairs(edit pairs: List<UndecidedPair>, firsts: [Text], seconds: [Text], names: Operands) {
+fn add_pairs(edit pairs: List<UndecidedPair>, firsts: Level, seconds: Level, names: Operands) {
   proved require every pair in pairs { is_written_with(pair, names) }
   claim every pair in pairs { is_written_with(pair, names) }
-  claim every first: Text {
-    every second: Text {
-      lists(pairs, first, second)
-        == (lists(old pairs, first, second) or (firsts.has(first) and seconds.has(second)))
+  claim every first: Name {
+    every second: Name {
+      has_pair(pairs, first, second)
+        == (has_pair(old pairs, first, second) or (firsts.has(first) and seconds.has(second)))
     }
   }
 
-  for first in firsts {
-    for second in seconds {
+  for first in firsts.operators {
+    for second in seconds.operators {
       expression = "{names.a} {first} {names.b} {second} {names.c}"
       pairs.push(UndecidedPair { first, second, expression })
     }
@@ -112,8 +113,8 @@ fn edges_by_level(table: Table, constraints: Set<Constraint>) -> List<Set<Edge>>
   claim never panics
   claim result.size == table.levels.size
   claim every constraint in constraints {
-    table.level_of(constraint.earlier()) is some(from)
-      and table.level_of(constraint.later()) is some(to)
+    table.number_of(constraint.earlier()) is some(from)
+      and table.number_of(constraint.later()) is some(to)
       and result[from].has(Edge { to, direction: constraint.direction })
   }
 
@@ -129,8 +130,8 @@ fn edges_by_level(table: Table, constraints: Set<Constraint>) -> List<Set<Edge>>
 
   var edges_from = List.filled(table.levels.size, Set<Edge>())
   for constraint in constraints {
-    from = table.level_of(constraint.earlier()) else panic("the table has every operator")
-    to = table.level_of(constraint.later()) else panic("the table has every operator")
+    from = table.number_of(constraint.earlier()) else panic("the table has every operator")
+    to = table.number_of(constraint.later()) else panic("the table has every operator")
     edges_from[from].put(Edge { to, direction: constraint.direction })
   }
 
@@ -186,7 +187,7 @@ fn Reach.of(level: Size, edges: Set<Edge>, looser: [Reach]) -> Reach {
 
 // Avoids a name that the old system would take for an operator.
 fn operand_name(table: Table, letter: Str) -> Text {
-  claim not table.has(result)
+  claim is_plain(result, table)
 
   var name: Text = letter
   while table.level_of(name) is not none { name += letter }
@@ -196,10 +197,14 @@ fn operand_name(table: Table, letter: Str) -> Text {
 // Whether the pair's expression has its two operators, between three names that aren't operators.
 pub spec fn has_plain_operands(pair: UndecidedPair, table: Table) -> Bool {
   any names: Operands {
-    not (table.has(names.a) or table.has(names.b) or table.has(names.c))
+    is_plain(names.a, table)
+      and is_plain(names.b, table)
+      and is_plain(names.c, table)
       and is_written_with(pair, names)
   }
 }
+
+spec fn is_plain(operand: Str, table: Table) -> Bool { table.level_of(operand) is none }
 
 spec fn is_written_with(pair: UndecidedPair, names: Operands) -> Bool {
   pair.expression == "{names.a} {pair.first} {names.b} {pair.second} {names.c}"
@@ -223,8 +228,11 @@ spec fn Edge.leads_through(self, looser: [Reach], to: Int, direction: Direction)
     and (reach.has_through(to, direction) or (@direction == direction and reach.all.has(to)))
 }
 
-pub spec fn lists(pairs: [UndecidedPair], first: Str, second: Str) -> Bool {
-  any pair in pairs { pair.first == first and pair.second == second }
+pub spec fn has_pair(pairs: [UndecidedPair], first: Name, second: Name) -> Bool {
+  any pair in pairs {
+    Name { kind: :binary, symbol: pair.first } == first
+      and Name { kind: :binary, symbol: pair.second } == second
+  }
 }
 
 // Whether these are the unsettled pairs whose two levels come before (i, j).
@@ -235,9 +243,9 @@ spec fn is_listed_up_to(
   i: Int,
   j: Int,
 ) -> Bool {
-  every first: Text {
-    every second: Text {
-      lists(pairs, first, second)
+  every first: Name {
+    every second: Name {
+      has_pair(pairs, first, second)
         == (table.has(first)
           and table.has(second)
           and (table.height(first) < i or (table.height(first) == i and table.height(second) < j))

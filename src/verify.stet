@@ -1,7 +1,7 @@
 // Checks the solver's answers. These checks are proved, so the search that they follow needn't be.
 
 import ./evidence { Constraint, Evidence, Finding, meets }
-import ./precedence { Table }
+import ./precedence { Table, associativity_of }
 
 // Whether the table fits the examples whose indexes are in `chosen`.
 internal fn is_solution(table: Table, evidence: [Evidence], chosen: [Size]) -> Bool {
@@ -9,7 +9,7 @@ internal fn is_solution(table: Table, evidence: [Evidence], chosen: [Size]) -> B
 
   chosen.all(at => {
     each = evidence.get(at) else return false
-    each.operators.all(symbol => table.level_of(symbol) is not none)
+    each.operators.all(name => table.number_of(name) is not none)
       and each.constraints.all(constraint => is_met(table, constraint))
   })
 }
@@ -17,10 +17,11 @@ internal fn is_solution(table: Table, evidence: [Evidence], chosen: [Size]) -> B
 fn is_met(table: Table, constraint: Constraint) -> Bool {
   claim result == meets(table, constraint)
 
-  earlier = table.level_of(constraint.earlier()) else return false
-  later = table.level_of(constraint.later()) else return false
+  earlier = table.number_of(constraint.earlier()) else return false
+  later = table.number_of(constraint.later()) else return false
   earlier > later
-    or (earlier == later and table.levels[earlier].associativity == constraint.direction)
+    or (earlier == later
+      and table.levels[earlier].associativity == associativity_of(constraint.direction))
 }
 
 // Whether the findings really come from their examples, and form a cycle that goes both ways.

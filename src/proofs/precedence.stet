@@ -17,7 +17,9 @@ internal proof fn neighbors_are_enough(table: Table, expression: Expression, tre
   }
 
   prove every at, span in tree.spans {
-    every i in at + 1..span.last { not table.goes_first(operators[at], operators[i]) }
+    every i in at + 1..span.last {
+      not table.goes_first(operators[at], operators[i]) or is_taken_in(operators, tree.spans, at, i)
+    }
   } by {
     right_side_goes_first(table, operators, tree.spans, at, i)
   }
@@ -46,7 +48,7 @@ proof fn right_side_goes_first(
   require every k, span in spans { table.keeps_together(operators, k, span) }
   require 0 <= at < spans.size, at < i < spans[at].last
   decreases i - at
-  claim not table.goes_first(operators[at], operators[i])
+  claim not table.goes_first(operators[at], operators[i]) or is_taken_in(operators, spans, at, i)
 
   if spans[i].first - 1 > at {
     right_side_goes_first(table, operators, spans, at, spans[i].first - 1)
@@ -55,9 +57,9 @@ proof fn right_side_goes_first(
 
 // How a table groups each pair of operators is all that its parser goes by.
 pub proof fn pairs_decide_the_parser(table: Table, other: Table, text: Str) {
-  require other.covers(table)
-  require every first: Text {
-    every second: Text {
+  require other.covers(table), other.lists == table.lists
+  require every first: Name {
+    every second: Name {
       if table.has(first) and table.has(second) {
         other.direction(first, second) == table.direction(first, second)
       }
@@ -68,41 +70,48 @@ pub proof fn pairs_decide_the_parser(table: Table, other: Table, text: Str) {
     not (other.parse(text) fails) and if other.parse(text) returns other_tree { other_tree == tree }
   }
 
-  if table.parse(text) returns tree and Expression.read(text) returns expression {
+  if table.parse(text) returns tree and table.read(text) returns expression {
     prove other.gives(expression, tree)
   }
 }
 
 // The table that has the operators of level i on level `places[i]` instead, and a level for each of
-// `directions`. Only proofs call it, to show that a table exists, but a spec can't build a Map.
-internal fn Table.rearranged(self, places: [Int], directions: [Direction]) -> Table {
-  require places.size == @levels.size, directions.size <= 1 << 40
-  require every place in places { 0 <= place < directions.size }
+// `associativities`. Only proofs call it, to show that a table exists, but a spec can't build a
+// Map.
+internal fn Table.rearranged(self, places: [Int], associativities: [Associativity]) -> Table {
+  require places.size == @levels.size, associativities.size <= 1 << 40
+  require every place in places { 0 <= place < associativities.size }
+  proved require every name: Name {
+    if @number_of(name) is some(number) {
+      (associativities[places[number]] is :prefix) == (name.kind is :prefix)
+    }
+  }
+
   claim never panics
   claim terminates
-  claim result.levels.size == directions.size
-  claim every number, level in result.levels { level.associativity == directions[number] }
-  claim every symbol: Text {
-    result.height(symbol) == if @level_of(symbol) is some(number) { places[number] } else { -1 }
+  claim result.levels.size == associativities.size
+  claim every number, level in result.levels { level.associativity == associativities[number] }
+  claim every name: Name {
+    result.height(name) == if @number_of(name) is some(number) { places[number] } else { -1 }
   }
 
-  symbols = @level_numbers.keys()
-  var level_numbers = Map<Text, Size>()
-  for at, symbol in symbols {
+  names = @level_numbers.keys()
+  var level_numbers = Map<Name, Size>()
+  for at, name in names {
     invariant level_numbers.size <= at
     invariant every key, number in level_numbers {
-      @level_of(key) is some(was) and number == places[was]
+      @number_of(key) is some(was) and number == places[was]
     }
 
-    invariant every i in 0..at { level_numbers.has(symbols[i]) }
+    invariant every i in 0..at { level_numbers.has(names[i]) }
 
-    level_numbers[symbol] = places[@level_numbers[symbol]]
+    level_numbers[name] = places[@level_numbers[name]]
   }
 
-  levels = List.filled_by(directions.size, number => Level {
-    associativity: directions[number],
-    operators: symbols.filter(symbol => level_numbers.get(symbol) == number),
+  levels = List.filled_by(associativities.size, number => Level {
+    associativity: associativities[number],
+    operators: names.filter(name => level_numbers.get(name) == number).map(name => name.symbol),
   })
 
-  Table { levels, level_numbers }
+  Table { levels, level_numbers, lists: @lists }
 }
