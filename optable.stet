@@ -1,11 +1,11 @@
-// Works out the precedence and associativity of binary operators from examples of how expressions
-// group. Start with `infer`.
+// Works out the precedence and associativity of binary and prefix operators from examples of how
+// expressions group. Start with `infer`.
 
 pub module
 
 import ./src/chains
 import ./src/evidence { Evidence, asks_for, fits, fits_all, is_sound, meets_all }
-import ./src/expression
+import ./src/expression { permits }
 import ./src/forced
 import ./src/lists as operator_lists
 import ./src/precedence
@@ -34,9 +34,9 @@ pub type Reason = expression.Reason
 pub type Outcome = solved(Solution) | conflict(Conflict)
 
 // A table that parses every example into its grouping. For an undecided pair, it's only a guess.
-pub type Solution { pub readonly table: Table, constraints: Set<Constraint> }
+pub type Solution { pub readonly table: Table, constraints: Set<Constraint>, lists: OperatorLists? }
   claim meets_all(@table, @constraints) and forced.are_levels_forced(@table, @constraints)
-  claim @table.levels.size <= chains.max_levels
+  claim @table.levels.size <= chains.max_levels and @table.suits(@lists)
 
 // Lists every ordered pair of operators that the examples allow to group either way. If there are
 // none, all the tables that fit the examples parse these operators alike.
@@ -63,7 +63,7 @@ pub fn Solution.undecided(self) -> List<UndecidedPair> {
 
 // Whether a table fits the examples that the solution came from, as `infer` claims.
 internal spec fn Solution.allows(self, table: Table) -> Bool {
-  table.covers(@table) and meets_all(table, @constraints)
+  table.suits(@lists) and table.covers(@table) and meets_all(table, @constraints)
 }
 
 // Whether two such tables group "a FIRST b SECOND c" differently.
@@ -96,33 +96,38 @@ BadExample is Shown {
 }
 
 // Finds a table that parses each example into its grouping, or else examples that rule one out.
-pub fn infer(examples: [Example]) -> Outcome fails BadExample {
-  claim succeeds == every example in examples { is_sound(example) }
+// With lists, the table has exactly their operators. Without them, it has the examples' operators,
+// and each whole run of symbols is taken for a binary one.
+pub fn infer(examples: [Example], lists: OperatorLists? = none) -> Outcome fails BadExample {
+  claim succeeds == every example in examples { is_sound(example, lists) }
   claim if fails BadExample(bad) {
     bad.example < examples.size
-      and not is_sound(examples[bad.example])
-      and every at in 0..bad.example { is_sound(examples[at]) }
+      and not is_sound(examples[bad.example], lists)
+      and every at in 0..bad.example { is_sound(examples[at], lists) }
   }
 
   claim if succeeds and result is :solved(solution) {
-    every example in examples { fits(solution.table, example) }
+    solution.table.suits(lists)
+      and every example in examples { fits(solution.table, example, lists) }
   }
 
   claim if succeeds and result is :solved(solution) {
     every table: Table {
-      solution.allows(table) == every example in examples { fits(table, example) }
+      solution.allows(table)
+        == (table.suits(lists) and every example in examples { fits(table, example, lists) })
     }
   }
 
   claim if succeeds and result is :conflict(conflict) {
     (every at in conflict.examples { at < examples.size })
-      and every table: Table { not fits_all(table, examples, conflict.examples) }
+      and every table: Table { not fits_all(table, examples, lists, conflict.examples) }
   }
 
   claim if succeeds and result is :conflict(conflict) {
     every left_out in conflict.examples {
       any table: Table {
-        every at in conflict.examples { at == left_out or fits(table, examples[at]) }
+        table.suits(lists)
+          and every at in conflict.examples { at == left_out or fits(table, examples[at], lists) }
       }
     }
   }
@@ -131,7 +136,9 @@ pub fn infer(examples: [Example]) -> Outcome fails BadExample {
   claim if succeeds and result is :conflict(conflict) {
     verify.is_two_way_cycle(conflict.cycle) and every finding in conflict.cycle {
       conflict.examples.has(finding.example)
-        and asks_for(examples[finding.example], finding.constraint)
+        and asks_for(examples[finding.example], lists, finding.constraint)
+        and permits(lists, finding.constraint.first_name())
+        and permits(lists, finding.constraint.second_name())
     }
   }
 
@@ -143,25 +150,25 @@ pub fn infer(examples: [Example]) -> Outcome fails BadExample {
   for at, example in examples {
     invariant gathered.size == at
     invariant every i in 0..at {
-      every table: Table { gathered[i].allows(table) == fits(table, examples[i]) }
+      every table: Table { gathered[i].allows(table) == fits(table, examples[i], lists) }
     }
 
     invariant every i in 0..at {
-      every constraint in gathered[i].constraints { asks_for(examples[i], constraint) }
+      every constraint in gathered[i].constraints { asks_for(examples[i], lists, constraint) }
     }
 
-    gathered.push(Evidence.of(example) catch flaw { fail BadExample { example: at, flaw } })
+    gathered.push(Evidence.of(example, lists) catch flaw { fail BadExample { example: at, flaw } })
   }
 
-  match solver.solve(gathered) {
-    :fits(table) => :solved(solution_of(table, gathered))
+  match solver.solve(gathered, lists) {
+    :fits(table) => :solved(solution_of(table, gathered, lists))
     :cycle(cycle) => {
       named = solver.examples_in(cycle)
-      prove every left_out in named { solver.is_needed(left_out, cycle, gathered) }
+      prove every left_out in named { solver.is_needed(left_out, cycle, gathered, lists) }
       prove every left_out in named {
         every table: Table {
-          if solver.fits_the_rest(table, left_out, cycle, gathered) {
-            every at in named { at == left_out or fits(table, examples[at]) }
+          if solver.fits_the_rest(table, left_out, cycle, gathered, lists) {
+            every at in named { at == left_out or fits(table, examples[at], lists) }
           }
         }
       }
@@ -171,13 +178,14 @@ pub fn infer(examples: [Example]) -> Outcome fails BadExample {
   }
 }
 
-fn solution_of(take table: Table, gathered: [Evidence]) -> Solution {
+fn solution_of(take table: Table, gathered: [Evidence], lists: OperatorLists?) -> Solution {
   proved require every each in gathered { each.allows(table) }
-  proved require solver.has_no_other_operator(table, gathered)
+  proved require solver.has_right_operators(table, gathered, lists)
+    and table.suits(lists)
     and table.levels.size <= chains.max_levels
   claim identical(result.table, old table)
   claim every other: Table {
-    result.allows(other) == every each in gathered { each.allows(other) }
+    result.allows(other) == (other.suits(lists) and every each in gathered { each.allows(other) })
   }
 
   constraints = all_constraints(gathered)
@@ -185,7 +193,7 @@ fn solution_of(take table: Table, gathered: [Evidence]) -> Solution {
     panic("the solver has put operators on one level without need")
   }
 
-  Solution { table, constraints }
+  Solution { table, constraints, lists }
 }
 
 fn all_constraints(gathered: [Evidence]) -> Set<Constraint> {

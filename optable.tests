@@ -6,13 +6,13 @@ fn examples_from(lines: [Str]) -> List<Example> {
   })
 }
 
-fn solution(lines: [Str]) -> Solution {
-  :solved(found) = infer(examples_from(lines)) else panic("expected a table")
+fn solution(lines: [Str], lists: OperatorLists? = none) -> Solution {
+  :solved(found) = infer(examples_from(lines), lists) else panic("expected a table")
   found
 }
 
-fn conflict(lines: [Str]) -> Conflict {
-  :conflict(found) = infer(examples_from(lines)) else panic("expected a conflict")
+fn conflict(lines: [Str], lists: OperatorLists? = none) -> Conflict {
+  :conflict(found) = infer(examples_from(lines), lists) else panic("expected a conflict")
   found
 }
 
@@ -192,4 +192,97 @@ test "each operand's letter is repeated until it isn't an operator" {
     expect pair.expression.words().list()
       == [operands[0], pair.first, operands[1], pair.second, operands[2]]
   }
+}
+
+// Each list is written with spaces between its operators.
+fn listed(binary: Str, prefix: Str) -> OperatorLists {
+  OperatorLists.new(binary.words().map(word => "{word}"), prefix.words().map(word => "{word}"))
+}
+
+fn tight_minus() -> Solution {
+  solution(["-a^b => (-a)^b", "a*b^c => a*(b^c)", "a-b*c => a-(b*c)"], listed("- * ^", "-"))
+}
+
+fn loose_minus() -> Solution {
+  solution(["-a^b => -(a^b)", "-a*b => (-a)*b"], listed("* ^", "-"))
+}
+
+test "a prefix operator can bind more tightly than any other" {
+  table = tight_minus().table
+  expect table.text() == "left  -\nleft  *\nleft  ^\nprefix -"
+  expect table.parse("-2^2").text() == "((- 2) ^ 2)"
+  expect table.parse("a--b*-c").text() == "(a - ((- b) * (- c)))"
+}
+
+test "a prefix operator can bind between two others" {
+  table = loose_minus().table
+  expect table.parse("-2^2").text() == "(- (2 ^ 2))"
+  expect table.parse("2^-x*y").text() == "((2 ^ (- x)) * y)"
+  expect table.parse("2^-x^y").text() == "(2 ^ (- (x ^ y)))"
+
+  value = table.parse("-2^2").fold<Int>(
+    operand => operand.to_int() else panic("not a number"),
+    (base, _, exponent) => base.pow(exponent),
+    (_, operand) => -operand,
+  )
+  expect value == -4
+}
+
+test "the table has exactly the listed operators, even with no examples" {
+  expect solution([], listed("- *", "- !")).table.text().lines().sorted()
+    == ["left  *", "left  -", "prefix !", "prefix -"]
+  expect solution(["a+b => a+b"], listed("+ *", "")).table.levels.size == 2
+  expect solution([], listed("", "")).table.levels.is_empty()
+}
+
+test "a table that's made from another's levels parses and refuses alike" {
+  table = solution([], listed("* -", each("", "-"))).table
+  again = Table.new(table.levels)
+  expect again == table
+  for text in ["a*-b", "a % b *", "-a*b", "a*b-c"] {
+    expect (again.parse(text).text() catch e { "{e}" })
+      == (table.parse(text).text() catch e { "{e}" })
+  }
+}
+
+test "a conflict can run through a prefix operator" {
+  found = conflict(
+    ["-a*b => -(a*b)", "a-b-c => (a-b)-c", "-a^b => (-a)^b", "a*b^c => a*(b^c)"],
+    listed("- * ^", "-"),
+  )
+
+  expect found.examples == [0, 2, 3]
+  expect found.cycle.map(each => "{each.example}: {each.constraint}").sorted()
+    == ["0: - (_ * _)", "2: (- _) ^ _", "3: _ * (_ ^ _)"]
+  for each in found.cycle {
+    expect (each.constraint.first_kind is :prefix) == (each.example != 3)
+    expect each.constraint.second_name().kind is :binary
+  }
+}
+
+test "the two operators of one spelling don't share evidence" {
+  lines = ["-a*b => (-a)*b", "a-b*c => a-(b*c)", "-a-b => (-a)-b", "a-b-c => a-(b-c)"]
+  expect solution(lines, listed("- *", "-")).table.text() == "right -\nleft  *\nprefix -"
+}
+
+// Why the only example is a bad one.
+fn flaw(line: Str) -> Text {
+  lists = listed("* +", "-")
+  _ = infer(examples_from([line]), lists) catch e { return "{e.flaw}" }
+  "none"
+}
+
+test flaw {
+  "a*.5+c => (a*.5)+c"     => "in its expression, the table has no operator *. at byte 1"
+  "a-b => a-b"             => "in its expression, the table has no operator - at byte 1"
+  "-a*b => -a*b"           => "in its grouping, a second operator shares one pair of parentheses at byte 2"
+  "(-a)*b => -(a*b)"       => "its grouping breaks up parentheses that the expression has"
+  "-(a*b) => (-a)*b"       => "its grouping breaks up parentheses that the expression has"
+  "a*(-b+c) => (a*(-b))+c" => "its grouping breaks up parentheses that the expression has"
+  "--a => -a"              => "its grouping doesn't have the expression's operands and operators"
+  "a*-b+c => (a*(-b))+c"   => "none"
+}
+
+test "without lists, a run of symbols is still one binary operator" {
+  expect solution(["a*-b+c => (a*-b)+c"]).table.text() == "left  +\nleft  *-"
 }

@@ -1,29 +1,31 @@
 // The package's promises, in terms of the calls that a user makes. This file is only here for its
-// proofs.
+// proofs. The tables that they speak of are those that `suit` the lists: they have exactly the
+// listed operators, or without lists, any binary ones. Another table could read a text as other
+// operators.
 
-import ./optable { BadExample, Direction, Example, Table, Tree }
+import ./optable { BadExample, Direction, Example, Name, OperatorLists, Table, Tree }
 import ./src/evidence { fits, fits_means_parses_alike }
-import ./src/lists { Name }
 import ./src/precedence { pairs_decide_the_parser }
 import ./src/undecided { has_pair }
 
 // The table accepts every example's expression, and parses it into exactly the example's grouping.
-pub proof fn a_solution_parses_every_example(examples: [Example], at: Size) {
+pub proof fn a_solution_parses_every_example(examples: [Example], lists: OperatorLists?, at: Size) {
   require at < examples.size
-  claim if optable.infer(examples) returns :solved(solution) {
-    Tree.read(examples[at].grouping) returns wanted
+  claim if optable.infer(examples, lists) returns :solved(solution) {
+    Tree.read(examples[at].grouping, lists) returns wanted
       and not (solution.table.parse(examples[at].expression) fails)
       and if solution.table.parse(examples[at].expression) returns tree { tree == wanted }
   }
 
   // `infer` claims `fits`, and this lemma ties that to the parser.
-  if optable.infer(examples) returns :solved(solution) {
-    fits_means_parses_alike(solution.table, examples[at])
+  if optable.infer(examples, lists) returns :solved(solution) {
+    fits_means_parses_alike(solution.table, examples[at], lists)
   }
 }
 
-spec fn parses_as_given(table: Table, example: Example) -> Bool {
-  if table.parse(example.expression) returns tree and Tree.read(example.grouping) returns wanted {
+spec fn parses_as_given(table: Table, example: Example, lists: OperatorLists?) -> Bool {
+  if table.parse(example.expression) returns tree
+      and Tree.read(example.grouping, lists) returns wanted {
     return tree == wanted
   }
 
@@ -31,40 +33,57 @@ spec fn parses_as_given(table: Table, example: Example) -> Bool {
 }
 
 // Whatever the table, there's an example in the conflict that it doesn't parse into its grouping.
-pub proof fn no_table_parses_a_conflict(examples: [Example], table: Table) {
-  claim if optable.infer(examples) returns :conflict(conflict) {
-    any at in conflict.examples { not parses_as_given(table, examples[at]) }
+pub proof fn no_table_parses_a_conflict(examples: [Example], lists: OperatorLists?, table: Table) {
+  require table.suits(lists)
+  claim if optable.infer(examples, lists) returns :conflict(conflict) {
+    any at in conflict.examples { not parses_as_given(table, examples[at], lists) }
   }
 }
 
 // Without any one example of a conflict, there's a table that fits all its others.
-pub proof fn a_conflict_needs_every_example(examples: [Example], left_out: Size) {
-  claim if optable.infer(examples) returns :conflict(conflict) and conflict.examples.has(left_out) {
+pub proof fn a_conflict_needs_every_example(
+  examples: [Example],
+  lists: OperatorLists?,
+  left_out: Size,
+) {
+  claim if optable.infer(examples, lists) returns :conflict(conflict)
+      and conflict.examples.has(left_out) {
     any table: Table {
-      every at in conflict.examples { at == left_out or fits(table, examples[at]) }
+      table.suits(lists)
+        and every at in conflict.examples { at == left_out or fits(table, examples[at], lists) }
     }
   }
 }
 
 // An example is never refused as a bad one if there's a table that parses it into its grouping.
-pub proof fn a_possible_example_is_not_refused(examples: [Example], table: Table) {
-  claim if optable.infer(examples) fails BadExample(bad) {
-    not parses_as_given(table, examples[bad.example])
+pub proof fn a_possible_example_is_not_refused(
+  examples: [Example],
+  lists: OperatorLists?,
+  table: Table,
+) {
+  require table.suits(lists)
+  claim if optable.infer(examples, lists) fails BadExample(bad) {
+    not parses_as_given(table, examples[bad.example], lists)
   }
 }
 
 // Once no pair is undecided, there's nothing left to ask. Any table that fits the examples, such as
 // the old system's, parses every expression that the returned table accepts into the same tree.
-pub proof fn nothing_undecided_means_one_parser(examples: [Example], other: Table, text: Str) {
-  require every example in examples { fits(other, example) }
-  claim if optable.infer(examples) returns :solved(solution)
+pub proof fn nothing_undecided_means_one_parser(
+  examples: [Example],
+  lists: OperatorLists?,
+  other: Table,
+  text: Str,
+) {
+  require other.suits(lists), every example in examples { fits(other, example, lists) }
+  claim if optable.infer(examples, lists) returns :solved(solution)
       and solution.undecided() returns pairs
       and pairs.is_empty()
       and solution.table.parse(text) returns tree {
     not (other.parse(text) fails) and if other.parse(text) returns other_tree { other_tree == tree }
   }
 
-  if optable.infer(examples) returns :solved(solution)
+  if optable.infer(examples, lists) returns :solved(solution)
       and solution.undecided() returns pairs
       and pairs.is_empty() {
     pairs_decide_the_parser(solution.table, other, text)
@@ -72,22 +91,34 @@ pub proof fn nothing_undecided_means_one_parser(examples: [Example], other: Tabl
 }
 
 // Whether a table that fits every example groups "a FIRST b SECOND c" in this direction.
-spec fn allow(examples: [Example], first: Name, second: Name, direction: Direction) -> Bool {
+spec fn allow(
+  examples: [Example],
+  lists: OperatorLists?,
+  first: Name,
+  second: Name,
+  direction: Direction,
+) -> Bool {
   any table: Table {
-    table.direction(first, second) == direction
-      and every example in examples { fits(table, example) }
+    table.suits(lists)
+      and table.direction(first, second) == direction
+      and every example in examples { fits(table, example, lists) }
   }
 }
 
 // Two of the examples' operators are listed as undecided exactly if the examples allow both of
 // their groupings. No other pair is listed.
-pub proof fn the_undecided_pairs_are_exact(examples: [Example], first: Name, second: Name) {
-  claim if optable.infer(examples) returns :solved(solution)
+pub proof fn the_undecided_pairs_are_exact(
+  examples: [Example],
+  lists: OperatorLists?,
+  first: Name,
+  second: Name,
+) {
+  claim if optable.infer(examples, lists) returns :solved(solution)
       and solution.undecided() returns pairs {
     has_pair(pairs, first, second)
       == (solution.table.has(first)
         and solution.table.has(second)
-        and allow(examples, first, second, :left)
-        and allow(examples, first, second, :right))
+        and allow(examples, lists, first, second, :left)
+        and allow(examples, lists, first, second, :right))
   }
 }

@@ -1,7 +1,7 @@
 // Turns an example into the constraints that it puts on a table.
 
-import ./expression { Expression, Operator, SyntaxError }
-import ./lists { Name }
+import ./expression { Expression, Operator, SyntaxError, permits }
+import ./lists { Kind, Name, OperatorLists }
 import ./precedence { Direction, Table, neighbors_are_enough }
 import ./tree { Span, Tree, has_no_deeper_neighbor, is_nested, neighbors_show_respect }
 
@@ -9,11 +9,12 @@ import ./tree { Span, Tree, has_no_deeper_neighbor, is_nested, neighbors_show_re
 pub data Example { expression: Text, grouping: Text }
 
 // Says that "a FIRST b SECOND c" groups in this direction. So the operator on that side either
-// binds more tightly than the other, or shares a level with it that associates that way.
-pub data Constraint { first: Text, second: Text, direction: Direction }
+// binds more tightly than the other, or shares a level with it that associates that way. If the
+// first is a prefix operator, it's about "FIRST a SECOND b". The second is always binary.
+pub data Constraint { first: Text, first_kind: Kind = :binary, second: Text, direction: Direction }
 
-internal fn Constraint.first_name(self) -> Name { Name { kind: :binary, symbol: @first } }
-internal fn Constraint.second_name(self) -> Name { Name { kind: :binary, symbol: @second } }
+pub fn Constraint.first_name(self) -> Name { Name { kind: @first_kind, symbol: @first } }
+pub fn Constraint.second_name(self) -> Name { Name { kind: :binary, symbol: @second } }
 
 // The operator that's applied first, which is at least as tight as the other.
 internal fn Constraint.earlier(self) -> Name {
@@ -26,9 +27,10 @@ internal fn Constraint.later(self) -> Name {
 
 Constraint is Shown {
   fn text(self) -> Text {
+    start: Text = if @first_kind is :prefix { @first } else { "_ {@first}" }
     match @direction {
-      :left => "(_ {@first} _) {@second} _"
-      :right => "_ {@first} (_ {@second} _)"
+      :left => "({start} _) {@second} _"
+      :right => "{start} (_ {@second} _)"
     }
   }
 }
@@ -58,16 +60,27 @@ Flaw is Shown {
   }
 }
 
-pub fn Evidence.of(example: Example) -> Evidence fails Flaw {
+pub fn Evidence.of(example: Example, lists: OperatorLists? = none) -> Evidence fails Flaw {
   claim never panics
   claim terminates
-  claim succeeds == is_sound(example)
+  claim succeeds == is_sound(example, lists)
   claim if succeeds {
-    every table: Table { result.allows(table) == fits(table, example) }
+    every table: Table { result.allows(table) == fits(table, example, lists) }
   }
 
-  expression = Expression.read(example.expression) catch e { fail :in_expression(e) }
-  tree = Tree.read(example.grouping) catch e { fail :in_grouping(e) }
+  claim if succeeds {
+    every name in result.operators { permits(lists, name) }
+  }
+
+  claim if succeeds {
+    every constraint in result.constraints {
+      result.operators.has(constraint.first_name())
+        and result.operators.has(constraint.second_name())
+    }
+  }
+
+  expression = Expression.read(example.expression, lists) catch e { fail :in_expression(e) }
+  tree = Tree.read(example.grouping, lists) catch e { fail :in_grouping(e) }
   operators = expression.operators
   if tree.operands != expression.operands or tree.operators != operators.map(each => each.name) {
     fail :different_tokens
@@ -89,7 +102,8 @@ pub fn Evidence.of(example: Example) -> Evidence fails Flaw {
   evidence
 }
 
-// Each operator has to be applied before the ones just outside its group.
+// Each operator has to be applied before the ones just outside its group. A prefix operator
+// always is applied before the one on its left, so that shows nothing.
 fn constraints_of(operators: [Operator], spans: [Span]) -> Set<Constraint> fails Flaw {
   proved require spans.size == operators.size and is_nested(spans)
   claim succeeds == every at, span in spans { has_no_deeper_neighbor(operators, at, span) }
@@ -111,7 +125,7 @@ fn constraints_of(operators: [Operator], spans: [Span]) -> Set<Constraint> fails
       }
     }
 
-    if span.first > 0 {
+    if span.first > 0 and operators[at].name.kind is :binary {
       add_constraint(edit constraints, operators[span.first - 1], operators[at], :right)
     }
 
@@ -131,6 +145,7 @@ fn add_constraint(
   second: Operator,
   direction: Direction,
 ) fails Flaw {
+  proved require second.name.kind is :binary
   claim if first.depth != second.depth { identical(constraints, old constraints) }
   claim if succeeds {
     every table: Table {
@@ -143,7 +158,13 @@ fn add_constraint(
   }
 
   if first.depth == second.depth {
-    constraints.put(Constraint { first: first.name.symbol, second: second.name.symbol, direction })
+    constraints.put(Constraint {
+      first: first.name.symbol,
+      first_kind: first.name.kind,
+      second: second.name.symbol,
+      direction,
+    })
+
     return
   }
 
@@ -153,19 +174,19 @@ fn add_constraint(
 
 // Whether both texts can be read, and the grouping has the expression's operands and operators and
 // keeps its parentheses.
-pub spec fn is_sound(example: Example) -> Bool {
-  if Expression.read(example.expression) returns expression
-      and Tree.read(example.grouping) returns tree {
+pub spec fn is_sound(example: Example, lists: OperatorLists?) -> Bool {
+  if Expression.read(example.expression, lists) returns expression
+      and Tree.read(example.grouping, lists) returns tree {
     return tree.respects(expression)
   }
 
   false
 }
 
-// Whether the table gives the example's expression exactly its grouping.
-pub spec fn fits(table: Table, example: Example) -> Bool {
-  if Expression.read(example.expression) returns expression
-      and Tree.read(example.grouping) returns tree {
+// Whether the table gives the example's expression exactly its grouping, as the lists read them.
+pub spec fn fits(table: Table, example: Example, lists: OperatorLists?) -> Bool {
+  if Expression.read(example.expression, lists) returns expression
+      and Tree.read(example.grouping, lists) returns tree {
     return table.gives(expression, tree)
   }
 
@@ -173,12 +194,17 @@ pub spec fn fits(table: Table, example: Example) -> Bool {
 }
 
 // Whether this is one of the example's constraints.
-pub spec fn asks_for(example: Example, constraint: Constraint) -> Bool {
-  Evidence.of(example) returns evidence and evidence.constraints.has(constraint)
+pub spec fn asks_for(example: Example, lists: OperatorLists?, constraint: Constraint) -> Bool {
+  Evidence.of(example, lists) returns evidence and evidence.constraints.has(constraint)
 }
 
-pub spec fn fits_all(table: Table, examples: [Example], chosen: [Size]) -> Bool {
-  every at in chosen { at < examples.size and fits(table, examples[at]) }
+pub spec fn fits_all(
+  table: Table,
+  examples: [Example],
+  lists: OperatorLists?,
+  chosen: [Size],
+) -> Bool {
+  every at in chosen { at < examples.size and fits(table, examples[at], lists) }
 }
 
 pub spec fn Evidence.allows(self, table: Table) -> Bool {
@@ -194,10 +220,11 @@ pub spec fn meets_all(table: Table, constraints: Set<Constraint>) -> Bool {
 }
 
 // `fits` is about the real parser: it accepts the expression, and returns the grouping's tree.
-pub proof fn fits_means_parses_alike(table: Table, example: Example) {
-  claim if fits(table, example) { not (table.parse(example.expression) fails) }
+pub proof fn fits_means_parses_alike(table: Table, example: Example, lists: OperatorLists?) {
+  require table.suits(lists)
+  claim if fits(table, example, lists) { not (table.parse(example.expression) fails) }
   claim if table.parse(example.expression) returns tree
-      and Tree.read(example.grouping) returns wanted {
-    fits(table, example) == (tree == wanted)
+      and Tree.read(example.grouping, lists) returns wanted {
+    fits(table, example, lists) == (tree == wanted)
   }
 }

@@ -76,6 +76,13 @@ fn ascending(symbols: [Text]) -> List<Text> {
   Set.of(symbols).keys().sorted()
 }
 
+internal fn OperatorLists.names(self) -> List<Name> {
+  claim every name: Name { result.has(name) == @has(name) }
+
+  @binary.map(symbol => Name { kind: :binary, symbol })
+    + @prefix.map(symbol => Name { kind: :prefix, symbol })
+}
+
 internal fn OperatorLists.of_kind(self, kind: Kind) -> [Text] {
   if kind is :binary { @binary } else { @prefix }
 }
@@ -85,6 +92,10 @@ internal fn OperatorLists.has(self, name: Name) -> Bool {
 
   symbols = @of_kind(name.kind)
   symbols.get(symbols.partition_point(each => each < name.symbol)) == name.symbol
+}
+
+pub spec fn is_listed(lists: OperatorLists?, name: Name) -> Bool {
+  lists is some(listed) and listed.has(name)
 }
 
 spec fn is_ascending(symbols: [Text]) -> Bool { symbols.strictly_sorted((a, b) => a < b) }

@@ -2,8 +2,8 @@
 
 part proofs/precedence
 
-import ./expression { Expression, Operator, SyntaxError, is_operator }
-import ./lists { BadTable, Kind, Name, OperatorLists }
+import ./expression { Expression, Operator, SyntaxError, is_operator, permits }
+import ./lists { BadTable, Kind, Name, OperatorLists, is_listed }
 import ./tree { Rank, Span, Tree, is_nested }
 
 // Which way "a + b + c" groups: `left` is "(a + b) + c", and `right` is "a + (b + c)".
@@ -193,6 +193,13 @@ internal spec fn Table.height(self, operator: Name) -> Int { @number_of(operator
 pub spec fn Table.covers(self, other: Table) -> Bool {
   every name: Name {
     if other.has(name) { @has(name) }
+  }
+}
+
+// Whether it has exactly the listed operators, or if there are no lists, no prefix operator.
+pub spec fn Table.suits(self, lists: OperatorLists?) -> Bool {
+  every name: Name {
+    if @has(name) { permits(lists, name) } else { not is_listed(lists, name) }
   }
 }
 

@@ -4,11 +4,14 @@
 // to share a level, and the edges between them all have to go in that level's direction. Nothing
 // else can stand in the way, since the strongly connected components can each have a level to
 // themselves.
+//
+// Only left edges leave a prefix operator, and only right ones enter it. So any cycle through one
+// goes both ways, and if there's none, it's a component by itself.
 
 import graph { Network }
 import ./chains { max_levels }
 import ./evidence { Constraint, Evidence, Finding }
-import ./lists { Name }
+import ./lists { Name, OperatorLists, is_listed }
 import ./precedence { Direction, Level, Table, associativity_of }
 import ./verify
 
@@ -22,24 +25,29 @@ data Edge { from: Size, to: Size, direction: Direction }
 type Wanted = shortest_cycle | any_cycle
 
 // A cycle's examples are all needed: without any one of them, a table would fit the rest.
-pub fn solve(evidence: [Evidence]) -> Answer {
+pub fn solve(evidence: [Evidence], lists: OperatorLists? = none) -> Answer {
   claim if result is :fits(table) {
     every each in evidence { each.allows(table) }
   }
 
   claim if result is :fits(table) {
-    has_no_other_operator(table, evidence) and table.levels.size <= max_levels
+    has_right_operators(table, evidence, lists) and table.levels.size <= max_levels
   }
 
   claim if result is :cycle(cycle) { verify.is_reason(cycle, evidence) }
   claim if result is :cycle(cycle) { verify.rules_out_every_table(cycle, evidence) }
   claim if result is :cycle(cycle) {
-    every finding in cycle { is_needed(finding.example, cycle, evidence) }
+    every finding in cycle { is_needed(finding.example, cycle, evidence, lists) }
   }
 
-  match solve_some(evidence, List.filled_by(evidence.size, at => Size(at)), :shortest_cycle) {
+  match solve_some(
+    evidence,
+    lists,
+    List.filled_by(evidence.size, at => Size(at)),
+    :shortest_cycle,
+  ) {
     :fits(table) => :fits(table)
-    :cycle(first_cycle) => :cycle(shrink(evidence, first_cycle))
+    :cycle(first_cycle) => :cycle(shrink(evidence, lists, first_cycle))
   }
 }
 
@@ -57,28 +65,32 @@ pub fn examples_in(cycle: [Finding]) -> List<Size> {
 // Tries doing without each example in turn. Even a shortest cycle may not need them all, since its
 // examples have other constraints too. One pass is enough, because fewer examples never conflict
 // more.
-fn shrink(evidence: [Evidence], take first_cycle: List<Finding>) -> List<Finding> {
+fn shrink(
+  evidence: [Evidence],
+  lists: OperatorLists?,
+  take first_cycle: List<Finding>,
+) -> List<Finding> {
   proved require verify.is_reason(first_cycle, evidence)
   proved require verify.rules_out_every_table(first_cycle, evidence)
   claim verify.is_reason(result, evidence) and verify.rules_out_every_table(result, evidence)
-  claim every finding in result { is_needed(finding.example, result, evidence) }
+  claim every finding in result { is_needed(finding.example, result, evidence, lists) }
 
   candidates = examples_in(first_cycle)
   shortest_size = first_cycle.size
   var cycle = first_cycle
   for at, candidate in candidates {
     invariant every finding in cycle {
-      candidates[at..].has(finding.example) or is_needed(finding.example, cycle, evidence)
+      candidates[at..].has(finding.example) or is_needed(finding.example, cycle, evidence, lists)
     }
 
     kept = examples_in(cycle)
     if not kept.has(candidate) { continue }
-    match solve_some(evidence, kept.filter(each => each != candidate), :any_cycle) {
+    match solve_some(evidence, lists, kept.filter(each => each != candidate), :any_cycle) {
       :fits(table) => {
-        prove fits_the_rest(table, candidate, cycle, evidence)
+        prove fits_the_rest(table, candidate, cycle, evidence, lists)
       }
       :cycle(smaller) => {
-        proof stays_needed(cycle, smaller, evidence)
+        proof stays_needed(cycle, smaller, evidence, lists)
         cycle = smaller
       }
     }
@@ -87,21 +99,26 @@ fn shrink(evidence: [Evidence], take first_cycle: List<Finding>) -> List<Finding
   if cycle.size == shortest_size { return cycle }
 
   // The examples that are left may have a shorter cycle, which is a clearer reason to show.
-  :cycle(shortest) = solve_some(evidence, examples_in(cycle), :shortest_cycle)
+  :cycle(shortest) = solve_some(evidence, lists, examples_in(cycle), :shortest_cycle)
     else panic("these examples have a cycle")
-  proof stays_needed(cycle, shortest, evidence)
+  proof stays_needed(cycle, shortest, evidence, lists)
   shortest
 }
 
 // Only the examples whose indexes are in `chosen` count. Both kinds of answer are checked here,
 // since the tables that `shrink` finds are what shows that an example is needed.
-fn solve_some(evidence: [Evidence], chosen: [Size], wanted: Wanted) -> Answer {
+fn solve_some(
+  evidence: [Evidence],
+  lists: OperatorLists?,
+  chosen: [Size],
+  wanted: Wanted,
+) -> Answer {
   claim if result is :fits(table) {
     every at in chosen { at < evidence.size and evidence[at].allows(table) }
   }
 
   claim if result is :fits(table) {
-    has_no_other_operator(table, evidence) and table.levels.size <= max_levels
+    has_right_operators(table, evidence, lists) and table.levels.size <= max_levels
   }
 
   claim if result is :cycle(cycle) {
@@ -110,7 +127,7 @@ fn solve_some(evidence: [Evidence], chosen: [Size], wanted: Wanted) -> Answer {
       and every finding in cycle { chosen.has(finding.example) }
   }
 
-  ordering = Ordering.of(evidence, chosen)
+  ordering = Ordering.of(evidence, lists, chosen)
   components = ordering.network.graph.strongly_connected_components()
   if ordering.find_cycle(components, wanted) is some(cycle) {
     if not verify.is_contradiction(cycle, evidence) { panic("the solver's cycle is wrong") }
@@ -122,10 +139,14 @@ fn solve_some(evidence: [Evidence], chosen: [Size], wanted: Wanted) -> Answer {
   :fits(table)
 }
 
-fn Ordering.of(evidence: [Evidence], chosen: [Size]) -> Ordering {
+fn Ordering.of(evidence: [Evidence], lists: OperatorLists?, chosen: [Size]) -> Ordering {
   claim every finding in result.findings { chosen.has(finding.example) }
   claim every name in result.operators {
-    any each in evidence { each.operators.has(name) }
+    is_listed(lists, name) or any each in evidence { each.operators.has(name) }
+  }
+
+  claim every name: Name {
+    if is_listed(lists, name) { result.operators.has(name) }
   }
 
   var operators = Set<Name>(), seen = Set<Constraint>(), findings = List<Finding>()
@@ -136,6 +157,7 @@ fn Ordering.of(evidence: [Evidence], chosen: [Size]) -> Ordering {
     }
   }
 
+  if lists is some(listed) { operators.extend(listed.names()) }
   edges = seen.map(constraint => Edge {
     from: number_of(operators, constraint.earlier()),
     to: number_of(operators, constraint.later()),
@@ -221,23 +243,23 @@ fn Ordering.trace_back(self, steps: [Step]) -> List<Finding> {
 // A component's number is higher than those that it leads to, so it serves as the level's number.
 fn Ordering.to_table(self, components: graph.Components) -> Table {
   claim result.levels.size == components.count
-  claim every name: Name {
-    if result.has(name) { @operators.has(name) }
-  }
+  claim every name: Name { result.has(name) == @operators.has(name) }
 
   var levels = List.filled(components.count, Level { associativity: :left, operators: [] })
-  for number, name in @operators.keys() {
-    levels[components.labels[number]].operators.push(name.symbol)
-  }
-
   for edge in @edges {
-    invariant every level in levels {
-      every each in level.operators { @operators.has(level.name_of(each)) }
-    }
-
     if edge.is_on_cycle(components) {
       levels[components.labels[edge.from]].associativity = associativity_of(edge.direction)
     }
+  }
+
+  for number, name in @operators.keys() {
+    edit level = levels[components.labels[number]]
+    if not level.operators.is_empty() and (name.kind is :prefix or level.kind() is :prefix) {
+      panic("a prefix operator is on no cycle")
+    }
+
+    if name.kind is :prefix { level.associativity = :prefix }
+    level.operators.push(name.symbol)
   }
 
   Table.new(levels) catch e {
@@ -245,17 +267,25 @@ fn Ordering.to_table(self, components: graph.Components) -> Table {
   }
 }
 
-pub spec fn has_no_other_operator(table: Table, evidence: [Evidence]) -> Bool {
+// Whether the table has every listed operator, and no other but the examples' own.
+pub spec fn has_right_operators(table: Table, evidence: [Evidence], lists: OperatorLists?) -> Bool {
   every name: Name {
-    if table.has(name) {
-      any each in evidence { each.operators.has(name) }
+    if is_listed(lists, name) {
+      table.has(name)
+    } else {
+      not table.has(name) or any each in evidence { each.operators.has(name) }
     }
   }
 }
 
 // Whether some table fits all of the cycle's other examples.
-pub spec fn is_needed(example: Int, cycle: [Finding], evidence: [Evidence]) -> Bool {
-  any table: Table { fits_the_rest(table, example, cycle, evidence) }
+pub spec fn is_needed(
+  example: Int,
+  cycle: [Finding],
+  evidence: [Evidence],
+  lists: OperatorLists?,
+) -> Bool {
+  any table: Table { fits_the_rest(table, example, cycle, evidence, lists) }
 }
 
 pub spec fn fits_the_rest(
@@ -263,19 +293,27 @@ pub spec fn fits_the_rest(
   left_out: Int,
   cycle: [Finding],
   evidence: [Evidence],
+  lists: OperatorLists?,
 ) -> Bool {
-  every other in cycle {
+  has_right_operators(table, evidence, lists) and every other in cycle {
     other.example == left_out
       or (other.example < evidence.size and evidence[other.example].allows(table))
   }
 }
 
-proof fn stays_needed(cycle: [Finding], smaller: [Finding], evidence: [Evidence]) {
+proof fn stays_needed(
+  cycle: [Finding],
+  smaller: [Finding],
+  evidence: [Evidence],
+  lists: OperatorLists?,
+) {
   require every finding in smaller {
     any other in cycle { other.example == finding.example }
   }
 
   claim every finding in smaller {
-    if is_needed(finding.example, cycle, evidence) { is_needed(finding.example, smaller, evidence) }
+    if is_needed(finding.example, cycle, evidence, lists) {
+      is_needed(finding.example, smaller, evidence, lists)
+    }
   }
 }

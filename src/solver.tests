@@ -52,7 +52,8 @@ test "the first cycle is a shortest one, and there's none only if the model find
       constraints: Set.of([each]),
     })
 
-    answer = solve_some(evidence, List.filled_by(evidence.size, at => Size(at)), :shortest_cycle)
+    answer =
+      solve_some(evidence, none, List.filled_by(evidence.size, at => Size(at)), :shortest_cycle)
     size: Int? = if answer is :cycle(cycle) { cycle.size } else { none }
     expect size == size_of_shortest_cycle(constraints)
     sizes.put(size)

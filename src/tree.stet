@@ -2,7 +2,7 @@
 
 part proofs/tree
 
-import ./expression { Expression, Operator, SyntaxError }
+import ./expression { Expression, Operator, SyntaxError, permits }
 import ./lists { Name, OperatorLists }
 
 // As in an Expression, the operand before a prefix operator is empty. Its group begins there.
@@ -94,6 +94,10 @@ pub fn Tree.read(grouping: Str, lists: OperatorLists? = none) -> Tree fails Synt
   claim terminates
   claim if succeeds and Expression.read(grouping, lists) returns expression {
     result.respects(expression)
+  }
+
+  claim if succeeds {
+    every name in result.operators { permits(lists, name) }
   }
 
   claim if Expression.read(grouping, lists) fails { fails }
