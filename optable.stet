@@ -55,7 +55,7 @@ pub fn Solution.undecided(self) -> List<UndecidedPair> {
       undecided.has_pair(pairs, first, second) == @is_open(first, second)
     }
   } by {
-    chains.settled_means_one_grouping(@table, @constraints, first, second)
+    chains.settled_means_one_grouping(@table, @lists, @constraints, first, second)
   }
 
   pairs
@@ -66,7 +66,7 @@ internal spec fn Solution.allows(self, table: Table) -> Bool {
   table.suits(@lists) and table.covers(@table) and meets_all(table, @constraints)
 }
 
-// Whether two such tables group "a FIRST b SECOND c" differently.
+// Whether two such tables group this pair differently.
 internal spec fn Solution.is_open(self, first: Name, second: Name) -> Bool {
   @table.has(first)
     and @table.has(second)

@@ -148,8 +148,8 @@ test "a bad example is named, even after a conflict" {
   panic("it was accepted")
 }
 
-fn to_try(lines: [Str]) -> List<Text> {
-  solution(lines).undecided().map(pair => pair.expression).sorted()
+fn to_try(lines: [Str], lists: OperatorLists? = none) -> List<Text> {
+  solution(lines, lists).undecided().map(pair => pair.expression).sorted()
 }
 
 test "an operator's own associativity starts out undecided" {
@@ -285,4 +285,38 @@ test flaw {
 
 test "without lists, a run of symbols is still one binary operator" {
   expect solution(["a*-b+c => (a*-b)+c"]).table.text() == "left  +\nleft  *-"
+}
+
+test "a chain through a prefix operator settles a pair in both orders" {
+  expect loose_minus().undecided().map(pair => pair.expression).sorted()
+    == ["a * b * c", "a ^ b ^ c"]
+  expect tight_minus().undecided().map(pair => pair.expression).sorted()
+    == ["a * b * c", "a * b - c", "a - b - c", "a ^ b * c", "a ^ b - c", "a ^ b ^ c"]
+}
+
+test "a prefix operator is only settled by a binary one that follows it, outside any parentheses" {
+  lists = listed("^", "-")
+  no_evidence: List<Str> = ["(-a)^b => (-a)^b", "-(a^b) => -(a^b)", "a^-b => a^(-b)"]
+  expect to_try([], lists) == ["- a ^ b", "a ^ b ^ c"]
+  expect to_try(no_evidence, lists) == ["- a ^ b", "a ^ b ^ c"]
+  expect to_try(no_evidence + ["-(a)^b => (-a)^b"], lists) == ["a ^ b ^ c"]
+}
+
+test "a prefix operator hides what it takes in from the operator before it" {
+  expect to_try(["a * not b + c => a * (not (b + c))"], listed("* +", "not"))
+    == ["a * b * c", "a * b + c", "a + b * c", "a + b + c", "not a * b"]
+}
+
+test "a pair says which kind each of its operators is" {
+  lists = listed("-", "-")
+  expect solution(["a-b-c => (a-b)-c"], lists).undecided()
+    == [UndecidedPair { first: "-", first_kind: :prefix, second: "-", expression: "- a - b" }]
+  expect solution(["-a-b => (-a)-b"], lists)
+      .undecided()
+      .map(pair => (pair.first_name().kind, pair.second_name().kind))
+    == [(Kind.binary, Kind.binary)]
+}
+
+test "the operands to try avoid both lists" {
+  expect to_try([], listed("a", "aa b")) == ["aa aaa a bb", "aaa a bb a c", "b aaa a bb"]
 }

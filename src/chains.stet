@@ -2,7 +2,7 @@
 
 import ./evidence { Constraint, meets, meets_all }
 import ./forced { are_levels_forced }
-import ./lists { Name }
+import ./lists { Name, OperatorLists }
 import ./precedence { Direction, Table, associativity_of }
 
 // The most nodes that the solver's graph can have. A proof needs room for twice as many levels.
@@ -56,13 +56,15 @@ pub spec fn is_settled(
 // this direction.
 pub spec fn can_group(
   table: Table,
+  lists: OperatorLists?,
   constraints: Set<Constraint>,
   first: Name,
   second: Name,
   direction: Direction,
 ) -> Bool {
   any other: Table {
-    other.covers(table)
+    other.suits(lists)
+      and other.covers(table)
       and meets_all(other, constraints)
       and other.direction(first, second) == direction
   }
@@ -72,37 +74,40 @@ pub spec fn can_group(
 // ways.
 pub proof fn settled_means_one_grouping(
   table: Table,
+  lists: OperatorLists?,
   constraints: Set<Constraint>,
   first: Name,
   second: Name,
 ) {
   require meets_all(table, constraints), are_levels_forced(table, constraints)
-  require table.levels.size <= max_levels
-  claim if table.has(first) and table.has(second) {
+  require table.levels.size <= max_levels, table.suits(lists)
+  claim if table.has(first) and table.has(second) and second.kind is :binary {
     is_settled(table, constraints, first, second)
-      != (can_group(table, constraints, first, second, :left)
-        and can_group(table, constraints, first, second, :right))
+      != (can_group(table, lists, constraints, first, second, :left)
+        and can_group(table, lists, constraints, first, second, :right))
   }
 
-  if table.has(first) and table.has(second) {
+  if table.has(first) and table.has(second) and second.kind is :binary {
     if is_settled(table, constraints, first, second) {
-      a_settled_pair_has_one_grouping(table, constraints, first, second)
+      a_settled_pair_has_one_grouping(table, lists, constraints, first, second)
     } else {
-      an_unsettled_pair_has_both_groupings(table, constraints, first, second)
+      an_unsettled_pair_has_both_groupings(table, lists, constraints, first, second)
     }
   }
 }
 
 proof fn a_settled_pair_has_one_grouping(
   table: Table,
+  lists: OperatorLists?,
   constraints: Set<Constraint>,
   first: Name,
   second: Name,
 ) {
   require meets_all(table, constraints), are_levels_forced(table, constraints)
-  require table.has(first), table.has(second), is_settled(table, constraints, first, second)
-  claim not (can_group(table, constraints, first, second, :left)
-    and can_group(table, constraints, first, second, :right))
+  require table.has(first), table.has(second), second.kind is :binary
+  require is_settled(table, constraints, first, second)
+  claim not (can_group(table, lists, constraints, first, second, :left)
+    and can_group(table, lists, constraints, first, second, :right))
 
   is_left = leads_through(table, constraints, table.height(first), table.height(second), :left)
   prove every other: Table {
@@ -160,30 +165,33 @@ proof fn chains_bind_every_table(
 
 proof fn an_unsettled_pair_has_both_groupings(
   table: Table,
+  lists: OperatorLists?,
   constraints: Set<Constraint>,
   first: Name,
   second: Name,
 ) {
-  require meets_all(table, constraints), table.levels.size <= max_levels
-  require table.has(first), table.has(second), not is_settled(table, constraints, first, second)
-  claim can_group(table, constraints, first, second, :left)
-  claim can_group(table, constraints, first, second, :right)
+  require meets_all(table, constraints), table.levels.size <= max_levels, table.suits(lists)
+  require table.has(first), table.has(second), second.kind is :binary
+  require not is_settled(table, constraints, first, second)
+  claim can_group(table, lists, constraints, first, second, :left)
+  claim can_group(table, lists, constraints, first, second, :right)
 
-  can_go_first(table, constraints, first, second, :left)
-  can_go_first(table, constraints, second, first, :right)
+  can_go_first(table, lists, constraints, first, second, :left)
+  can_go_first(table, lists, constraints, second, first, :right)
 }
 
 // If no chain from `low` to `high` groups the other way, some table applies `high` earlier when it
 // stands on this side.
 proof fn can_go_first(
   table: Table,
+  lists: OperatorLists?,
   constraints: Set<Constraint>,
   high: Name,
   low: Name,
   side: Direction,
 ) {
-  require meets_all(table, constraints), table.levels.size <= max_levels
-  require table.has(high), table.has(low)
+  require meets_all(table, constraints), table.levels.size <= max_levels, table.suits(lists)
+  require table.has(high), table.has(low), (if side is :left { low } else { high }).kind is :binary
   require not leads_through(
     table,
     constraints,
@@ -191,8 +199,8 @@ proof fn can_go_first(
     table.height(high),
     if side is :left { :right } else { :left },
   )
-  claim if side is :left { can_group(table, constraints, high, low, :left) }
-  claim if side is :right { can_group(table, constraints, low, high, :right) }
+  claim if side is :left { can_group(table, lists, constraints, high, low, :left) }
+  claim if side is :right { can_group(table, lists, constraints, low, high, :right) }
 
   (from, to) = (table.height(low), table.height(high))
   places = range_list(0, table.levels.size).map(level => place(table, constraints, from, to, level))
@@ -204,7 +212,7 @@ proof fn can_go_first(
     }
   }
 
-  prove other.covers(table)
+  prove other.covers(table) and other.suits(lists)
   prove every constraint in constraints { meets(other, constraint) } by {
     chains_join(table, constraints, from, constraint, to)
     chains_join(table, constraints, table.height(constraint.earlier()), constraint, to)

@@ -4,17 +4,21 @@
 // they share a level, so does the whole chain. So a left constraint anywhere in it settles that
 // "a p b q c" groups to the left, and a right one settles that "a q b p c" groups to the right.
 // With no such chain, the opposite constraint closes no cycle that goes both ways, so some table
-// meets it.
+// meets it. The same goes for "p a q b", where p is a prefix operator.
 
 import bitset { BitSet }
 import ./chains { is_settled, leads, leads_through }
 import ./evidence { Constraint, meets_all }
-import ./lists { Name }
+import ./lists { Kind, Name }
 import ./precedence { Direction, Level, Table }
 
 // Two operators that may group either way when they come in this order, and an expression that will
-// show which. Both can be the same operator.
-pub data UndecidedPair { first: Text, second: Text, expression: Text }
+// show which. Both can be the same operator. The second is always binary, since "a ^ - b" groups
+// only one way.
+pub data UndecidedPair { first: Text, first_kind: Kind = :binary, second: Text, expression: Text }
+
+pub fn UndecidedPair.first_name(self) -> Name { Name { kind: @first_kind, symbol: @first } }
+pub fn UndecidedPair.second_name(self) -> Name { Name { kind: :binary, symbol: @second } }
 
 // What the three operands are called in an expression to try.
 data Operands { a: Text, b: Text, c: Text }
@@ -36,6 +40,7 @@ pub fn undecided_pairs(table: Table, constraints: Set<Constraint>) -> List<Undec
       has_pair(result, first, second)
         == (table.has(first)
           and table.has(second)
+          and second.kind is :binary
           and not is_settled(table, constraints, first, second))
     }
   }
@@ -54,6 +59,7 @@ pub fn undecided_pairs(table: Table, constraints: Set<Constraint>) -> List<Undec
     for j, second_level in table.levels {
       invariant is_listed_up_to(pairs, table, constraints, i, j)
 
+      if second_level.kind() is :prefix { continue }
       if reach[i].through_left.has(j) or reach[j].through_right.has(i) { continue }
       add_pairs(edit pairs, first_level, second_level, names)
     }
@@ -63,6 +69,7 @@ pub fn undecided_pairs(table: Table, constraints: Set<Constraint>) -> List<Undec
 }
 
 fn add_pairs(edit pairs: List<UndecidedPair>, firsts: Level, seconds: Level, names: Operands) {
+  proved require seconds.kind() is :binary
   proved require every pair in pairs { is_written_with(pair, names) }
   claim every pair in pairs { is_written_with(pair, names) }
   claim every first: Name {
@@ -72,10 +79,15 @@ fn add_pairs(edit pairs: List<UndecidedPair>, firsts: Level, seconds: Level, nam
     }
   }
 
+  first_kind = firsts.kind()
   for first in firsts.operators {
     for second in seconds.operators {
-      expression = "{names.a} {first} {names.b} {second} {names.c}"
-      pairs.push(UndecidedPair { first, second, expression })
+      expression: Text = match first_kind {
+        :binary => "{names.a} {first} {names.b} {second} {names.c}"
+        :prefix => "{first} {names.a} {second} {names.b}"
+      }
+
+      pairs.push(UndecidedPair { first, first_kind, second, expression })
     }
   }
 }
@@ -190,11 +202,14 @@ fn operand_name(table: Table, letter: Str) -> Text {
   claim is_plain(result, table)
 
   var name: Text = letter
-  while table.level_of(name) is not none { name += letter }
+  while table.level_of(name) is not none or table.level_of(name, :prefix) is not none {
+    name += letter
+  }
+
   name
 }
 
-// Whether the pair's expression has its two operators, between three names that aren't operators.
+// Whether the pair's expression has its two operators, among names that aren't operators.
 pub spec fn has_plain_operands(pair: UndecidedPair, table: Table) -> Bool {
   any names: Operands {
     is_plain(names.a, table)
@@ -204,10 +219,15 @@ pub spec fn has_plain_operands(pair: UndecidedPair, table: Table) -> Bool {
   }
 }
 
-spec fn is_plain(operand: Str, table: Table) -> Bool { table.level_of(operand) is none }
+spec fn is_plain(operand: Str, table: Table) -> Bool {
+  table.level_of(operand) is none and table.level_of(operand, :prefix) is none
+}
 
 spec fn is_written_with(pair: UndecidedPair, names: Operands) -> Bool {
-  pair.expression == "{names.a} {pair.first} {names.b} {pair.second} {names.c}"
+  match pair.first_kind {
+    :binary => pair.expression == "{names.a} {pair.first} {names.b} {pair.second} {names.c}"
+    :prefix => pair.expression == "{pair.first} {names.a} {pair.second} {names.b}"
+  }
 }
 
 spec fn is_reach_of(reach: Reach, table: Table, constraints: Set<Constraint>, from: Int) -> Bool {
@@ -229,10 +249,7 @@ spec fn Edge.leads_through(self, looser: [Reach], to: Int, direction: Direction)
 }
 
 pub spec fn has_pair(pairs: [UndecidedPair], first: Name, second: Name) -> Bool {
-  any pair in pairs {
-    Name { kind: :binary, symbol: pair.first } == first
-      and Name { kind: :binary, symbol: pair.second } == second
-  }
+  any pair in pairs { pair.first_name() == first and pair.second_name() == second }
 }
 
 // Whether these are the unsettled pairs whose two levels come before (i, j).
@@ -248,6 +265,7 @@ spec fn is_listed_up_to(
       has_pair(pairs, first, second)
         == (table.has(first)
           and table.has(second)
+          and second.kind is :binary
           and (table.height(first) < i or (table.height(first) == i and table.height(second) < j))
           and not is_settled(table, constraints, first, second))
     }
