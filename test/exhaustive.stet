@@ -1,34 +1,47 @@
-// Tries the graph search, which isn't proved, on every set of constraints on three operators.
+// Tries the graph search, which isn't proved, on every set of constraints on three binary
+// operators, and on two binary and two prefix ones.
 //
-// There are 18 constraints, since each of nine pairs can group in two ways. A set of them is a bit
-// mask, in which pair p has bit 2p for the left and bit 2p + 1 for the right.
+// Each pair can group in two ways, so nine pairs have 18 constraints. A set of them is a bit mask,
+// in which pair p has bit 2p for the left and bit 2p + 1 for the right.
 
-import optable { Conflict, Example, Solution }
+import optable { Conflict, Example, OperatorLists, Solution }
 
-const symbols: List<Text> = ["+", "*", "^"]
+// Operators are numbered by their places in `binary + prefix`.
+data Language { binary: List<Text>, prefix: List<Text> }
 
-fn example_of(bit: Int) -> Example {
-  (first, second) = (symbols[bit / 6], symbols[bit / 2 % 3])
-  grouping: Text = if bit % 2 == 0 {
-    "(a {first} b) {second} c"
+fn Language.size(self) -> Int { @binary.size + @prefix.size }
+fn Language.pair_count(self) -> Int { @size() * @binary.size }
+fn Language.pair(self, at: Int) -> (Int, Int) { (at / @binary.size, at % @binary.size) }
+
+fn Language.example_of(self, bit: Int) -> Example {
+  (first, second) = @pair(bit / 2)
+  (start, middle, end): (Text, Text, Text) = if first < @binary.size {
+    ("a {@binary[first]}", "b", "{@binary[second]} c")
   } else {
-    "a {first} (b {second} c)"
+    (@prefix[first - @binary.size], "a", "{@binary[second]} b")
   }
 
-  Example { expression: "a {first} b {second} c", grouping }
+  grouping: Text = if bit % 2 == 0 {
+    "({start} {middle}) {end}"
+  } else {
+    "{start} ({middle} {end})"
+  }
+
+  Example { expression: "{start} {middle} {end}", grouping }
 }
 
 // Every table, as the set of constraints that it meets.
-fn all_tables() -> List<Int> {
+fn Language.all_tables(self) -> List<Int> {
   var tables = List<Int>()
-  for digits in 0..27 {
-    levels = [digits % 3, digits / 3 % 3, digits / 9]
-    for right_levels in 0..8 {
+  for digits in 0..@size().pow(@size()) {
+    levels = List.filled_by(@size(), at => digits / @size().pow(at) % @size())
+    if levels[@binary.size..].any(level => levels[..@binary.size].has(level)) { continue }
+    for right_levels in 0..1 << @size() {
       var met = 0
-      for pair in 0..9 {
-        (first, second) = (levels[pair / 3], levels[pair % 3])
+      for at in 0..@pair_count() {
+        (first, second) = (levels[@pair(at).0], levels[@pair(at).1])
         is_right = if first == second { has_bit(right_levels, first) } else { first < second }
-        met += 1 << (2 * pair + if is_right { 1 } else { 0 })
+        met += 1 << (2 * at + if is_right { 1 } else { 0 })
       }
 
       tables.push_unique(met)
@@ -41,11 +54,11 @@ fn all_tables() -> List<Int> {
 fn has_bit(mask: Int, bit: Int) -> Bool { ((mask >> bit) & 1) == 1 }
 fn can_meet(tables: [Int], set: Int) -> Bool { tables.any(met => (met & set) == set) }
 
-fn is_right_solution(solution: Solution, set: Int, tables: [Int]) -> Bool {
+fn is_right_solution(solution: Solution, language: Language, set: Int, tables: [Int]) -> Bool {
   var open = List<Text>()
-  for left in 0..18 by 2 {
+  for left in 0..2 * language.pair_count() by 2 {
     if can_meet(tables, set | (1 << left)) and can_meet(tables, set | (2 << left)) {
-      open.push(example_of(left).expression)
+      open.push(language.example_of(left).expression)
     }
   }
 
@@ -58,22 +71,40 @@ fn is_right_conflict(conflict: Conflict, bits: [Int], tables: [Int]) -> Bool {
   not can_meet(tables, named.sum()) and named.all(one => can_meet(tables, named.sum() - one))
 }
 
-fn main() {
-  tables = all_tables()
+fn try_every_set(language: Language, table_count: Int) {
+  tables = language.all_tables()
+  if tables.size != table_count { panic("the model doesn't have every table") }
 
-  // There are 1, 6 and 6 ways to put three operators on one to three levels.
-  if tables.size != 1 * 2 + 6 * 4 + 6 * 8 { panic("the model doesn't have every table") }
+  lists: OperatorLists? = if language.prefix.is_empty() {
+    none
+  } else {
+    OperatorLists.new(language.binary, language.prefix)
+  }
 
-  no_evidence = symbols.map(op => Example { expression: "a {op} b", grouping: "a {op} b" })
-  for set in 0..1 << 18 {
-    bits = List.filled_by(18, bit => bit).filter(bit => has_bit(set, bit))
-    is_right = match optable.infer(bits.map(example_of) + copy no_evidence) {
-      :solved(solution) => is_right_solution(solution, set, tables)
+  no_evidence = language.binary.map(op => Example { expression: "a {op} b", grouping: "a {op} b" })
+  bit_count = 2 * language.pair_count()
+  for set in 0..1 << bit_count {
+    bits = List.filled_by(bit_count, bit => bit).filter(bit => has_bit(set, bit))
+    is_right = match optable.infer(
+      bits.map(bit => language.example_of(bit)) + copy no_evidence,
+      lists,
+    ) {
+      :solved(solution) => is_right_solution(solution, language, set, tables)
       :conflict(conflict) => is_right_conflict(conflict, bits, tables)
     }
 
-    if not is_right { panic("wrong answer for the constraints {bits}") }
+    if not is_right {
+      panic("wrong answer for the constraints {bits} on {language}")
+    }
   }
 
-  Console.print("ok: every set of constraints on three operators")
+  Console.print("ok: every set of constraints on {language}")
+}
+
+fn main() {
+  // There are 1, 6 and 6 ways to put three operators on one to three levels.
+  try_every_set(Language { binary: ["+", "*", "^"], prefix: [] }, 1 * 2 + 6 * 4 + 6 * 8)
+
+  // Each prefix operator has two places around one binary level, or three around two.
+  try_every_set(Language { binary: ["-", "*"], prefix: ["-", "not"] }, 1 * 2 * 4 + 2 * 4 * 9)
 }

@@ -1,6 +1,6 @@
 // Runs the package on inputs far larger than any real language has.
 
-import optable { Example }
+import optable { Example, Level, OperatorLists, Table }
 
 fn check(is_right: Bool, what: Str) {
   if not is_right { panic("wrong answer for {what}") }
@@ -39,6 +39,37 @@ fn long_expressions() {
   }
 }
 
+fn long_runs_of_prefixes() {
+  size = 1_000_000
+  table = Table.new([
+    Level { associativity: :left, operators: ["and"] },
+    Level { associativity: :prefix, operators: ["not"] },
+    Level { associativity: :left, operators: ["<", "<-", "<="] },
+    Level { associativity: :left, operators: ["+", "-", "&&"] },
+    Level { associativity: :prefix, operators: ["-", "&", "!"] },
+  ])
+
+  run = Example {
+    expression: "!".repeat(size) + "a",
+    grouping: "(! ".repeat(size) + "a" + ")".repeat(size),
+  }
+
+  mixed = Example {
+    expression: "a + not ".repeat(size / 2) + "a and a",
+    grouping: "(" + "(a + (not ".repeat(size / 2) + "a" + ")".repeat(size) + " and a)",
+  }
+
+  lists = OperatorLists.new(["+", "and"], ["!", "not"])
+  :solved(solution) = optable.infer([run, mixed], lists) else panic("expected a table")
+  for example in [run, mixed] {
+    tree = table.parse(example.expression)
+    check(tree.text() == example.grouping, "a million operators, with prefix ones")
+    check(solution.table.parse(example.expression) == tree, "learning from them")
+    count = tree.fold<Int>(_ => 0, (left, _, right) => left + right + 1, (_, inner) => inner + 1)
+    check(count == example.grouping.count("("), "folding their tree")
+  }
+}
+
 fn many_examples() {
   var examples = List<Example>()
   for i in 0..500 {
@@ -74,6 +105,7 @@ fn long_chain_of_operators() {
 
 fn main() {
   long_expressions()
+  long_runs_of_prefixes()
   many_examples()
   long_chain_of_operators()
 }

@@ -1,7 +1,7 @@
 // Tries languages of 12 to 25 operators, which have too many tables to list. The model has no
 // graph: it looks for a table by peeling off the loosest level, again and again.
 
-import optable { Direction, Example, Solution }
+import optable { Direction, Example, Level, OperatorLists, Solution, Table }
 import random { Rng }
 
 // Operators are numbers here, and are written as op0, op1 and so on.
@@ -168,4 +168,50 @@ test "examples from another language conflict when the model says so, and all ar
   }
 
   expect [0, 2, 3, 4].all(size => sizes.has(size))
+}
+
+// The hidden language is one of the package's own tables here, whose parser tests/model.tests
+// checks.
+test "asking until nothing is undecided recovers a language with prefix operators" {
+  set_time_limit(120s)
+
+  var rng = random.new(each(0..10))
+  (binary, prefix) = (List.filled_by(15, at => "op{at}"), List.filled_by(6, at => "op{at + 12}"))
+  var levels = List.filled_by(11, at => Level {
+    associativity: if at >= 8 { :prefix } else if at >= 5 { :right } else { :left },
+    operators: [],
+  })
+
+  for symbol in binary { levels[rng.below(8)].operators.push(symbol) }
+  for symbol in prefix { levels[8 + rng.below(3)].operators.push(symbol) }
+  rng.shuffle(edit levels)
+  (hidden, lists) = (Table.new(levels), OperatorLists.new(binary, prefix))
+
+  var examples = List<Example>()
+  while optable.infer(examples, lists) is :solved(solution) {
+    if rng.choice(solution.undecided()) is some(pair) {
+      expect examples.all(example => example.expression != pair.expression)
+      examples.push(Example {
+        expression: pair.expression,
+        grouping: hidden.parse(pair.expression).text(),
+      })
+
+      continue
+    }
+
+    for _ in 0..100 {
+      var text = "x"
+      for _ in 0..6 {
+        text += " {binary[rng.below(binary.size)]} "
+        while rng.chance(0.4) { text += "{prefix[rng.below(prefix.size)]} " }
+        text += "x"
+      }
+
+      expect solution.table.parse(text) == hidden.parse(text)
+    }
+
+    return
+  }
+
+  panic("the hidden table fits")
 }
