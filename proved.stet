@@ -5,7 +5,10 @@
 
 import ./optable { BadExample, Direction, Example, Name, OperatorLists, Table, Tree }
 import ./src/evidence { fits, fits_means_parses_alike }
-import ./src/precedence { pairs_decide_the_parser }
+import ./src/expression { Expression }
+import ./src/precedence {
+  pairs_decide_the_parser, reads_as_the_lists_do, the_levels_are_all_that_counts,
+}
 import ./src/undecided { has_pair }
 
 // The table accepts every example's expression, and parses it into exactly the example's grouping.
@@ -38,6 +41,14 @@ pub proof fn no_table_parses_a_conflict(examples: [Example], lists: OperatorList
   claim if optable.infer(examples, lists) returns :conflict(conflict) {
     any at in conflict.examples { not parses_as_given(table, examples[at], lists) }
   }
+
+  if optable.infer(examples, lists) returns :conflict(conflict) {
+    prove every at in conflict.examples {
+      if parses_as_given(table, examples[at], lists) { fits(table, examples[at], lists) }
+    } by {
+      fits_means_parses_alike(table, examples[at], lists)
+    }
+  }
 }
 
 // Without any one example of a conflict, there's a table that fits all its others.
@@ -62,8 +73,15 @@ pub proof fn a_possible_example_is_not_refused(
   table: Table,
 ) {
   require table.suits(lists)
-  claim if optable.infer(examples, lists) fails BadExample(bad) {
-    not parses_as_given(table, examples[bad.example], lists)
+  claim if optable.infer(examples, lists) fails BadExample(bad)
+      and table.parse(examples[bad.example].expression) returns tree {
+    // The fault isn't in the expression, then. It's in the grouping.
+    not (Expression.read(examples[bad.example].expression, lists) fails)
+      and if Tree.read(examples[bad.example].grouping, lists) returns wanted { tree != wanted }
+  }
+
+  if optable.infer(examples, lists) fails BadExample(bad) {
+    reads_as_the_lists_do(table, lists, examples[bad.example].expression)
   }
 }
 
@@ -86,7 +104,7 @@ pub proof fn nothing_undecided_means_one_parser(
   if optable.infer(examples, lists) returns :solved(solution)
       and solution.undecided() returns pairs
       and pairs.is_empty() {
-    pairs_decide_the_parser(solution.table, other, text)
+    pairs_decide_the_parser(solution.table, other, lists, text)
   }
 }
 
@@ -120,5 +138,18 @@ pub proof fn the_undecided_pairs_are_exact(
         and solution.table.has(second)
         and allow(examples, lists, first, second, :left)
         and allow(examples, lists, first, second, :right))
+  }
+}
+
+// A table that's made from another's levels accepts the same texts, and gives the same trees.
+pub proof fn a_remade_table_parses_alike(table: Table, text: Str) {
+  claim if Table.new(table.levels) returns remade {
+    (table.parse(text) fails) == (remade.parse(text) fails)
+      and if table.parse(text) returns tree and remade.parse(text) returns other { other == tree }
+  }
+
+  if Table.new(table.levels) returns remade {
+    the_levels_are_all_that_counts(table, remade, text)
+    the_levels_are_all_that_counts(remade, table, text)
   }
 }

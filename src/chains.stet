@@ -203,6 +203,17 @@ proof fn can_go_first(
   claim if side is :right { can_group(table, lists, constraints, low, high, :right) }
 
   (from, to) = (table.height(low), table.height(high))
+  prove every name: Name {
+    if table.has(name) and name.kind is :prefix {
+      not (leads(table, constraints, from, table.height(name))
+        and leads(table, constraints, table.height(name), to))
+    }
+  } by {
+    if table.has(name) and name.kind is :prefix {
+      chains_turn_at_a_prefix(table, constraints, from, table.height(name), to)
+    }
+  }
+
   places = range_list(0, table.levels.size).map(level => place(table, constraints, from, to, level))
   associativities = table.levels.map(level => level.associativity)
   other = table.rearranged(places, associativities + [associativity_of(side)] + associativities)
@@ -225,6 +236,35 @@ spec fn place(table: Table, constraints: Set<Constraint>, from: Int, to: Int, le
   merged = table.levels.size
   if not leads(table, constraints, from, level) { return merged + 1 + level }
   if leads(table, constraints, level, to) { merged } else { level }
+}
+
+// Only left constraints leave a prefix level, and only right ones enter it. So a chain through one
+// has a left constraint unless it ends there, and a right one unless it starts there.
+proof fn chains_turn_at_a_prefix(
+  table: Table,
+  constraints: Set<Constraint>,
+  from: Int,
+  level: Int,
+  to: Int,
+) {
+  require meets_all(table, constraints)
+  require 0 <= level < table.levels.size, table.levels[level].kind() is :prefix
+  decreases max(from, 0)
+  claim if leads(table, constraints, from, level) and leads(table, constraints, level, to) {
+    leads(table, constraints, from, to)
+      and (level == to or leads_through(table, constraints, from, to, :left))
+      and (level == from or leads_through(table, constraints, from, to, :right))
+  }
+
+  prove every next in 0..from {
+    if leads(table, constraints, next, level) and leads(table, constraints, level, to) {
+      leads(table, constraints, next, to)
+        and (level == to or leads_through(table, constraints, next, to, :left))
+        and (level == next or leads_through(table, constraints, next, to, :right))
+    }
+  } by {
+    chains_turn_at_a_prefix(table, constraints, next, level, to)
+  }
 }
 
 // A chain to a constraint, the constraint itself, and a chain on from it make one chain.

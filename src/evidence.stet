@@ -1,9 +1,11 @@
 // Turns an example into the constraints that it puts on a table.
 
-import ./expression { Expression, Operator, SyntaxError, permits }
+import ./expression { Expression, Operator, SyntaxError, has_no_prefix_after_group, permits }
 import ./lists { Kind, Name, OperatorLists }
-import ./precedence { Direction, Table, neighbors_are_enough }
-import ./tree { Span, Tree, has_no_deeper_neighbor, is_nested, neighbors_show_respect }
+import ./precedence {
+  Direction, Table, gives_one_tree, neighbors_are_enough, reads_as_the_lists_do,
+}
+import ./tree { Span, Tree, has_no_deeper_neighbor, is_joined, is_nested, neighbors_show_respect }
 
 // An expression, and the fully parenthesized form that the old system gives it.
 pub data Example { expression: Text, grouping: Text }
@@ -74,8 +76,7 @@ pub fn Evidence.of(example: Example, lists: OperatorLists? = none) -> Evidence f
 
   claim if succeeds {
     every constraint in result.constraints {
-      result.operators.has(constraint.first_name())
-        and result.operators.has(constraint.second_name())
+      permits(lists, constraint.first_name()) and permits(lists, constraint.second_name())
     }
   }
 
@@ -105,7 +106,9 @@ pub fn Evidence.of(example: Example, lists: OperatorLists? = none) -> Evidence f
 // Each operator has to be applied before the ones just outside its group. A prefix operator
 // always is applied before the one on its left, so that shows nothing.
 fn constraints_of(operators: [Operator], spans: [Span]) -> Set<Constraint> fails Flaw {
-  proved require spans.size == operators.size and is_nested(spans)
+  proved require spans.size == operators.size and is_nested(spans) and is_joined(spans)
+  proved require has_no_prefix_after_group(operators)
+  proved require every at, span in spans { operators[at].name.kind is :binary or span.first == at }
   claim succeeds == every at, span in spans { has_no_deeper_neighbor(operators, at, span) }
   claim if succeeds {
     every table: Table {
@@ -116,8 +119,11 @@ fn constraints_of(operators: [Operator], spans: [Span]) -> Set<Constraint> fails
     }
   }
 
+  claim if succeeds { is_about(result, operators) }
+
   var constraints = Set<Constraint>()
   for at, span in spans {
+    invariant is_about(constraints, operators)
     invariant every table: Table {
       if table.knows(operators) {
         meets_all(table, constraints)
@@ -146,6 +152,11 @@ fn add_constraint(
   direction: Direction,
 ) fails Flaw {
   proved require second.name.kind is :binary
+  claim every constraint in constraints {
+    (old constraints).has(constraint)
+      or (constraint.first_name() == first.name and constraint.second_name() == second.name)
+  }
+
   claim if first.depth != second.depth { identical(constraints, old constraints) }
   claim if succeeds {
     every table: Table {
@@ -170,6 +181,13 @@ fn add_constraint(
 
   deeper: Direction = if first.depth > second.depth { :left } else { :right }
   if direction != deeper { fail :breaks_parentheses }
+}
+
+spec fn is_about(constraints: Set<Constraint>, operators: [Operator]) -> Bool {
+  every constraint in constraints {
+    (any operator in operators { operator.name == constraint.first_name() })
+      and any operator in operators { operator.name == constraint.second_name() }
+  }
 }
 
 // Whether both texts can be read, and the grouping has the expression's operands and operators and
@@ -225,6 +243,16 @@ pub proof fn fits_means_parses_alike(table: Table, example: Example, lists: Oper
   claim if fits(table, example, lists) { not (table.parse(example.expression) fails) }
   claim if table.parse(example.expression) returns tree
       and Tree.read(example.grouping, lists) returns wanted {
-    fits(table, example, lists) == (tree == wanted)
+    not (Expression.read(example.expression, lists) fails)
+      and fits(table, example, lists) == (tree == wanted)
+  }
+
+  reads_as_the_lists_do(table, lists, example.expression)
+  if table.parse(example.expression) returns tree
+      and Expression.read(example.expression, lists) returns expression
+      and Tree.read(example.grouping, lists) returns wanted {
+    prove table.gives(expression, tree)
+    if table.gives(expression, wanted) { gives_one_tree(table, expression, tree, wanted) }
+    if tree == wanted { prove table.gives(expression, wanted) }
   }
 }

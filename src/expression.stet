@@ -3,7 +3,7 @@
 
 import scan { Scanner }
 import unicode
-import ./lists { Kind, Name, OperatorLists }
+import ./lists { Kind, Name, OperatorLists, for_cutting }
 
 const digits = ascii_set("0123456789")
 
@@ -52,6 +52,15 @@ pub fn Expression.read(text: Str, lists: OperatorLists? = none) -> Expression fa
     every operator in result.operators { permits(lists, operator.name) }
   }
 
+  claim if succeeds { read_tokens(text, for_cutting(lists)) returns _ }
+  claim if read_tokens(text, for_cutting(lists)) returns tokens {
+    if every operator in tokens.operators { permits(lists, operator.name) } {
+      succeeds and identical(result, tokens)
+    } else {
+      fails
+    }
+  }
+
   listed = lists else return read_tokens(text, none)
 
   // With no prefix operator, no run can be cut. The text is then read as by a table that has none,
@@ -77,6 +86,11 @@ fn read_tokens(text: Str, lists: OperatorLists?) -> Expression fails SyntaxError
   claim never panics
   claim terminates
   claim if fails SyntaxError(error) { error.offset <= text.size }
+  claim if succeeds {
+    every operator in result.operators {
+      operator.offset <= text.size and (lists is not none or operator.name.kind is :binary)
+    }
+  }
 
   var input = scan.new(text), operands = List<Text>(), operators = List<Operator>()
   var open_offsets = List<Size>()
@@ -85,8 +99,18 @@ fn read_tokens(text: Str, lists: OperatorLists?) -> Expression fails SyntaxError
 
     // This keeps the proof about an error's offset quick.
     invariant input.text.size == text.size and every offset in open_offsets { offset <= text.size }
+    invariant operands.size <= operators.size and has_no_prefix_after_group(operators)
+    invariant operators.is_empty() or operators[operators.size - 1].depth <= open_offsets.size
+    invariant every operator in operators {
+      operator.offset <= text.size and (lists is not none or operator.name.kind is :binary)
+    }
 
-    while eat_parenthesis(edit input, "(") is some(offset) { open_offsets.push(offset) }
+    while eat_parenthesis(edit input, "(") is some(offset) {
+      invariant input.text.size == text.size and every each in open_offsets { each <= text.size }
+
+      open_offsets.push(offset)
+    }
+
     if lists is some(listed)
         and eat_prefixes(edit input, open_offsets.size, listed) is some(found) {
       operators.append(found)
@@ -96,6 +120,8 @@ fn read_tokens(text: Str, lists: OperatorLists?) -> Expression fails SyntaxError
     operands.grow_to(operators.size, "")
     operands.push(read_operand(edit input))
     while eat_parenthesis(edit input, ")") is some(offset) {
+      invariant input.text.size == text.size and every each in open_offsets { each <= text.size }
+
       _ = open_offsets.pop() else fail SyntaxError { offset, reason: :unopened_parenthesis }
     }
 
@@ -129,6 +155,13 @@ fn eat_parenthesis(edit input: Scanner, parenthesis: Str) -> Size? {
 }
 
 fn read_operand(edit input: Scanner) -> Text fails SyntaxError {
+  claim input.text.size == old input.text.size
+  claim if fails SyntaxError(error) {
+    error.offset <= input.text.size
+  } else {
+    input.rest.size < old input.rest.size
+  }
+
   offset = input.offset()
   if input.peek() is some(first) and is_word_char(first) {
     skip_number(edit input)
@@ -143,19 +176,27 @@ fn read_operand(edit input: Scanner) -> Text fails SyntaxError {
 fn read_operator(edit input: Scanner, kind: Kind, depth: Size) -> Operator fails SyntaxError {
   offset = input.offset()
   first = input.peek() else fail SyntaxError { offset, reason: :expected_operator }
-  if first.is_digit() or first is '(' | ')' or is_mark(first) {
-    fail SyntaxError { offset, reason: :expected_operator }
-  }
+  if first.is_digit() or is_mark(first) { fail SyntaxError { offset, reason: :expected_operator } }
 
   is_word = is_word_char(first)
   symbol = input.eat_chars_while(
     c => is_mark(c) or if is_word { is_word_char(c) } else { is_symbol_char(c) }
   )
+
+  if symbol.is_empty() { fail SyntaxError { offset, reason: :expected_operator } }
   Operator { name: Name { kind, symbol }, depth, offset }
 }
 
 // Consumes the next word or run of symbols, if all of it is prefix operators.
 fn eat_prefixes(edit input: Scanner, depth: Size, lists: OperatorLists) -> List<Operator>? {
+  claim input.text.size == old input.text.size
+  claim if result is none { identical(input, old input) }
+  claim if result is some(found) {
+    input.rest.size < old input.rest.size and every operator in found {
+      operator.depth == depth and operator.offset <= input.text.size
+    }
+  }
+
   var ahead = copy input
   whole = read_operator(edit ahead, :prefix, depth) catch _ { return none }
   operators = try cut(whole, lists)
@@ -166,6 +207,12 @@ fn eat_prefixes(edit input: Scanner, depth: Size, lists: OperatorLists) -> List<
 // Cuts a run of symbols into one operator of its own kind and then prefix ones, or returns none if
 // that leaves anything. A word is never cut.
 fn cut(whole: Operator, lists: OperatorLists) -> List<Operator>? {
+  claim if result is some(pieces) and not whole.name.symbol.is_empty() {
+    not pieces.is_empty() and pieces[0].name.kind == whole.name.kind and every piece in pieces {
+      piece.depth == whole.depth and piece.offset <= whole.offset + whole.name.symbol.size
+    }
+  }
+
   if lists.has(whole.name) { return [whole] }
 
   var run = scan.new(whole.name.symbol), kind = whole.name.kind, operators = List<Operator>()
@@ -184,6 +231,10 @@ fn cut(whole: Operator, lists: OperatorLists) -> List<Operator>? {
 
 // Consumes the longest of these sorted symbols that comes next, and that no combining mark follows.
 fn eat_longest(edit run: Scanner, symbols: [Text]) -> Text? {
+  proved require not symbols.has("")
+  claim run.text.size == old run.text.size
+  claim if result is not none { run.rest.size < old run.rest.size }
+
   var limit = run.rest.bytes
   while not limit.is_empty() {
     decreases limit.size
@@ -196,7 +247,7 @@ fn eat_longest(edit run: Scanner, symbols: [Text]) -> Text? {
       return nearest
     }
 
-    limit = limit.common_prefix(nearest.bytes[..nearest.size - 1])
+    limit = limit[..limit.size - 1].common_prefix(nearest.bytes[..nearest.size - 1])
   }
 
   none
@@ -236,8 +287,17 @@ pub spec fn permits(lists: OperatorLists?, name: Name) -> Bool {
   if lists is some(listed) { listed.has(name) } else { name.kind is :binary }
 }
 
+// Lists that cut runs alike read a text alike, if both permit its operators.
+internal proof fn reads_alike(text: Str, lists: OperatorLists?, other: OperatorLists?) {
+  require identical(for_cutting(lists), for_cutting(other))
+  claim if Expression.read(text, lists) returns expression
+      and (every operator in expression.operators { permits(other, operator.name) }) {
+    Expression.read(text, other) returns again and identical(again, expression)
+  }
+}
+
 // No parenthesis closes between a prefix operator and the operator before it.
-spec fn has_no_prefix_after_group(operators: [Operator]) -> Bool {
+internal spec fn has_no_prefix_after_group(operators: [Operator]) -> Bool {
   every at in 1..operators.size {
     operators[at].name.kind is :binary or operators[at - 1].depth <= operators[at].depth
   }

@@ -10,6 +10,7 @@ pub data Name { kind: Kind, symbol: Text }
 // Each list is sorted. So the same operators always make the same value, and read a text alike.
 pub type OperatorLists { pub readonly binary: List<Text>, pub readonly prefix: List<Text> }
   claim is_ascending(@binary) and is_ascending(@prefix)
+  claim not @binary.has("") and not @prefix.has("")
 
 OperatorLists is Equal
 
@@ -53,8 +54,24 @@ pub fn OperatorLists.new(binary: [Text], prefix: [Text]) -> OperatorLists fails 
 }
 
 fn check_list(symbols: [Text]) fails BadTable {
+  claim if succeeds {
+    every symbol in symbols { is_operator(symbol) and not is_repeated(symbols, symbol) }
+  }
+
+  claim if fails BadTable(problem) {
+    match problem {
+      :not_an_operator(symbol) => not is_operator(symbol) and symbols.has(symbol)
+      :listed_twice(symbol) => is_repeated(symbols, symbol)
+    }
+  }
+
   var seen = Set<Text>()
-  for symbol in symbols {
+  for at, symbol in symbols {
+    invariant every done in symbols[..at] { is_operator(done) }
+    invariant every other: Text {
+      symbols[..at].count(each => each == other) == if seen.has(other) { 1 } else { 0 }
+    }
+
     if not is_operator(symbol) { fail :not_an_operator(symbol) }
     if not seen.add(symbol) { fail :listed_twice(symbol) }
   }
@@ -71,6 +88,7 @@ internal fn OperatorLists.of(names: [Name]) -> OperatorLists {
 }
 
 fn ascending(symbols: [Text]) -> List<Text> {
+  require not symbols.has("")
   claim is_ascending(result) and every symbol: Text { result.has(symbol) == symbols.has(symbol) }
 
   Set.of(symbols).keys().sorted()
@@ -92,6 +110,28 @@ internal fn OperatorLists.has(self, name: Name) -> Bool {
 
   symbols = @of_kind(name.kind)
   symbols.get(symbols.partition_point(each => each < name.symbol)) == name.symbol
+}
+
+// The lists that runs of symbols are cut by. With no prefix operator, no run can be cut.
+pub spec fn for_cutting(lists: OperatorLists?) -> OperatorLists? {
+  if lists is some(listed) and not listed.prefix.is_empty() { lists } else { none }
+}
+
+// This is why the lists are kept sorted.
+pub proof fn same_operators_make_same_lists(one: OperatorLists, other: OperatorLists) {
+  require every name: Name { one.has(name) == other.has(name) }
+  claim identical(one, other)
+
+  prove every symbol: Text { one.binary.has(symbol) == other.binary.has(symbol) } by {
+    prove one.has(Name { kind: :binary, symbol }) == other.has(Name { kind: :binary, symbol })
+  }
+
+  prove every symbol: Text { one.prefix.has(symbol) == other.prefix.has(symbol) } by {
+    prove one.has(Name { kind: :prefix, symbol }) == other.has(Name { kind: :prefix, symbol })
+  }
+
+  same_members_sorted(one.binary, other.binary, (a, b) => a < b)
+  same_members_sorted(one.prefix, other.prefix, (a, b) => a < b)
 }
 
 pub spec fn is_listed(lists: OperatorLists?, name: Name) -> Bool {

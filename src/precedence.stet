@@ -2,9 +2,11 @@
 
 part proofs/precedence
 
-import ./expression { Expression, Operator, SyntaxError, is_operator, permits }
-import ./lists { BadTable, Kind, Name, OperatorLists, is_listed }
-import ./tree { Rank, Span, Tree, is_nested }
+import ./expression { Expression, Operator, SyntaxError, is_operator, permits, reads_alike }
+import ./lists {
+  BadTable, Kind, Name, OperatorLists, for_cutting, is_listed, same_operators_make_same_lists,
+}
+import ./tree { Rank, Span, Tree, is_joined, is_nested }
 
 // Which way "a + b + c" groups: `left` is "(a + b) + c", and `right` is "a + (b + c)".
 pub type Direction = left | right
@@ -76,7 +78,12 @@ pub fn Table.new(take levels: List<Level>) -> Table fails BadTable {
       times_listed(levels[..number], each) == if level_numbers.has(each) { 1 } else { 0 }
     }
 
+    invariant every done in levels[..number] {
+      every symbol in done.operators { is_operator(symbol) }
+    }
+
     for at, symbol in level.operators {
+      invariant every done in level.operators[..at] { is_operator(done) }
       invariant every each: Name {
         times_listed(levels[..number], each)
             + level.operators[..at].count(other => level.name_of(other) == each)
@@ -121,7 +128,11 @@ pub fn Table.parse(self, text: Str) -> Tree fails SyntaxError {
     if @knows(expression.operators) { succeeds and @gives(expression, result) } else { fails }
   }
 
-  claim if @read(text) fails { fails }
+  claim if succeeds { @read(text) returns _ }
+
+  claim if succeeds {
+    every name in result.operators { @has(name) }
+  }
 
   // Nothing is lost or moved, and no table overrides the text's parentheses.
   claim if succeeds and @read(text) returns expression { result.respects(expression) }

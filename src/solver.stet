@@ -247,12 +247,27 @@ fn Ordering.to_table(self, components: graph.Components) -> Table {
 
   var levels = List.filled(components.count, Level { associativity: :left, operators: [] })
   for edge in @edges {
+    invariant every level in levels { level.operators.is_empty() and level.kind() is :binary }
+
     if edge.is_on_cycle(components) {
       levels[components.labels[edge.from]].associativity = associativity_of(edge.direction)
     }
   }
 
-  for number, name in @operators.keys() {
+  names = @operators.keys()
+  for number, name in names {
+    invariant levels.size == components.count
+    invariant every level in levels {
+      (level.kind() is :binary or not level.operators.is_empty())
+        and every each in level.operators { @operators.has(level.name_of(each)) }
+    }
+
+    invariant every i in 0..number {
+      i < components.labels.size
+        and 0 <= components.labels[i] < levels.size
+        and levels[components.labels[i]].has(names[i])
+    }
+
     edit level = levels[components.labels[number]]
     if not level.operators.is_empty() and (name.kind is :prefix or level.kind() is :prefix) {
       panic("a prefix operator is on no cycle")

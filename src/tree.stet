@@ -108,13 +108,27 @@ pub fn Tree.read(grouping: Str, lists: OperatorLists? = none) -> Tree fails Synt
   expression = Expression.read(grouping, lists)
   operators = expression.operators
   tree = Tree.of(expression, operators.map(operator => Rank { depth: operator.depth }))
+  proof neighbors_show_respect(tree, expression)
   for at, span in tree.spans {
+    invariant every i in 0..at {
+      (i + 1 == operators.size or operators[i + 1].depth != operators[i].depth)
+        and (tree.spans[i].last == operators.size
+          or operators[tree.spans[i].last].depth < operators[i].depth)
+    }
+
     // A second operator in the same parentheses either begins this one's right side, or ends it.
     for position in [at + 1, span.last] {
       if operators.get(position) is some(next) and next.depth == operators[at].depth {
         fail SyntaxError { offset: next.offset, reason: :not_fully_parenthesized }
       }
     }
+  }
+
+  prove every at, span in tree.spans {
+    every i in at + 1..span.last { operators[i].depth > operators[at].depth }
+  } by {
+    prove at < tree.spans[i].first <= i
+      and operators[tree.spans[i].first - 1].depth >= operators[at].depth
   }
 
   tree

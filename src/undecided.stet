@@ -80,8 +80,29 @@ fn add_pairs(edit pairs: List<UndecidedPair>, firsts: Level, seconds: Level, nam
   }
 
   first_kind = firsts.kind()
-  for first in firsts.operators {
-    for second in seconds.operators {
+  for i, first in firsts.operators {
+    invariant every one: Name {
+      every other: Name {
+        has_pair(pairs, one, other)
+          == (has_pair(old pairs, one, other)
+            or (one.kind == first_kind
+              and firsts.operators[..i].has(one.symbol)
+              and seconds.has(other)))
+      }
+    }
+
+    spec before = pairs
+    for j, second in seconds.operators {
+      invariant every one: Name {
+        every other: Name {
+          has_pair(pairs, one, other)
+            == (has_pair(before, one, other)
+              or (one == firsts.name_of(first)
+                and other.kind is :binary
+                and seconds.operators[..j].has(other.symbol)))
+        }
+      }
+
       expression: Text = match first_kind {
         :binary => "{names.a} {first} {names.b} {second} {names.c}"
         :prefix => "{first} {names.a} {second} {names.b}"

@@ -46,6 +46,8 @@ proof fn right_side_goes_first(
 ) {
   require spans.size == operators.size, is_nested(spans), table.knows(operators)
   require every k, span in spans { table.keeps_together(operators, k, span) }
+  require every k, span in spans { operators[k].name.kind is :binary or span.first == k }
+  require is_joined(spans)
   require 0 <= at < spans.size, at < i < spans[at].last
   decreases i - at
   claim not table.goes_first(operators[at], operators[i]) or is_taken_in(operators, spans, at, i)
@@ -55,12 +57,62 @@ proof fn right_side_goes_first(
   }
 }
 
+// A table that suits the lists parses the expression that they read.
+pub proof fn reads_as_the_lists_do(table: Table, lists: OperatorLists?, text: Str) {
+  require table.suits(lists)
+  claim if Expression.read(text, lists) returns expression and table.knows(expression.operators) {
+    not (table.parse(text) fails)
+  }
+
+  claim if table.parse(text) returns tree {
+    Expression.read(text, lists) returns expression
+      and table.gives(expression, tree)
+      and tree.respects(expression)
+  }
+
+  cuts_as_the_lists_do(table, lists)
+  prove identical(for_cutting(table.lists), for_cutting(lists))
+  prove every name: Name {
+    if permits(lists, name) { permits(table.lists, name) }
+  }
+
+  prove every name: Name {
+    if table.has(name) { permits(lists, name) }
+  }
+
+  reads_alike(text, lists, table.lists)
+  reads_alike(text, table.lists, lists)
+}
+
+proof fn cuts_as_the_lists_do(table: Table, lists: OperatorLists?) {
+  require table.suits(lists)
+  claim identical(table.lists, for_cutting(lists))
+
+  if table.lists is some(own) {
+    prove table.has(Name { kind: :prefix, symbol: own.prefix[0] })
+    if lists is some(listed) { same_operators_make_same_lists(own, listed) }
+  } else if for_cutting(lists) is some(listed) {
+    prove table.has(Name { kind: :prefix, symbol: listed.prefix[0] })
+  }
+}
+
+// An expression has only one tree. Two groups of one operator can't begin in different places, and
+// where they all begin says where they end.
+internal proof fn gives_one_tree(table: Table, expression: Expression, tree: Tree, other: Tree) {
+  require table.gives(expression, tree), table.gives(expression, other)
+  claim tree == other
+
+  prove every at, span in tree.spans { span.first == other.spans[at].first }
+  prove every at, span in tree.spans { span.last == other.spans[at].last }
+  prove tree.spans == other.spans and tree.operators == other.operators
+}
+
 // How a table groups each pair of operators is all that its parser goes by.
-pub proof fn pairs_decide_the_parser(table: Table, other: Table, text: Str) {
-  require other.covers(table), other.lists == table.lists
+pub proof fn pairs_decide_the_parser(table: Table, other: Table, lists: OperatorLists?, text: Str) {
+  require other.covers(table), table.suits(lists), other.suits(lists)
   require every first: Name {
     every second: Name {
-      if table.has(first) and table.has(second) {
+      if table.has(first) and table.has(second) and second.kind is :binary {
         other.direction(first, second) == table.direction(first, second)
       }
     }
@@ -70,9 +122,24 @@ pub proof fn pairs_decide_the_parser(table: Table, other: Table, text: Str) {
     not (other.parse(text) fails) and if other.parse(text) returns other_tree { other_tree == tree }
   }
 
+  cuts_as_the_lists_do(table, lists)
+  cuts_as_the_lists_do(other, lists)
   if table.parse(text) returns tree and table.read(text) returns expression {
     prove other.gives(expression, tree)
+    if other.parse(text) returns other_tree { gives_one_tree(other, expression, tree, other_tree) }
   }
+}
+
+// Two tables with the same levels accept the same texts, and parse them into the same trees.
+pub proof fn the_levels_are_all_that_counts(table: Table, other: Table, text: Str) {
+  require table.levels == other.levels
+  claim if table.parse(text) returns tree {
+    not (other.parse(text) fails) and if other.parse(text) returns other_tree { other_tree == tree }
+  }
+
+  prove every name: Name { table.number_of(name) == other.number_of(name) }
+
+  pairs_decide_the_parser(table, other, table.lists, text)
 }
 
 // The table that has the operators of level i on level `places[i]` instead, and a level for each of
