@@ -160,6 +160,10 @@ pub fn infer(examples: [Example], lists: OperatorLists? = none) -> Outcome fails
     gathered.push(Evidence.of(example, lists) catch flaw { fail BadExample { example: at, flaw } })
   }
 
+  prove every table: Table {
+    if solver.has_right_operators(table, gathered, lists) { table.suits(lists) }
+  }
+
   match solver.solve(gathered, lists) {
     :fits(table) => :solved(solution_of(table, gathered, lists))
     :cycle(cycle) => {
@@ -168,7 +172,8 @@ pub fn infer(examples: [Example], lists: OperatorLists? = none) -> Outcome fails
       prove every left_out in named {
         every table: Table {
           if solver.fits_the_rest(table, left_out, cycle, gathered, lists) {
-            every at in named { at == left_out or fits(table, examples[at], lists) }
+            table.suits(lists)
+              and every at in named { at == left_out or fits(table, examples[at], lists) }
           }
         }
       }

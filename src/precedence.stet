@@ -6,7 +6,9 @@ import ./expression { Expression, Operator, SyntaxError, is_operator, permits, r
 import ./lists {
   BadTable, Kind, Name, OperatorLists, for_cutting, is_listed, same_operators_make_same_lists,
 }
-import ./tree { Rank, Span, Tree, is_joined, is_nested }
+import ./tree {
+  Rank, Span, Tree, has_no_deeper_neighbor, is_joined, is_nested, neighbors_show_respect,
+}
 
 // Which way "a + b + c" groups: `left` is "(a + b) + c", and `right` is "a + (b + c)".
 pub type Direction = left | right
@@ -92,7 +94,11 @@ pub fn Table.new(take levels: List<Level>) -> Table fails BadTable {
 
       if not is_operator(symbol) { fail :not_an_operator(symbol) }
       name = level.name_of(symbol)
-      if level_numbers.has(name) { fail :listed_twice(symbol) }
+      if level_numbers.has(name) {
+        prove times_listed(levels, name) > 1
+        fail :listed_twice(symbol)
+      }
+
       level_numbers[name] = number
     }
   }
@@ -138,7 +144,12 @@ pub fn Table.parse(self, text: Str) -> Tree fails SyntaxError {
   claim if succeeds and @read(text) returns expression { result.respects(expression) }
 
   expression = @read(text)
-  Tree.of(expression, @ranks(expression.operators))
+  operators = expression.operators
+  tree = Tree.of(expression, @ranks(operators))
+  prove every at, span in tree.spans { @keeps_together(operators, at, span) }
+  proof neighbors_are_enough(self, expression, tree)
+  proof keeps_the_parentheses(self, expression, tree)
+  tree
 }
 
 internal fn Table.read(self, text: Str) -> Expression fails SyntaxError {

@@ -57,6 +57,16 @@ proof fn right_side_goes_first(
   }
 }
 
+// Parentheses come before the table, so no table's tree breaks them up.
+proof fn keeps_the_parentheses(table: Table, expression: Expression, tree: Tree) {
+  require table.gives(expression, tree)
+  claim tree.respects(expression)
+
+  prove every at, span in tree.spans { has_no_deeper_neighbor(expression.operators, at, span) }
+
+  neighbors_show_respect(tree, expression)
+}
+
 // A table that suits the lists parses the expression that they read.
 pub proof fn reads_as_the_lists_do(table: Table, lists: OperatorLists?, text: Str) {
   require table.suits(lists)
