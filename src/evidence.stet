@@ -123,7 +123,6 @@ fn constraints_of(operators: [Operator], spans: [Span]) -> Set<Constraint> fails
 
   var constraints = Set<Constraint>()
   for at, span in spans {
-    invariant is_about(constraints, operators)
     invariant every table: Table {
       if table.knows(operators) {
         meets_all(table, constraints)
@@ -251,8 +250,6 @@ pub proof fn fits_means_parses_alike(table: Table, example: Example, lists: Oper
   if table.parse(example.expression) returns tree
       and Expression.read(example.expression, lists) returns expression
       and Tree.read(example.grouping, lists) returns wanted {
-    prove table.gives(expression, tree)
     if table.gives(expression, wanted) { gives_one_tree(table, expression, tree, wanted) }
-    if tree == wanted { prove table.gives(expression, wanted) }
   }
 }

@@ -287,15 +287,6 @@ pub spec fn permits(lists: OperatorLists?, name: Name) -> Bool {
   if lists is some(listed) { listed.has(name) } else { name.kind is :binary }
 }
 
-// Lists that cut runs alike read a text alike, if both permit its operators.
-internal proof fn reads_alike(text: Str, lists: OperatorLists?, other: OperatorLists?) {
-  require identical(for_cutting(lists), for_cutting(other))
-  claim if Expression.read(text, lists) returns expression
-      and (every operator in expression.operators { permits(other, operator.name) }) {
-    Expression.read(text, other) returns again and identical(again, expression)
-  }
-}
-
 // No parenthesis closes between a prefix operator and the operator before it.
 internal spec fn has_no_prefix_after_group(operators: [Operator]) -> Bool {
   every at in 1..operators.size {

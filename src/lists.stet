@@ -67,7 +67,6 @@ fn check_list(symbols: [Text]) fails BadTable {
 
   var seen = Set<Text>()
   for at, symbol in symbols {
-    invariant every done in symbols[..at] { is_operator(done) }
     invariant every other: Text {
       symbols[..at].count(each => each == other) == if seen.has(other) { 1 } else { 0 }
     }
@@ -130,6 +129,7 @@ pub proof fn same_operators_make_same_lists(one: OperatorLists, other: OperatorL
     prove one.has(Name { kind: :prefix, symbol }) == other.has(Name { kind: :prefix, symbol })
   }
 
+  // Two sorted lists with the same members are the same list.
   same_members_sorted(one.binary, other.binary, (a, b) => a < b)
   same_members_sorted(one.prefix, other.prefix, (a, b) => a < b)
 }

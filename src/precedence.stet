@@ -2,7 +2,7 @@
 
 part proofs/precedence
 
-import ./expression { Expression, Operator, SyntaxError, is_operator, permits, reads_alike }
+import ./expression { Expression, Operator, SyntaxError, is_operator, permits }
 import ./lists {
   BadTable, Kind, Name, OperatorLists, for_cutting, is_listed, same_operators_make_same_lists,
 }
@@ -146,6 +146,8 @@ pub fn Table.parse(self, text: Str) -> Tree fails SyntaxError {
   expression = @read(text)
   operators = expression.operators
   tree = Tree.of(expression, @ranks(operators))
+
+  // The ranks put each operator in order with its neighbors, and the rest follows from that.
   prove every at, span in tree.spans { @keeps_together(operators, at, span) }
   proof neighbors_are_enough(self, expression, tree)
   proof keeps_the_parentheses(self, expression, tree)

@@ -62,8 +62,6 @@ proof fn keeps_the_parentheses(table: Table, expression: Expression, tree: Tree)
   require table.gives(expression, tree)
   claim tree.respects(expression)
 
-  prove every at, span in tree.spans { has_no_deeper_neighbor(expression.operators, at, span) }
-
   neighbors_show_respect(tree, expression)
 }
 
@@ -81,17 +79,6 @@ pub proof fn reads_as_the_lists_do(table: Table, lists: OperatorLists?, text: St
   }
 
   cuts_as_the_lists_do(table, lists)
-  prove identical(for_cutting(table.lists), for_cutting(lists))
-  prove every name: Name {
-    if permits(lists, name) { permits(table.lists, name) }
-  }
-
-  prove every name: Name {
-    if table.has(name) { permits(lists, name) }
-  }
-
-  reads_alike(text, lists, table.lists)
-  reads_alike(text, table.lists, lists)
 }
 
 proof fn cuts_as_the_lists_do(table: Table, lists: OperatorLists?) {
@@ -113,8 +100,6 @@ internal proof fn gives_one_tree(table: Table, expression: Expression, tree: Tre
   claim tree == other
 
   prove every at, span in tree.spans { span.first == other.spans[at].first }
-  prove every at, span in tree.spans { span.last == other.spans[at].last }
-  prove tree.spans == other.spans and tree.operators == other.operators
 }
 
 // How a table groups each pair of operators is all that its parser goes by.
