@@ -1,10 +1,10 @@
 # Notes
 
 ## Open questions about the spec
-- **If a text has an unknown operator and a later syntax error, which is reported?** A run that can't be cut is refused at its start, but a table with no prefix level has to answer as it always has, and that puts the syntax error first. So `a % b +` is refused for `%` if there's a prefix operator in the table or the lists, and otherwise for its missing operand. The alternative is one order for all, which changes either the old answers or the rule about runs.
+- **Which guesses give way when no table can make them all as expected?** Say that I expect `+`, `*` and `^` in that order, but an example has `a + b ^ c` as `(a + b) ^ c`. Then `a + b * c` and `a * b ^ c` are both undecided, yet no table that fits the example groups both as I expect. The examples win, by rule 1. Each operator's own associativity is guessed first, and then the pairs whose operators are nearest in the expected table, loosest first. A guess is only given up if the examples and the earlier guesses rule it out, but another choice may give up fewer. The alternative is to search for the fewest, which could take very long.
 
 ## Rules that must always hold
-They hold with prefix operators too.
+They hold with prefix operators too, and with an expected table.
 
 1. The table that I get parses each of my examples into exactly the grouping that I gave.
 2. I'm only told of a conflict if no table can fit the examples that it names.
@@ -15,10 +15,13 @@ They hold with prefix operators too.
 7. Text that can't be read is refused with the place and the reason, and no length or depth crashes the package.
 8. Evidence about a prefix operator is never taken for evidence about the binary operator of the same spelling, or the reverse.
 9. With lists, no table, pair, conflict or tree ever has an operator that I didn't list as that kind.
+10. What I expect is never evidence. I get the same undecided pairs, in any order, the same conflict and the same bad example as without it.
+11. If the expected table has exactly my operators and fits all my examples, the table that I get parses every text as it does.
 
 ## Other rules
 - A table is a list of levels, each of which is left, right or prefix as a whole. Several operators may share a level. There are no non-associative levels, since an example always has a grouping and so can't show one.
 - A pair is ordered, since `a * b + c` can be settled while `a + b * c` is still open: the two might share a level. A binary operator also makes a pair with itself, which asks for its associativity. A prefix operator is only ever first in a pair.
+- The caller may give an expected table, with or without the lists. An undecided pair is then guessed as that table groups it, if it has both operators, by kind and spelling. Its other operators are ignored, and no text is read by it. The same input always gives the same table.
 - A grouping that breaks up its own expression's parentheses, as `a + (b * c)` does for `(a + b) * c`, is a bad example and not a conflict.
 - The parser groups an expression that depends on an undecided pair by the table's guess. Only `undecided()` shows that it was one.
 - A conflict needs each of its examples, but needn't have the fewest possible. So a conflict of three may be reported where another has two.
@@ -27,13 +30,15 @@ They hold with prefix operators too.
 - Examples are read by the lists, and parsed text by the table's operators, in the same way. A run of symbols is cut from the left into the longest operators that can stand there, with no second try. It's never cut just before a combining mark, and a word is never cut.
 - A prefix operator takes in what follows it, whatever stands before it. It stops at the first looser binary operator that's outside any later parentheses and isn't taken in by a later prefix operator.
 - A table made from another's levels parses just as that one does.
-- In an inferred table, each prefix operator has a level to itself. Binary operators only share a level if the examples force them to, and a level associates to the left unless they force the right. Levels that the examples don't order come in an arbitrary order, which is the same for the same examples and lists.
+- In an inferred table, each prefix operator has a level to itself. Binary operators only share a level if the examples and the expected table's guesses force them to, and a level associates to the left unless those force the right. Levels that they don't order come in an arbitrary order, which is the same for the same input.
+- A guess can put operators on one level that the expected table keeps apart. If I expect `*` to be tighter than `+`, but `a + b * c` is `(a + b) * c`, then only a shared level still groups `a * b + c` as I expect.
 - The table has exactly the listed operators, or without lists, those in the examples, even one with no evidence. The parser refuses any other, even where parentheses leave no choice.
 - Operators and operands are compared exactly, so `AND` and `and` are different operators, and so are the composed and decomposed spellings of `≠`. An operator can't begin with a digit from 0 to 9.
 - One example can be a conflict by itself, as `a - b - c - d` grouped as `(a - b) - (c - d)` is.
 - Only one conflict is reported at a time. It starts from a shortest cycle of constraints, but another conflict may have fewer examples. The cycle that's shown is a shortest one among its own examples.
 - A bad example is reported before any conflict. If neither of its texts can be read, its expression is reported.
 - Of several unclosed parentheses, the last is reported. Of several operators that the table lacks, the first is.
+- If a text has an unknown operator and a later syntax error, as `a % b +` does, it's refused for the unknown run if there's a prefix operator in the table or the lists. Otherwise it's refused for the syntax error.
 - A word is an operand or an operator by where it stands, so `a + mod` is accepted even if `mod` is a binary operator. But a word that's a prefix operator is never an operand.
 - An expression to try has the operands `a`, `b` and `c`. If one of those is an operator of either kind, its letter is repeated until it isn't.
 - `Table.new` accepts a level with no operators.
