@@ -7,6 +7,7 @@ import ./src/chains
 import ./src/evidence { Evidence, asks_for, fits, fits_all, is_sound, meets_all }
 import ./src/expression { permits }
 import ./src/forced
+import ./src/guess
 import ./src/lists as operator_lists
 import ./src/precedence
 import ./src/solver
@@ -34,9 +35,26 @@ pub type Reason = expression.Reason
 pub type Outcome = solved(Solution) | conflict(Conflict)
 
 // A table that parses every example into its grouping. For an undecided pair, it's only a guess.
-pub type Solution { pub readonly table: Table, constraints: Set<Constraint>, lists: OperatorLists? }
-  claim meets_all(@table, @constraints) and forced.are_levels_forced(@table, @constraints)
-  claim @table.levels.size <= chains.max_levels and @table.suits(@lists)
+pub type Solution {
+  pub readonly table: Table,
+  // If an expected table guided the guesses, this is the table that the examples alone gave.
+  before_guidance: Table? = none,
+  constraints: Set<Constraint>,
+  lists: OperatorLists?,
+}
+  claim is_unguided(@before_guidance else @table, @constraints, @lists)
+  claim meets_all(@table, @constraints) and @table.suits(@lists)
+  claim if @before_guidance is some(unguided) {
+    unguided.covers(@table) and @table.covers(unguided)
+  }
+
+// Whether the table fits, and has only the shared levels that the examples call for.
+spec fn is_unguided(table: Table, constraints: Set<Constraint>, lists: OperatorLists?) -> Bool {
+  meets_all(table, constraints)
+    and forced.are_levels_forced(table, constraints)
+    and table.levels.size <= chains.max_levels
+    and table.suits(lists)
+}
 
 // Lists every ordered pair of operators that the examples allow to group either way. If there are
 // none, all the tables that fit the examples parse these operators alike.
@@ -49,13 +67,14 @@ pub fn Solution.undecided(self) -> List<UndecidedPair> {
     }
   }
 
-  pairs = undecided.undecided_pairs(@table, @constraints)
+  unguided = @before_guidance else @table
+  pairs = undecided.undecided_pairs(unguided, @constraints)
   prove every first: Name {
     every second: Name {
       undecided.has_pair(pairs, first, second) == @is_open(first, second)
     }
   } by {
-    chains.settled_means_one_grouping(@table, @lists, @constraints, first, second)
+    chains.settled_means_one_grouping(unguided, @lists, @constraints, first, second)
   }
 
   pairs
@@ -98,7 +117,11 @@ BadExample is Shown {
 // Finds a table that parses each example into its grouping, or else examples that rule one out.
 // With lists, the table has exactly their operators. Without them, it has the examples' operators,
 // and each whole run of symbols is taken for a binary one.
-pub fn infer(examples: [Example], lists: OperatorLists? = none) -> Outcome fails BadExample {
+//
+// An undecided pair is guessed as the expected table groups it, as far as one table can do that and
+// still fit the examples. The expected table is never evidence, and no text is read by it.
+pub fn infer(examples: [Example], lists: OperatorLists? = none, expected: Table? = none) -> Outcome
+    fails BadExample {
   claim succeeds == every example in examples { is_sound(example, lists) }
   claim if fails BadExample(bad) {
     bad.example < examples.size
@@ -165,7 +188,10 @@ pub fn infer(examples: [Example], lists: OperatorLists? = none) -> Outcome fails
   }
 
   match solver.solve(gathered, lists) {
-    :fits(table) => :solved(solution_of(table, gathered, lists))
+    :fits(table) => {
+      solution = solution_of(table, gathered, lists)
+      :solved(if expected is some(guide) { solution.guided_by(guide) } else { solution })
+    }
     :cycle(cycle) => {
       named = solver.examples_in(cycle)
       prove every left_out in named { solver.is_needed(left_out, cycle, gathered, lists) }
@@ -199,6 +225,13 @@ fn solution_of(take table: Table, gathered: [Evidence], lists: OperatorLists?) -
   }
 
   Solution { table, constraints, lists }
+}
+
+fn Solution.guided_by(take self, expected: Table) -> Solution {
+  proved require @before_guidance is none
+
+  table = guess.guided_table(@table, @constraints, @lists, expected)
+  Solution { table, before_guidance: @table, constraints: @constraints, lists: @lists }
 }
 
 fn all_constraints(gathered: [Evidence]) -> Set<Constraint> {

@@ -6,13 +6,13 @@ fn examples_from(lines: [Str]) -> List<Example> {
   })
 }
 
-fn solution(lines: [Str], lists: OperatorLists? = none) -> Solution {
-  :solved(found) = infer(examples_from(lines), lists) else panic("expected a table")
+fn solution(lines: [Str], lists: OperatorLists? = none, expected: Table? = none) -> Solution {
+  :solved(found) = infer(examples_from(lines), lists, expected) else panic("expected a table")
   found
 }
 
-fn conflict(lines: [Str], lists: OperatorLists? = none) -> Conflict {
-  :conflict(found) = infer(examples_from(lines), lists) else panic("expected a conflict")
+fn conflict(lines: [Str], lists: OperatorLists? = none, expected: Table? = none) -> Conflict {
+  :conflict(found) = infer(examples_from(lines), lists, expected) else panic("expected a conflict")
   found
 }
 
@@ -319,4 +319,101 @@ test "a pair says which kind each of its operators is" {
 
 test "the operands to try avoid both lists" {
   expect to_try([], listed("a", "aa b")) == ["aa aaa a bb", "aaa a bb a c", "b aaa a bb"]
+}
+
+// The levels are written loosest first, as in "left + -; prefix -".
+fn table_of(levels: Str) -> Table {
+  Table.new(levels.split(';').map(level => {
+    words = level.words().map(word => "{word}")
+    Level {
+      associativity: Associativity.from_name(words[0]) else panic("not an associativity"),
+      operators: words[1..],
+    }
+  }))
+}
+
+test "undecided pairs are guessed as expected, and are still undecided" {
+  expected = table_of("left + -; left * /")
+  found = solution(["a + b - c => (a + b) - c"], listed("+ - * /", ""), expected)
+  expect found.table == expected
+  expect found.table.parse("10 - 3 + 2").text() == "((10 - 3) + 2)"
+  expect found.table.parse("a + b / c * d").text() == "(a + ((b / c) * d))"
+  expect found.undecided().size == 15
+  expect found.undecided().all(pair => pair.expression != "a + b - c")
+}
+
+test "an example overrules what's expected, and the other pairs still follow it" {
+  expected = table_of("left +; left *; prefix -; right ^")
+  table = solution(["-a^b => (-a)^b"], listed("+ * ^", "-"), expected).table
+  expect table.text() == "left  +\nleft  *\nright ^\nprefix -"
+  expect table.parse("-2^3^2*4").text() == "(((- 2) ^ (3 ^ 2)) * 4)"
+}
+
+test "with no examples, everything is guessed and nothing is decided" {
+  found = solution([], listed("and ==", "not"), table_of("left and; prefix not; left =="))
+  expect found.table.parse("not a == b and c").text() == "((not (a == b)) and c)"
+  expect found.undecided().size == 6
+}
+
+test "the expected table's other operators are ignored, and no text is read by it" {
+  expected = table_of("left +; prefix -; right ^")
+  found = solution(["a ^ b => a ^ b"], none, expected)
+  expect found.table.text() == "right ^"
+  expect found.undecided().map(pair => pair.expression) == ["a ^ b ^ c"]
+  expect found.table.parse("a + b") fails SyntaxError { offset: 2, reason: :unknown_operator("+") }
+  expect found.table.parse("a^-b") fails SyntaxError { offset: 1, reason: :unknown_operator("^-") }
+  expect solution(["a^-b => a^-b"], none, expected).table.text() == "left  ^-"
+}
+
+test "expected operators are matched by kind as well as spelling" {
+  table = solution([], listed("- *", ""), table_of("right -; left *; prefix -")).table
+  expect table.text() == "right -\nleft  *"
+  expect table.parse("a - b - c * d").text() == "(a - (b - (c * d)))"
+}
+
+test "an operator that wasn't expected still follows its examples" {
+  expected = table_of("left +; left *")
+  table = solution(["a & b + c => a & (b + c)"], listed("& + *", ""), expected).table
+  expect table.parse("a & b + c * d").text() == "(a & (b + (c * d)))"
+  expect table.parse("a * b + c").text() == "((a * b) + c)"
+}
+
+test "what's expected takes no side in a conflict" {
+  lines = ["a + b * c => a + (b * c)", "a + b + c => (a + b) + c", "x + y * z => (x + y) * z"]
+  found = conflict(lines, listed("+ *", ""), table_of("left +; left *"))
+  expect found.examples == [0, 2]
+  expect found == conflict(lines, listed("+ *", ""))
+}
+
+test "what's expected doesn't excuse an operator that isn't listed" {
+  examples = examples_from(["a + b => a + b", "a * b => a * b"])
+  expect infer(examples, listed("+", ""), table_of("left +; left *")) fails BadExample {
+    example: 1,
+    flaw: :in_expression(SyntaxError { offset: 2, reason: :unknown_operator("*") }),
+  }
+}
+
+test "prefix operators that are expected on one level get one each" {
+  table = solution([], listed("+ ^", "- !"), table_of("left +; prefix - !; left; right ^")).table
+  expect table.text() == "left  +\nprefix -\nprefix !\nright ^"
+}
+
+test "an expected table with none of the operators changes nothing" {
+  (lines, lists) = (["a+b*c => (a+b)*c", "a^b-c => a^(b-c)"], listed("+ - * ^", "!"))
+  expected = each(Table.new([]), table_of("right ! %; prefix + *"))
+  expect solution(lines, lists, expected).table == solution(lines, lists).table
+}
+
+test "operators share a level if that's the only way to guess as expected" {
+  table = solution(["a + b * c => (a + b) * c"], none, table_of("left +; left *")).table
+  expect table.text() == "left  + *"
+}
+
+test "where guesses clash, associativity is kept first, and then the nearest pairs" {
+  expect solution(["a * b + c => a * (b + c)"], none, table_of("left +; left *")).table.text()
+    == "left  *\nleft  +"
+
+  expected = table_of("left + -; left *; right ^")
+  table = solution(["a + b ^ c => (a + b) ^ c"], listed("+ - * ^", ""), expected).table
+  expect table.text() == "right ^\nleft  + -\nleft  *"
 }

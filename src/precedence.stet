@@ -126,6 +126,13 @@ internal fn Table.number_of(self, name: Name) -> Size? {
   try @level_numbers.get(name)
 }
 
+// The operators, from the loosest to the tightest.
+internal fn Table.names(self) -> List<Name> {
+  claim every name: Name { result.has(name) == @has(name) }
+
+  @level_numbers.keys()
+}
+
 // Groups an expression by its own parentheses, and then by this table.
 pub fn Table.parse(self, text: Str) -> Tree fails SyntaxError {
   claim never panics

@@ -117,6 +117,31 @@ fn Reach.of(level: Size, edges: Set<Edge>, looser: [Reach]) -> Reach {
   reach
 }
 
+// Whether a chain says how an operator on the first level groups with a later one on the second.
+pub fn settles(reach: [Reach], first: Size, second: Size) -> Bool {
+  reach[first].through_left.has(second) or reach[second].through_right.has(first)
+}
+
+// Continues the chains through one more constraint, which the table needn't meet. Its pair has to
+// be an open one, so that any cycle that it closes goes only one way, and adds nothing to a chain.
+pub fn add_constraint(edit reach: [Reach], table: Table, constraint: Constraint) {
+  from = table.number_of(constraint.earlier()) else panic("the table has every operator")
+  to = table.number_of(constraint.later()) else panic("the table has every operator")
+  onward = copy reach[to]
+  for edit each in reach {
+    if each.all.has(from) { each.join(from, constraint.direction, onward) }
+  }
+}
+
+// Adds the chains that reach a level, leave it in this direction, and go on as `onward` does.
+fn Reach.join(edit self, level: Size, direction: Direction, onward: Reach) {
+  has_left = direction is :left or @through_left.has(level)
+  has_right = direction is :right or @through_right.has(level)
+  @all.add_all(onward.all)
+  @through_left.add_all(if has_left { onward.all } else { onward.through_left })
+  @through_right.add_all(if has_right { onward.all } else { onward.through_right })
+}
+
 spec fn is_reach_of(reach: Reach, table: Table, constraints: Set<Constraint>, from: Int) -> Bool {
   every to: Int {
     reach.all.has(to) == leads(table, constraints, from, to)

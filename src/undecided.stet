@@ -10,7 +10,7 @@ import ./chains { is_settled }
 import ./evidence { Constraint, meets_all }
 import ./lists { Kind, Name }
 import ./precedence { Level, Table }
-import ./reach { reach_by_level }
+import ./reach { reach_by_level, settles }
 
 // Two operators that may group either way when they come in this order, and an expression that will
 // show which. Both can be the same operator. The second is always binary, since "a ^ - b" groups
@@ -53,7 +53,7 @@ pub fn undecided_pairs(table: Table, constraints: Set<Constraint>) -> List<Undec
       invariant is_listed_up_to(pairs, table, constraints, i, j)
 
       if second_level.kind() is :prefix { continue }
-      if reach[i].through_left.has(j) or reach[j].through_right.has(i) { continue }
+      if settles(reach, i, j) { continue }
       add_pairs(edit pairs, first_level, second_level, names)
     }
   }

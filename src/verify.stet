@@ -14,7 +14,7 @@ internal fn is_solution(table: Table, evidence: [Evidence], chosen: [Size]) -> B
   })
 }
 
-fn is_met(table: Table, constraint: Constraint) -> Bool {
+internal fn is_met(table: Table, constraint: Constraint) -> Bool {
   claim result == meets(table, constraint)
 
   earlier = table.number_of(constraint.earlier()) else return false
