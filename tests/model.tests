@@ -268,3 +268,79 @@ test "trying the undecided expressions one at a time recovers any table" {
     }
   }
 }
+
+// Up to six examples, most of which come from one table.
+fn random_examples(edit rng: Rng, hidden: Model) -> List<Example> {
+  List.filled_by(rng.below(7), _ => {
+    size = rng.between(1, 4)
+    var example = random_example(edit rng, hidden.names, size)
+    if rng.chance(0.85) { example.grouping = hidden.parse(example.expression) }
+    example
+  })
+}
+
+// `expected` may be a table of another language.
+fn check_guesses(solution: Solution, expected: Model, fitting: [Model]) {
+  texts = solution.undecided()
+    .filter(
+      pair => expected.names.has(pair.first_name()) and expected.names.has(pair.second_name())
+    )
+    .map(pair => pair.expression)
+  kept = texts.filter(text => solution.table.parse(text).text() == expected.parse(text))
+  missed = texts.filter(text => not kept.has(text))
+
+  // No table makes the same guesses and one more, so none is missed if a table can make them all.
+  for model in fitting {
+    if missed.any(text => model.parse(text) == expected.parse(text)) {
+      expect kept.any(text => model.parse(text) != expected.parse(text))
+    }
+  }
+}
+
+test "an expected table guides every guess that it can, and changes no other answer" {
+  set_time_limit(120s)
+
+  var rng = random.new(each(0..2)), changed = 0, conflicts = 0
+  (language, expectations) = (languages[each(0..3)], all_models(languages[each(0..3)]))
+  (models, lists) = (all_models(language), language.lists())
+  for _ in 0..60 {
+    hidden = models[rng.below(models.size)]
+    examples = random_examples(edit rng, hidden)
+    expected = expectations[rng.below(expectations.size)]
+    match (optable.infer(examples, lists), optable.infer(examples, lists, expected.to_table())) {
+      (:solved(unguided), :solved(guided)) => {
+        fitting = models.filter(model => examples.all(example => model.fits(example)))
+        check_solution(guided, language, examples, fitting)
+        check_guesses(guided, expected, fitting)
+        expect guided.undecided() == unguided.undecided()
+        if guided.table != unguided.table { changed += 1 }
+      }
+      (:conflict(unguided), :conflict(guided)) => {
+        expect guided == unguided
+        conflicts += 1
+      }
+      else => panic("only one of them has a conflict")
+    }
+  }
+
+  expect changed >= 5 and conflicts >= 1
+}
+
+test "any table that's expected and fits the examples gives its own parser" {
+  set_time_limit(120s)
+
+  var rng = random.new(1)
+  language = languages[each(0..3)]
+  for hidden in all_models(language) {
+    texts = language.binary.map(op => "a {op} b")
+      + List.filled_by(rng.below(4), _ => random_example(edit rng, hidden.names, 3).expression)
+    examples = texts.map(expression => Example { expression, grouping: hidden.parse(expression) })
+    :solved(solution) = optable.infer(examples, language.lists(), hidden.to_table())
+      else panic("the hidden table fits")
+    if language.prefix.size < 2 { expect solution.table == hidden.to_table() }
+    for size in 0..10 {
+      text = random_example(edit rng, hidden.names, size).expression
+      expect solution.table.parse(text).text() == hidden.parse(text)
+    }
+  }
+}

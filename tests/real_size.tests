@@ -215,3 +215,50 @@ test "asking until nothing is undecided recovers a language with prefix operator
 
   panic("the hidden table fits")
 }
+
+// The language as a table, with only these of its operators.
+fn Language.to_table(self, operators: [Int]) -> Table {
+  Table.new(List.filled_by(@directions.size, level => Level {
+    associativity: if @directions[level] is :left { :left } else { :right },
+    operators: operators.filter(each => @levels[each] == level).map(each => "op{each}"),
+  }))
+}
+
+test "a guess is only missed if the model can't add it to the examples and the other guesses" {
+  set_time_limit(120s)
+
+  var rng = random.new(each(0..10))
+  language = random_language(edit rng)
+  size = language.levels.size
+  samples = language.random_samples(edit rng, each(5, 20))
+
+  // What's expected has some operators on the wrong levels, and lacks a few.
+  var similar = copy language
+  for _ in 0..each(1, 4, 25) {
+    similar.levels[rng.below(size)] = rng.below(language.directions.size)
+  }
+
+  known = List.filled_by(size, at => at).filter(_ => rng.chance(0.9))
+  :solved(solution) = optable.infer(
+    samples.map(sample => sample.example),
+    expected: similar.to_table(known),
+  ) else panic("the language's own table fits")
+  for sample in samples {
+    expect solution.table.parse(sample.example.expression).text() == sample.example.grouping
+  }
+
+  expect solution.undecided() == solve(samples).undecided()
+  var kept = needs_of(samples), missed = List<Need>()
+  for pair in solution.undecided() {
+    operators = [number_of(pair.first), number_of(pair.second)]
+    if not operators.all(operator => known.has(operator)) { continue }
+    Sample { example, needs } = similar.sample(operators)
+    if solution.table.parse(example.expression).text() == example.grouping {
+      kept.append(needs)
+    } else {
+      missed.append(needs)
+    }
+  }
+
+  for need in missed { expect not is_possible(kept + [need]) }
+}
