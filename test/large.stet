@@ -83,6 +83,12 @@ fn many_examples() {
   :solved(solution) = optable.infer(examples) else panic("expected a table")
   check(solution.table.levels.size == 500 and solution.undecided().is_empty(), "250,000 examples")
 
+  backward = Table.new(solution.table.levels.reversed())
+  check(
+    optable.infer(examples, expected: backward) is :solved(found) and found.table == solution.table,
+    "expecting the opposite of them",
+  )
+
   examples.push(grouped_left("op0", "op499"))
   check(
     optable.infer(examples) is :conflict(found) and found.examples.size == 2,
@@ -103,9 +109,37 @@ fn long_chain_of_operators() {
   )
 }
 
+// Each level has this many of the operators, and the levels go left and right in turn.
+fn table_of(operators: [Text], level_size: Size) -> Table {
+  Table.new(List.filled_by(operators.size / level_size, at => Level {
+    associativity: if at % 2 == 0 { :left } else { :right },
+    operators: operators[at * level_size..(at + 1) * level_size],
+  }))
+}
+
+fn many_expected_operators() {
+  operators = List.filled_by(2000, at => "op{at}")
+  lists = OperatorLists.new(operators, [])
+  for level_size in [1, 40, 2000] {
+    expected = table_of(operators, level_size)
+    check(
+      optable.infer([], lists, expected) is :solved(found) and found.table == expected,
+      "2,000 expected operators, with {level_size} on each level",
+    )
+  }
+
+  expected = table_of(List.filled_by(200_000, at => "op{at}"), 1)
+  check(
+    optable.infer([grouped_left("op3", "op1")], expected: expected) is :solved(found)
+      and found.table.text() == "right op1\nright op3",
+    "200,000 expected operators that aren't used",
+  )
+}
+
 fn main() {
   long_expressions()
   long_runs_of_prefixes()
   many_examples()
   long_chain_of_operators()
+  many_expected_operators()
 }
