@@ -93,6 +93,15 @@ internal spec fn Solution.is_open(self, first: Name, second: Name) -> Bool {
     and any table: Table { @allows(table) and table.direction(first, second) == :right }
 }
 
+// Whether no table that fits the examples makes the same expected guesses as this one, and more.
+internal spec fn Solution.follows(self, expected: Table) -> Bool {
+  every other: Table {
+    if @allows(other) and guess.keeps_guesses(other, @table, expected) {
+      guess.guesses_alike(other, @table, expected)
+    }
+  }
+}
+
 // Examples that no table can fit, by their indexes in ascending order. Each is needed: without any
 // one of them, a table would fit the others.
 //
@@ -141,6 +150,11 @@ pub fn infer(examples: [Example], lists: OperatorLists? = none, expected: Table?
     }
   }
 
+  // A guess only goes against the expected table if the examples and other guesses force it to.
+  claim if succeeds and result is :solved(solution) and expected is some(guide) {
+    solution.follows(guide)
+  }
+
   claim if succeeds and result is :conflict(conflict) {
     (every at in conflict.examples { at < examples.size })
       and every table: Table { not fits_all(table, examples, lists, conflict.examples) }
@@ -169,20 +183,18 @@ pub fn infer(examples: [Example], lists: OperatorLists? = none, expected: Table?
     every at in 1..conflict.examples.size { conflict.examples[at - 1] < conflict.examples[at] }
   }
 
-  var gathered = List<Evidence>()
-  for at, example in examples {
-    invariant gathered.size == at
-    invariant every i in 0..at {
-      every table: Table { gathered[i].allows(table) == fits(table, examples[i], lists) }
-    }
-
-    invariant every i in 0..at {
-      every constraint in gathered[i].constraints { asks_for(examples[i], lists, constraint) }
-    }
-
-    gathered.push(Evidence.of(example, lists) catch flaw { fail BadExample { example: at, flaw } })
+  // A bad example and a conflict come from calls that never see the expected table.
+  claim if fails BadExample(bad) {
+    gather(examples, lists) fails BadExample(same) and same == bad
   }
 
+  claim if succeeds and result is :conflict(conflict) {
+    gather(examples, lists) returns evidence
+      and solver.solve(evidence, lists) is :cycle(cycle)
+      and conflict == Conflict { examples: solver.examples_in(cycle), cycle }
+  }
+
+  gathered = gather(examples, lists)
   prove every table: Table {
     if solver.has_right_operators(table, gathered, lists) { table.suits(lists) }
   }
@@ -209,12 +221,30 @@ pub fn infer(examples: [Example], lists: OperatorLists? = none, expected: Table?
   }
 }
 
+fn gather(examples: [Example], lists: OperatorLists?) -> List<Evidence> fails BadExample {
+  var gathered = List<Evidence>()
+  for at, example in examples {
+    invariant gathered.size == at
+    invariant every i in 0..at {
+      every table: Table { gathered[i].allows(table) == fits(table, examples[i], lists) }
+    }
+
+    invariant every i in 0..at {
+      every constraint in gathered[i].constraints { asks_for(examples[i], lists, constraint) }
+    }
+
+    gathered.push(Evidence.of(example, lists) catch flaw { fail BadExample { example: at, flaw } })
+  }
+
+  gathered
+}
+
 fn solution_of(take table: Table, gathered: [Evidence], lists: OperatorLists?) -> Solution {
   proved require every each in gathered { each.allows(table) }
   proved require solver.has_right_operators(table, gathered, lists)
     and table.suits(lists)
     and table.levels.size <= chains.max_levels
-  claim identical(result.table, old table)
+  claim identical(result.table, old table) and result.before_guidance is none
   claim every other: Table {
     result.allows(other) == (other.suits(lists) and every each in gathered { each.allows(other) })
   }
@@ -229,6 +259,8 @@ fn solution_of(take table: Table, gathered: [Evidence], lists: OperatorLists?) -
 
 fn Solution.guided_by(take self, expected: Table) -> Solution {
   proved require @before_guidance is none
+  claim result.follows(expected) and result.allows(result.table)
+  claim every other: Table { result.allows(other) == (old self).allows(other) }
 
   table = guess.guided_table(@table, @constraints, @lists, expected)
   Solution { table, before_guidance: @table, constraints: @constraints, lists: @lists }

@@ -121,7 +121,7 @@ proof fn a_settled_pair_has_one_grouping(
 }
 
 // A chain between two of the solver's levels orders their operators in any other table too.
-proof fn chains_bind_every_table(
+internal proof fn chains_bind_every_table(
   table: Table,
   constraints: Set<Constraint>,
   other: Table,

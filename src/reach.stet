@@ -1,8 +1,12 @@
 // Works out where chains of constraints lead from each of a table's levels.
 
+part proofs/reach
+
 import bitset { BitSet }
-import ./chains { leads, leads_through }
-import ./evidence { Constraint, meets_all }
+import ./chains { chains_bind_every_table, leads, leads_through }
+import ./evidence { Constraint, meets, meets_all }
+import ./forced { are_levels_forced }
+import ./lists { Name }
 import ./precedence { Direction, Table }
 
 // A constraint, as seen from the level of the operator that it applies earlier.
@@ -125,16 +129,44 @@ pub fn settles(reach: [Reach], first: Size, second: Size) -> Bool {
 // Continues the chains through one more constraint, which the table needn't meet. Its pair has to
 // be an open one, so that any cycle that it closes goes only one way, and adds nothing to a chain.
 pub fn add_constraint(edit reach: [Reach], table: Table, constraint: Constraint) {
+  proved require starts_at_each_level(reach, table)
+  claim starts_at_each_level(reach, table)
+  claim settles_pair(reach, table, constraint.first_name(), constraint.second_name())
+  claim every first: Name {
+    every second: Name {
+      if settles_pair(old reach, table, first, second) { settles_pair(reach, table, first, second) }
+    }
+  }
+
+  claim every other: Table {
+    if obeys(other, table, old reach) and meets(other, constraint) { obeys(other, table, reach) }
+  }
+
   from = table.number_of(constraint.earlier()) else panic("the table has every operator")
   to = table.number_of(constraint.later()) else panic("the table has every operator")
   onward = copy reach[to]
-  for edit each in reach {
-    if each.all.has(from) { each.join(from, constraint.direction, onward) }
+  for level in 0..reach.size {
+    invariant every i in 0..level {
+      reach[i].is_joined((old reach)[i], from, constraint.direction, onward)
+    }
+
+    invariant every i in level..reach.size { identical(reach[i], (old reach)[i]) }
+
+    reach[level].join(from, constraint.direction, onward)
+  }
+
+  prove every other: Table {
+    if obeys(other, table, old reach) and meets(other, constraint) { obeys(other, table, reach) }
+  } by {
+    joined_chains_bind(other, table, old reach, reach, constraint)
   }
 }
 
 // Adds the chains that reach a level, leave it in this direction, and go on as `onward` does.
 fn Reach.join(edit self, level: Size, direction: Direction, onward: Reach) {
+  claim @is_joined(old self, level, direction, onward)
+
+  if not @all.has(level) { return }
   has_left = direction is :left or @through_left.has(level)
   has_right = direction is :right or @through_right.has(level)
   @all.add_all(onward.all)
@@ -158,4 +190,88 @@ spec fn Reach.has_through(self, to: Int, direction: Direction) -> Bool {
 spec fn Edge.leads_through(self, looser: [Reach], to: Int, direction: Direction) -> Bool {
   looser.get(@to) is some(reach)
     and (reach.has_through(to, direction) or (@direction == direction and reach.all.has(to)))
+}
+
+spec fn Reach.is_joined(
+  self,
+  before: Reach,
+  level: Int,
+  direction: Direction,
+  onward: Reach,
+) -> Bool {
+  every to: Int {
+    @all.has(to) == (before.all.has(to) or (before.all.has(level) and onward.all.has(to)))
+      and every way: Direction {
+        @has_through(to, way)
+          == (before.has_through(to, way)
+            or (before.all.has(level)
+              and if way == direction or before.has_through(level, way) {
+                onward.all.has(to)
+              } else {
+                onward.has_through(to, way)
+              }))
+      }
+  }
+}
+
+// Whether each of the table's levels has a reach, which includes that level.
+spec fn starts_at_each_level(reach: [Reach], table: Table) -> Bool {
+  reach.size == table.levels.size and every level, each in reach { each.all.has(level) }
+}
+
+// Whether the pair can group only one way, as it does if the second is a prefix operator.
+pub spec fn settles_pair(reach: [Reach], table: Table, first: Name, second: Name) -> Bool {
+  (i, j) = (table.height(first), table.height(second))
+  second.kind is :prefix
+    or (0 <= i < reach.size
+      and 0 <= j < reach.size
+      and (reach[i].through_left.has(j) or reach[j].through_right.has(i)))
+}
+
+// Whether another table orders this one's operators as the chains between its levels do.
+spec fn obeys(other: Table, table: Table, reach: [Reach]) -> Bool {
+  every high: Name {
+    every low: Name { obeys_between(other, table, reach, high, low) }
+  }
+}
+
+spec fn obeys_between(other: Table, table: Table, reach: [Reach], high: Name, low: Name) -> Bool {
+  (from, to) = (table.height(high), table.height(low))
+  if 0 <= from < reach.size and 0 <= to {
+    (if reach[from].all.has(to) { other.height(high) >= other.height(low) })
+      and (if reach[from].through_left.has(to) { is_above(other, high, low, :left) })
+      and if reach[from].through_right.has(to) { is_above(other, high, low, :right) }
+  }
+}
+
+// Whether one operator is tighter than another, or they share a level that has this direction.
+spec fn is_above(table: Table, high: Name, low: Name, direction: Direction) -> Bool {
+  table.height(high) > table.height(low)
+    or (table.height(high) == table.height(low) and table.direction(high, high) == direction)
+}
+
+// Whether every table that meets the constraints obeys these chains.
+pub spec fn follows_from(reach: [Reach], table: Table, constraints: Set<Constraint>) -> Bool {
+  every other: Table {
+    if meets_all(other, constraints) { obeys(other, table, reach) }
+  }
+}
+
+// Whether all the tables that have these operators and meet the constraints group a pair alike.
+pub spec fn has_one_grouping(
+  table: Table,
+  constraints: Set<Constraint>,
+  first: Name,
+  second: Name,
+) -> Bool {
+  every one: Table {
+    every other: Table {
+      if one.covers(table)
+          and other.covers(table)
+          and meets_all(one, constraints)
+          and meets_all(other, constraints) {
+        one.direction(first, second) == other.direction(first, second)
+      }
+    }
+  }
 }
