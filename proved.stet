@@ -270,8 +270,6 @@ pub proof fn every_guess_is_as_expected_if_it_can_be(
           other.direction(first, second) == direction
         }
       }
-    } by {
-      cases has_pair(pairs, first, second)
     }
 
     prove guesses_alike(other, solution.table, expected)

@@ -88,14 +88,11 @@ fn with_guesses(
   levels = shared.map(name => table.number_of(name) else panic("the table has a shared operator"))
   for distance in 0..shared.size {
     invariant is_settled_up_to(reach, table, shared, distance, 0)
-    invariant follows_from(reach, table, constraints)
 
     for at in distance..shared.size {
       invariant is_settled_up_to(reach, table, shared, distance, at)
-      invariant follows_from(reach, table, constraints)
 
       for order, (i, j) in [(at - distance, at), (at, at - distance)] {
-        invariant is_settled_up_to(reach, table, shared, distance, at)
         invariant order < 1 or settles_pair(reach, table, shared[at - distance], shared[at])
         invariant order < 2 or settles_pair(reach, table, shared[at], shared[at - distance])
         invariant follows_from(reach, table, constraints)
