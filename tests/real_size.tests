@@ -248,6 +248,15 @@ test "a guess is only missed if the model can't add it to the examples and the o
   }
 
   expect solution.undecided() == solve(samples).undecided()
+
+  // Operators that the examples lack make no difference, wherever they are.
+  var levels = similar.to_table(known).levels
+  for at, edit level in levels { level.operators.insert(0, "other{at}") }
+  levels.insert(rng.below(levels.size), Level { associativity: :prefix, operators: ["op0"] })
+  expect optable.infer(samples.map(sample => sample.example), expected: Table.new(levels))
+      is :solved(again)
+    and again.table == solution.table
+
   var kept = needs_of(samples), missed = List<Need>()
   for pair in solution.undecided() {
     operators = [number_of(pair.first), number_of(pair.second)]
