@@ -40,12 +40,30 @@ try a ^ b ^ c
 
 **For an undecided pair, the table is only a guess.** Try one of the expressions on the old system, add the answer as an example, and infer again until none are left. Each answer may settle several pairs. demo/main.stet does that, and then shows a conflict.
 
+If you know roughly what the table will be, pass the one that you expect, with or without the lists. Undecided pairs are then guessed as it groups them.
+
+```stet
+expected = Table.new([
+  Level { associativity: :left, operators: ["+", "-"] },
+  Level { associativity: :left, operators: ["*", "/"] },
+])
+
+lists = OperatorLists.new(binary: ["+", "-", "*", "/"], prefix: [])
+examples = [Example { expression: "a + b - c", grouping: "(a + b) - c" }]
+if optable.infer(examples, lists, expected) is :solved(solution) {
+  Console.print("{solution.table.parse("10 - 3 + 2")}")  // ((10 - 3) + 2)
+  Console.print("{solution.undecided().size} undecided")  // 15 undecided
+}
+```
+
+**A guess is still a guess.** What you expect is never evidence, so the same pairs stay undecided until you try them. Your examples always win, and if no table can fit them and make every guess as expected, some guesses give way.
+
 ## Calls
 
 | Call | What it does |
 |-|-|
 | `OperatorLists.new(binary, prefix)` | Lists the language's operators. A spelling that's in both lists is two independent operators. It fails with a `BadTable` that names a spelling which is twice in one list, or isn't one operator. |
-| `infer(examples, lists)` | The lists are optional. Returns `:solved(solution)` or `:conflict(conflict)`. It fails with `BadExample` if an example can't be read, or its grouping isn't one of its expression. |
+| `infer(examples, lists, expected)` | The lists and the expected table are optional. Without lists, write `infer(examples, expected: table)`. Returns `:solved(solution)` or `:conflict(conflict)`. It fails with `BadExample` if an example can't be read, or its grouping isn't one of its expression. |
 | `solution.table` | The table. Its `levels` go from the loosest to the tightest, and each has its `operators` and an `associativity` of `:left`, `:right` or `:prefix`. |
 | `solution.undecided()` | The pairs that may still group either way, each with its `first` and `second` operator and an `expression` to try, such as `a * b ^ c` or `- a ^ b`. `first_kind` is `:binary` or `:prefix`, and the second is always binary. `first_name()` and `second_name()` return each one's `kind` and `symbol` together. |
 | `conflict.examples` | The indexes of examples that no table fits, counted from 0. Without any one of them, a table would fit the others. |
@@ -87,7 +105,7 @@ Here and in the next section, the tables that might fit some examples are those 
 
 ## What's checked on every call
 
-The graph search inside `infer` isn't proved. Each table and each cycle that it finds is checked, and so is that operators only share a level where the examples force them to. If a check fails, `infer` panics instead of returning a wrong answer. The checks, and the code that uses their results, are proved to guarantee the following whenever `infer` returns, for any number of operators.
+The graph search inside `infer` isn't proved. Each table and each cycle that it finds is checked, and so is that operators only share a level where the examples force them to, before any expected table is applied. If a check fails, `infer` panics instead of returning a wrong answer. The checks, and the code that uses their results, are proved to guarantee the following whenever `infer` returns, for any number of operators, and with or without an expected table.
 
 - A returned table parses every example into exactly its grouping.
 - With lists, the table has exactly the listed operators, and no pair or conflict has any other.
@@ -96,15 +114,20 @@ The graph search inside `infer` isn't proved. Each table and each cycle that it 
 - A conflict's `examples` are in ascending order, with none twice. Its `cycle` is made of their constraints, each of which leads to the next and the last to the first, and it has both directions.
 - A pair of the table's operators, of which the second is binary, is listed as undecided exactly if one table that fits the examples groups it to the left, and another to the right.
 - Once nothing is undecided, you can stop asking. Every table that fits the examples parses every expression of the returned one's operators as it does.
+- An expected table changes neither the bad example, the conflict, the table's operators nor which pairs are undecided.
+- If some table fits the examples and guesses every undecided pair as expected, the returned one does. In any case, no table that fits makes the same expected guesses and one more. Only the pairs that the expected table has count.
+- If the expected table has exactly your operators and fits every example, the returned one accepts the same texts, and parses them into the same trees.
 
 ## What's only tested
 
-- `infer` finishes, and its checks never fire. tests/model.tests compares its answers with trying all 730 tables of four binary operators, and all the tables of four with one or two prefix ones, and tests/real_size.tests compares them with a second model, on languages of 12 to 25 binary operators. It also recovers languages of 15 binary and 6 prefix operators. test/exhaustive.stet tries all 262,144 sets of constraints on three binary operators, and all 65,536 on two binary and two prefix ones.
+- `infer` finishes, and its checks never fire. tests/model.tests compares its answers with trying all 730 tables of four binary operators, and all the tables of four with one or two prefix ones, and tests/real_size.tests compares them with a second model, on languages of 12 to 25 binary operators. It also recovers languages of 15 binary and 6 prefix operators. test/exhaustive.stet tries all 262,144 sets of constraints on three binary operators, and all 65,536 on two binary and two prefix ones, and each set that has a solution with every table as the expected one. Both models check the guesses too.
 - Reading text. tests/reading.tests compares the tokens, how runs are cut, each error's place and reason, and what `Table.new` takes for one operator with a model, on every short text of a few characters and on random longer ones. tests/marks.tests tries every combining mark in Unicode.
 - A conflict starts from a shortest cycle, and the `cycle` that you're shown is a shortest one of its examples. src/solver.tests compares both with a model.
 - No pair is listed twice, and an expression to try is read as its two operators.
-- A level of binary operators associates to the left unless the examples force the right, and each inferred prefix operator has a level to itself.
+- Without an expected table, a level of binary operators associates to the left unless the examples force the right. With or without one, each inferred prefix operator has a level to itself.
+- Which guesses give way when they clash, and that the expected table's other operators make no difference.
 - `Table.new` accepts an inferred table's levels, and the new table refuses a text for the same reason.
 - Which flaw a bad example is said to have, the places and wording of errors, and that trees are printed and folded rightly.
 - Size and depth aren't limited. test/large.stet runs expressions of a million binary or prefix operators, parentheses a million deep, 250,000 examples, and a conflict of 1,000 examples, in a few seconds altogether. With a given table, parsing takes linear time, and n operators can have n² undecided pairs.
+- With an expected table, memory grows with the square of the number of your operators, and time with about the cube. A thousand take a few hundredths of a second, and ten thousand up to 20 seconds. test/large.stet runs 2,000.
 - Finding a conflict's shortest cycle can take the number of operators times the number of constraints. Narrowing it takes time quadratic in the size of its examples, which test/growth.stet measures.
