@@ -66,7 +66,7 @@ if optable.infer(examples, lists, expected) is :solved(solution) {
 | `infer(examples, lists, expected)` | The lists and the expected table are optional. Without lists, write `infer(examples, expected: table)`. Returns `:solved(solution)` or `:conflict(conflict)`. It fails with `BadExample` if an example can't be read, or its grouping isn't one of its expression. |
 | `solution.table` | The table. Its `levels` go from the loosest to the tightest, and each has its `operators` and an `associativity` of `:left`, `:right` or `:prefix`. |
 | `solution.undecided()` | The pairs that may still group either way, each with its `first` and `second` operator and an `expression` to try, such as `a * b ^ c` or `- a ^ b`. `first_kind` is `:binary` or `:prefix`, and the second is always binary. `first_name()` and `second_name()` return each one's `kind` and `symbol` together. |
-| `conflict.examples` | The indexes of examples that no table fits, counted from 0. Without any one of them, a table would fit the others. |
+| `conflict.examples` | The indexes of examples that no table fits, counted from 0. Without any one of them, a table would fit the rest of them. |
 | `conflict.cycle` | The reason: constraints that contradict each other, each with the example that it comes from. A constraint names its operators as a pair does. Printing the conflict shows them. |
 | `table.parse(text)` | Returns a `Tree`, or fails with a `SyntaxError` that has a byte `offset` and a `reason`. |
 | `table.level_of(operator, kind)` | The operator's index in `levels`, if it has one. The kind is `:prefix`, or by default `:binary`. |
@@ -89,38 +89,39 @@ if optable.infer(examples, lists, expected) is :solved(solution) {
 
 ## What's proved
 
-The proofs start from the operands, operators and parentheses that were read from a text. That those are the right ones, and that the right texts are refused, is only tested. proved.stet states the main promises in terms of the public calls.
+The proofs start from the operands, operators and parentheses that were read from a text, and end at the tree. Reading the text is only tested, and so are printing and folding the tree. proved.stet states the main promises in terms of the public calls.
 
-Here and in the next section, the tables that might fit some examples are those that have exactly the listed operators, or without lists, those with no prefix operator. Any other could read a text as different operators.
+Here and in the next section, a table *fits* an example if it parses the expression into its grouping. Only tables with exactly your listed operators count, since another could read the text differently. Without lists, only those with no prefix operator count.
 
 - The parser accepts any expression whose operators are in its table, and groups it as the table's levels say. It keeps every operand and operator in order, and never overrides parentheses.
-- `Table.new` keeps the levels that it's given. It refuses them exactly if an operator is listed twice as one kind or isn't read as one operator, and names such an operator. The same goes for `OperatorLists.new`.
+- `Table.new` keeps the levels that it's given, and `OperatorLists.new` the operators. Each fails exactly if a spelling is listed twice as one kind or isn't read as one operator, and names such a spelling.
 - A table that's made from another's levels accepts the same texts, and parses them into the same trees.
 - A parsed tree has only its table's operators, and one that's read by lists has only the listed ones, each of its own kind.
-- `Tree.read` accepts a grouping exactly if each operator has its own parentheses.
-- `infer` refuses an example exactly if one of its texts is refused, or its grouping changes the expression's operands or operators or breaks up its parentheses. It names the first such example, and never one that some table parses into its grouping.
-- A table that has an example's operators meets its constraints exactly if it parses the example into its grouping. So they ask for nothing that the example's parentheses have already decided, and never mistake one kind of operator for the other.
-- An expression to try is its pair's operators among names that aren't operators of the table, of either kind.
+- `Tree.read` accepts a grouping exactly if each operator has its own parentheses. The outermost pair is optional.
+- `infer` refuses an example exactly if one of its texts is refused, or its grouping changes the expression's operands or operators or breaks up its parentheses. It names the first such example, and never one that some table fits.
+- The constraints that are drawn from an example ask for just what it takes to fit it. So operators that its parentheses separate give no evidence, and a prefix operator is never mistaken for the binary one of the same spelling.
+- An expression to try has its pair's two operators, and none of its operands is an operator of the table.
 - `table.parse` and `Tree.read` always finish, and neither they, `tree.text` nor `solution.undecided` can panic, at any length or depth that fits in memory.
 
 ## What's checked on every call
 
-The graph search inside `infer` isn't proved. Each table and each cycle that it finds is checked, and so is that operators only share a level where the examples force them to, before any expected table is applied. If a check fails, `infer` panics instead of returning a wrong answer. The checks, and the code that uses their results, are proved to guarantee the following whenever `infer` returns, for any number of operators, and with or without an expected table.
+The search inside `infer` isn't proved, so `infer` checks what it finds, and panics instead of returning a wrong answer. Those checks, and the code that uses their results, are proved. So the following hold whenever `infer` returns, for any number of operators, and with or without an expected table.
 
 - A returned table parses every example into exactly its grouping.
 - With lists, the table has exactly the listed operators, and no pair or conflict has any other.
-- No table parses all the examples of a returned conflict into their groupings.
-- A conflict needs each of its examples: without any one of them, some table fits the others.
+- No table fits all the examples of a returned conflict.
+- A conflict needs each of its examples: without any one of them, some table fits the rest of them. Your examples may still have other conflicts.
 - A conflict's `examples` are in ascending order, with none twice. Its `cycle` is made of their constraints, each of which leads to the next and the last to the first, and it has both directions.
 - A pair of the table's operators, of which the second is binary, is listed as undecided exactly if one table that fits the examples groups it to the left, and another to the right.
-- Once nothing is undecided, you can stop asking. Every table that fits the examples parses every expression of the returned one's operators as it does.
+- Once nothing is undecided, every table that fits the examples parses every expression of your operators as the returned one does. So you can stop asking, if the old system goes by such a table. One that doesn't may still group a text such as `a / -b * c` differently.
 - An expected table changes neither the bad example, the conflict, the table's operators nor which pairs are undecided.
-- If some table fits the examples and guesses every undecided pair as expected, the returned one does. In any case, no table that fits makes the same expected guesses and one more. Only the pairs that the expected table has count.
+- If some table fits the examples and guesses every undecided pair as expected, the returned one does. A pair only counts if the expected table has both its operators.
+- Otherwise, a guess only gives way if no table that fits could make it along with the guesses that were kept. Another table may still give up fewer, and one example can change the guesses for operators that aren't in it.
 - If the expected table has exactly your operators and fits every example, the returned one accepts the same texts, and parses them into the same trees.
 
 ## What's only tested
 
-- `infer` finishes, and its checks never fire. tests/model.tests compares its answers with trying all 730 tables of four binary operators, and all the tables of four with one or two prefix ones, and tests/real_size.tests compares them with a second model, on languages of 12 to 25 binary operators. It also recovers languages of 15 binary and 6 prefix operators. test/exhaustive.stet tries all 262,144 sets of constraints on three binary operators, and all 65,536 on two binary and two prefix ones, and each set that has a solution with every table as the expected one. Both models check the guesses too.
+- `infer` finishes, and never panics. tests/model.tests compares its answers with trying all 730 tables of four binary operators, and all the tables of four with one or two prefix ones, and tests/real_size.tests compares them with a second model, on languages of 12 to 25 binary operators. It also recovers languages of 15 binary and 6 prefix operators. test/exhaustive.stet tries all 262,144 sets of constraints on three binary operators, and all 65,536 on two binary and two prefix ones, and each set that has a solution with every table as the expected one. Both models check the guesses too.
 - Reading text. tests/reading.tests compares the tokens, how runs are cut, each error's place and reason, and what `Table.new` takes for one operator with a model, on every short text of a few characters and on random longer ones. tests/marks.tests tries every combining mark in Unicode.
 - A conflict starts from a shortest cycle, and the `cycle` that you're shown is a shortest one of its examples. src/solver.tests compares both with a model.
 - No pair is listed twice, and an expression to try is read as its two operators.
