@@ -31,3 +31,23 @@ Each of these follows the README or NOTES.md, but could hurt a user.
 3. **Is it enough that nothing is undecided?** It's only enough if the old system goes by a table. With binary `*`, `/` and prefix `-`, take `a / b * c` as `(a / b) * c`, `a * b / c` as `(a * b) / c`, and `-a * b` as `-(a * b)`. Nothing is left to try, and `8 / -2 * 2` parses as `(8 / (- (2 * 2)))`. An old system in which a sign after an operator takes only the next operand would give the same three answers, but `((8 / (- 2)) * 2)`. No expression to try has a prefix operator after a binary one, so that never comes out. If it's added as an example, it's rightly a conflict.
 
 I also saw two gaps that NOTES.md already records as rules, and that the README warns of in bold. The parser gives no sign when it uses a guess, and without lists, `a+.5` teaches the operator `+.`.
+
+## 2027-01-09, a second review, of commit f7e2f44
+
+No new bug. The code hasn't changed since the review above, so its two bugs and three questions still stand. I looked where it didn't.
+
+### What I tried
+Everything ran in a separate project that imports the package.
+- Real languages as the old system. Answering the undecided pairs recovered the tables of 19 of Python's operators and 15 of Perl's. Those tables then grouped 14,000 and 20,000 random texts just as the languages do.
+- 4,000 random languages of 6 to 130 binary operators and up to as many prefix ones, with and without an expected table, against a model and a parser of my own. About 600 had a conflict. I checked every table and conflict, and a sample of each one's pairs and given-up guesses.
+- The same 4,000 against commit 8f0538f, from before the last ticket. Without an expected table, every answer is the same, as the ticket asks.
+- Every character of Unicode 14 but tabs, line ends and parentheses, alone and between two letters. Numbers as other languages write them.
+- What a caller does next: folding a million operators into its own tree, a fold that fails partway, saving levels as JSON and loading them, parsing from many tasks, `stet release` and `stet prove deps`.
+- Times. One wrong example among 200,000 is found in 2 s, and a conflict of 5,000 examples is narrowed in 10 s. With 45,000 operators in a table, 200,000 short texts parse in 0.2 s.
+
+### For the owner to decide
+None of these breaks a rule in NOTES.md, but each could hurt a user.
+1. **Should a number with letters stuck to it be refused?** Take left `+`, `-`; left `*`, `mod`; prefix `-`. Then `7.5mod-2` parses as `(7.5mod - 2)`, so an operator vanishes into an operand, while `7 mod-2` is `(7 mod (- 2))`. Fortran's `2*1.5D-3` parses as `((2 * 1.5D) - 3)`, and Python's `2*1_000e-3` as `((2 * 1_000e) - 3)`. There's no error. The README says that an operand is a word or a number, and `7.5mod` is neither. But tests/reading.tests allows it on purpose, and it suits `1.5f`, so I don't count it as a bug. Neither the README nor NOTES.md mentions it.
+2. **Should a number be cut at its point where `.` is an operator?** Add a loosest left `.`, for joining strings. Then `2*1.e-3` parses as `((2 * 1) . (e - 3))`, and `2*1_000.5` as `((2 * 1_000) . 5)`. In a table with no `.`, both are refused.
+3. **What should I do with a pair that the old system won't group?** NOTES.md rules out non-associative levels, but many languages chain or refuse two comparisons. With Python's `+`, `>` and `==`, four pairs such as `a > b > c` have no answer to give. They stay undecided for good, so the README's "until none are left" never comes. Meanwhile `3 > 2 > 1` parses as `((3 > 2) > 1)`, which is false, where Python says true. The README doesn't warn of this.
+4. **Should an unknown operator's message say which kind is missing?** With binary `+`, `*` and prefix `-`, the table prints `prefix -`, yet `1-2+3` is refused with "the table has no operator - at byte 1". The refusal is right, but someone who left `-` off the binary list will see it in the table and be puzzled.
