@@ -417,3 +417,30 @@ test "where guesses clash, associativity is kept first, and then the nearest pai
   table = solution(["a + b ^ c => (a + b) ^ c"], listed("+ - * ^", ""), expected).table
   expect table.text() == "right ^\nleft  + -\nleft  *"
 }
+
+// The levels as `table_of` takes them, each with its operators sorted.
+fn levels_of(table: Table) -> Text {
+  table.levels
+    .map(level => "{level.associativity.name} {level.operators.sorted().join(" ")}")
+    .join("; ")
+}
+
+test "an expected level stays together, in whichever order it's written" {
+  expected = table_of("left &; left ==; left {each("+ -", "- +")}")
+  table = solution(["a - b & c => a - (b & c)"], listed("& == + -", ""), expected).table
+  expect table.parse("10 - 3 + 2").text() == "((10 - 3) + 2)"
+  expect levels_of(table) == "left + -; left &; left =="
+}
+
+test "two expected levels stay together when an example swaps them" {
+  expected = table_of("left {each("+ -", "- +")}; left {each("* /", "/ *")}")
+  table = solution(["a / b - c => a / (b - c)"], listed("+ - * /", ""), expected).table
+  expect table.parse("8 / 4 * 2").text() == "((8 / 4) * 2)"
+  expect levels_of(table) == "left * /; left + -"
+}
+
+test "of pairs that are equally near, the loosest is kept" {
+  expected = table_of("left +; left *; right ^")
+  table = solution(["a + b ^ c => (a + b) ^ c"], listed("+ * ^", ""), expected).table
+  expect levels_of(table) == "right ^; left +; left *"
+}
