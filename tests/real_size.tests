@@ -8,7 +8,7 @@ import random { Rng }
 data Language { levels: List<Int>, directions: List<Direction> }
 
 // One operator is at least as tight as another, and if they share a level, it has this direction.
-data Need { tighter: Int, looser: Int, direction: Direction }
+pub data Need { tighter: Int, looser: Int, direction: Direction }
 
 // An example, with all that it asks of a table.
 data Sample { example: Example, needs: List<Need> }
@@ -56,7 +56,7 @@ fn Language.random_samples(self, edit rng: Rng, count: Int) -> List<Sample> {
 }
 
 // Whether any table meets these needs.
-fn is_possible(take needs: List<Need>) -> Bool {
+pub fn is_possible(take needs: List<Need>) -> Bool {
   while not needs.is_empty() {
     size = needs.size
     for direction in Direction.all {
@@ -93,7 +93,7 @@ fn solve(samples: [Sample]) -> Solution {
   solution
 }
 
-fn number_of(symbol: Str) -> Int { symbol[2..].to_int() else panic("not an operator") }
+pub fn number_of(symbol: Str) -> Int { symbol[2..].to_int() else panic("not an operator") }
 
 test "the undecided pairs are those that the model can group either way" {
   set_time_limit(120s)
