@@ -17,6 +17,7 @@ They hold with prefix operators too, and with an expected table.
 9. With lists, no table, pair, conflict or tree ever has an operator that I didn't list as that kind.
 10. What I expect is never evidence. I get the same undecided pairs, in any order, the same conflict and the same bad example as without it.
 11. If the expected table has exactly my operators and fits all my examples, the table that I get parses every text as it does.
+12. The order of the operators within an expected level never changes how any text parses.
 
 ## Other rules
 - A table is a list of levels, each of which is left, right or prefix as a whole. Several operators may share a level. There are no non-associative levels, since an example always has a grouping and so can't show one.

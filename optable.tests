@@ -395,7 +395,7 @@ test "what's expected doesn't excuse an operator that isn't listed" {
 
 test "prefix operators that are expected on one level get one each" {
   table = solution([], listed("+ ^", "- !"), table_of("left +; prefix - !; left; right ^")).table
-  expect table.text() == "left  +\nprefix -\nprefix !\nright ^"
+  expect table.text() == "left  +\nprefix !\nprefix -\nright ^"
 }
 
 test "an expected table with none of the operators changes nothing" {

@@ -7,10 +7,10 @@
 import ./evidence { Constraint, Evidence, meets, meets_all }
 import ./forced { are_levels_forced }
 import ./lists { Name, OperatorLists }
-import ./precedence { Table }
+import ./precedence { Level, Table }
 import ./reach {
   Reach, a_settled_pair_is_fixed, add_constraint, chains_follow_from_constraints, follows_from,
-  has_one_grouping, reach_by_level, settles, settles_pair,
+  has_one_grouping, reach_by_level, settles, settles_pair, starts_at_each_level,
 }
 import ./solver
 import ./verify
@@ -33,85 +33,176 @@ pub fn guided_table(
     }
   }
 
-  shared = expected.names().filter(name => table.number_of(name) is not none)
+  levels = shared_levels(table, expected)
+  var guesses = Guesses.of(table, constraints)
+  guesses.add_nearest_first(table, expected, levels)
 
-  // The solver keeps this order within a level, so a level is printed as it was expected.
-  var operators = Set.of(shared)
-  operators.extend(table.names())
-  guessed = Evidence { operators, constraints: with_guesses(table, constraints, expected, shared) }
-  spec with_guessed = guessed.constraints
-  :fits(guided) = solver.solve([guessed], lists) else panic("only an open pair is guessed")
-  prove every other: Table {
-    if meets_all(other, constraints) and keeps_guesses(other, guided, expected) {
-      meets_all(other, with_guessed)
-    }
-  }
-
-  prove every first: Name {
-    every second: Name {
-      if guided.has(first) and guided.has(second) and expected.has(first) and expected.has(second) {
-        shared.has(first)
-          and shared.has(second)
-          and has_one_grouping(table, with_guessed, first, second)
-      }
-    }
-  }
-
-  prove guided.covers(table) and meets_all(guided, with_guessed)
+  spec made = guesses
+  guided = listed_as(solved(guesses.constraints, table, lists, levels), expected)
+  prove meets_all(guided, made.constraints) and guided.covers(table) and table.covers(guided)
+  proof no_table_guesses_more(guided, table, constraints, expected, made, levels)
   guided
 }
 
-// Adds guesses until every pair of the shared operators is settled. Those that are nearest in the
-// expected table come first, so that where guesses clash, its levels tend to stay together.
-fn with_guesses(
-  table: Table,
+// An operator that both tables have, with its level in the solver's.
+data Shared { name: Name, level: Size }
+
+// The expected levels that have any of the table's operators. Each is sorted by spelling, so that
+// the order in which it was written can't reach a guess.
+fn shared_levels(table: Table, expected: Table) -> List<List<Shared>> {
+  claim every level in result { are_shared(level, table, expected) }
+  claim every name: Name {
+    if table.has(name) and expected.has(name) { is_among(name, result) }
+  }
+
+  expected.levels
+    .map(level => level.operators.sorted().filter_map(symbol => {
+      name = level.name_of(symbol)
+      Shared { name, level: try table.number_of(name) }
+    }))
+    .filter(level => not level.is_empty())
+}
+
+// A table of the same operators that meets these constraints.
+fn solved(
   take constraints: Set<Constraint>,
-  expected: Table,
-  shared: [Name],
-) -> Set<Constraint> {
-  proved require meets_all(table, constraints) and are_levels_forced(table, constraints)
-  proved require every name in shared { table.has(name) and expected.has(name) }
-  claim every constraint in old constraints { result.has(constraint) }
-  claim every constraint in result {
-    (old constraints).has(constraint)
-      or (meets(expected, constraint)
-        and table.has(constraint.first_name())
-        and table.has(constraint.second_name()))
+  table: Table,
+  lists: OperatorLists?,
+  levels: [List<Shared>],
+) -> Table {
+  proved require table.suits(lists)
+  proved require every level in levels {
+    every each in level { table.has(each.name) }
   }
 
-  claim every first in shared {
-    every second in shared { has_one_grouping(table, result, first, second) }
-  }
+  claim meets_all(result, old constraints) and result.covers(table) and table.covers(result)
 
-  var reach = reach_by_level(table, constraints)
-  proof chains_follow_from_constraints(reach, table, constraints)
-  levels = shared.map(name => table.number_of(name) else panic("the table has a shared operator"))
-  for distance in 0..shared.size {
-    invariant is_settled_up_to(reach, table, shared, distance, 0)
+  // The order of these decides where the solver puts an operator that wasn't expected.
+  var operators = Set<Name>()
+  for level in levels {
+    invariant every name in operators { table.has(name) }
 
-    for at in distance..shared.size {
-      invariant is_settled_up_to(reach, table, shared, distance, at)
+    for each in level {
+      invariant every name in operators { table.has(name) }
 
-      for order, (i, j) in [(at - distance, at), (at, at - distance)] {
-        invariant order < 1 or settles_pair(reach, table, shared[at - distance], shared[at])
-        invariant order < 2 or settles_pair(reach, table, shared[at], shared[at - distance])
-        invariant follows_from(reach, table, constraints)
-
-        if shared[j].kind is :prefix or settles(reach, levels[i], levels[j]) { continue }
-        guess = expected_grouping(expected, shared[i], shared[j])
-        add_constraint(edit reach, table, guess)
-        constraints.put(guess)
-      }
+      operators.put(each.name)
     }
   }
 
-  prove every first in shared {
-    every second in shared { has_one_grouping(table, constraints, first, second) }
-  } by {
-    a_settled_pair_is_fixed(reach, table, constraints, first, second)
+  operators.extend(table.names())
+  prove every name in operators { table.has(name) }
+  :fits(guided) = solver.solve([Evidence { operators, constraints }], lists)
+    else panic("only an open pair is guessed")
+  guided
+}
+
+// The same table, with each level's operators in the expected order, and any others after them.
+fn listed_as(table: Table, expected: Table) -> Table {
+  claim every name: Name { result.number_of(name) == table.number_of(name) }
+  claim every first: Name {
+    every second: Name {
+      result.direction(first, second) == table.direction(first, second)
+    }
   }
 
-  constraints
+  order = Set.of(expected.names())
+  levels = table.levels.map(level => Level {
+    ..level,
+    operators: level.operators.sorted_by(
+      symbol => order.position(level.name_of(symbol)) else order.size
+    ),
+  })
+
+  Table.new(levels) catch e { panic("these are a table's own levels: {e}") }
+}
+
+// The examples' constraints and the guesses so far, and where their chains lead.
+type Guesses { constraints: Set<Constraint>, reach: List<Reach> }
+
+fn Guesses.of(table: Table, constraints: Set<Constraint>) -> Guesses {
+  proved require meets_all(table, constraints) and are_levels_forced(table, constraints)
+  claim result.is_sound(table) and identical(result.constraints, constraints)
+
+  reach = reach_by_level(table, constraints)
+  proof chains_follow_from_constraints(reach, table, constraints)
+  Guesses { constraints, reach }
+}
+
+// Settles every pair of these operators: each with itself, then those on one level, and then the
+// nearest levels, loosest first.
+fn Guesses.add_nearest_first(edit self, table: Table, expected: Table, levels: [List<Shared>]) {
+  proved require @is_sound(table) and every level in levels { are_shared(level, table, expected) }
+  claim @is_sound(table) and @extends(old self, table, expected)
+  claim every one in levels {
+    every other in levels { @settles_between(table, one, other) }
+  }
+
+  for level in levels {
+    invariant @is_sound(table) and @extends(old self, table, expected)
+
+    for each in level {
+      invariant @is_sound(table) and @extends(old self, table, expected)
+
+      @add(table, expected, each, each)
+    }
+  }
+
+  for distance in 0..levels.size {
+    invariant @is_sound(table) and @extends(old self, table, expected)
+    invariant @settles_up_to(table, levels, distance, 0)
+
+    for at in distance..levels.size {
+      invariant @is_sound(table) and @extends(old self, table, expected)
+      invariant @settles_up_to(table, levels, distance, at)
+
+      @add_between(table, expected, levels[at - distance], levels[at])
+    }
+  }
+}
+
+fn Guesses.add_between(
+  edit self,
+  table: Table,
+  expected: Table,
+  looser: [Shared],
+  tighter: [Shared],
+) {
+  proved require @is_sound(table)
+  proved require are_shared(looser, table, expected) and are_shared(tighter, table, expected)
+  claim @is_sound(table) and @extends(old self, table, expected)
+  claim @settles_between(table, looser, tighter)
+
+  for i, low in looser {
+    invariant @is_sound(table) and @extends(old self, table, expected)
+    invariant every done in looser[..i] {
+      every each in tighter { @settles_both(table, done, each) }
+    }
+
+    for j, high in tighter {
+      invariant @is_sound(table) and @extends(old self, table, expected)
+      invariant every done in looser[..i] {
+        every each in tighter { @settles_both(table, done, each) }
+      }
+
+      invariant every done in tighter[..j] { @settles_both(table, low, done) }
+
+      @add(table, expected, low, high)
+      @add(table, expected, high, low)
+    }
+  }
+}
+
+// Guesses the pair as expected, unless it's already settled.
+fn Guesses.add(edit self, table: Table, expected: Table, first: Shared, second: Shared) {
+  proved require @is_sound(table)
+  proved require first.is_in(table, expected) and second.is_in(table, expected)
+  claim @is_sound(table) and @extends(old self, table, expected)
+  claim settles_pair(@reach, table, first.name, second.name)
+
+  if second.name.kind is :prefix or settles(@reach, first.level, second.level) { return }
+  guess = expected_grouping(expected, first.name, second.name)
+  add_constraint(edit @reach, table, guess)
+  @constraints.put(guess)
 }
 
 fn expected_grouping(expected: Table, first: Name, second: Name) -> Constraint {
@@ -151,19 +242,113 @@ pub spec fn guesses_alike(other: Table, table: Table, expected: Table) -> Bool {
   }
 }
 
-// Whether the pairs are settled that are nearer than this, or as near and both before `at`.
-spec fn is_settled_up_to(
-  reach: [Reach],
+spec fn Shared.is_in(self, table: Table, expected: Table) -> Bool {
+  table.number_of(@name) == @level and expected.has(@name)
+}
+
+spec fn are_shared(level: [Shared], table: Table, expected: Table) -> Bool {
+  every each in level { each.is_in(table, expected) }
+}
+
+spec fn is_among(name: Name, levels: [List<Shared>]) -> Bool {
+  any level in levels {
+    any each in level { each.name == name }
+  }
+}
+
+spec fn Guesses.is_sound(self, table: Table) -> Bool {
+  starts_at_each_level(@reach, table) and follows_from(@reach, table, @constraints)
+}
+
+// Whether only expected guesses have been added, and what was settled still is.
+spec fn Guesses.extends(self, before: Guesses, table: Table, expected: Table) -> Bool {
+  (every constraint in before.constraints { @constraints.has(constraint) })
+    and (every constraint in @constraints {
+      before.constraints.has(constraint) or meets(expected, constraint)
+    })
+    and every first: Name {
+      every second: Name {
+        if settles_pair(before.reach, table, first, second) {
+          settles_pair(@reach, table, first, second)
+        }
+      }
+    }
+}
+
+spec fn Guesses.settles_both(self, table: Table, one: Shared, other: Shared) -> Bool {
+  settles_pair(@reach, table, one.name, other.name)
+    and settles_pair(@reach, table, other.name, one.name)
+}
+
+spec fn Guesses.settles_between(self, table: Table, ones: [Shared], others: [Shared]) -> Bool {
+  every one in ones {
+    every other in others { @settles_both(table, one, other) }
+  }
+}
+
+// Whether the levels are settled that are nearer than this, or as near and both before `at`.
+spec fn Guesses.settles_up_to(
+  self,
   table: Table,
-  shared: [Name],
+  levels: [List<Shared>],
   distance: Int,
   at: Int,
 ) -> Bool {
-  every i, first in shared {
-    every j, second in shared {
-      if (i - j).abs() < distance or ((i - j).abs() == distance and i < at and j < at) {
-        settles_pair(reach, table, first, second)
+  every j in 0..levels.size {
+    every i in 0..=j {
+      if j - i < distance or (j - i == distance and j < at) {
+        @settles_between(table, levels[i], levels[j])
       }
+    }
+  }
+}
+
+// The guesses leave each pair one grouping, so a table that keeps them all has no more to make.
+proof fn no_table_guesses_more(
+  guided: Table,
+  table: Table,
+  constraints: Set<Constraint>,
+  expected: Table,
+  made: Guesses,
+  levels: [List<Shared>],
+) {
+  require meets_all(guided, made.constraints), guided.covers(table), table.covers(guided)
+  require made.is_sound(table)
+  require every constraint in made.constraints {
+    constraints.has(constraint) or meets(expected, constraint)
+  }
+
+  require every name: Name {
+    if table.has(name) and expected.has(name) { is_among(name, levels) }
+  }
+
+  require every one in levels {
+    every other in levels { made.settles_between(table, one, other) }
+  }
+
+  claim every other: Table {
+    if other.covers(table)
+        and meets_all(other, constraints)
+        and keeps_guesses(other, guided, expected) {
+      guesses_alike(other, guided, expected)
+    }
+  }
+
+  prove every other: Table {
+    if meets_all(other, constraints) and keeps_guesses(other, guided, expected) {
+      meets_all(other, made.constraints)
+    }
+  }
+
+  prove every first: Name {
+    every second: Name {
+      if is_among(first, levels) and is_among(second, levels) {
+        has_one_grouping(table, made.constraints, first, second)
+      }
+    }
+  } by {
+    if is_among(first, levels) and is_among(second, levels) {
+      a_settled_pair_is_fixed(made.reach, table, made.constraints, first, second)
     }
   }
 }

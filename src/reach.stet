@@ -215,7 +215,7 @@ spec fn Reach.is_joined(
 }
 
 // Whether each of the table's levels has a reach, which includes that level.
-spec fn starts_at_each_level(reach: [Reach], table: Table) -> Bool {
+pub spec fn starts_at_each_level(reach: [Reach], table: Table) -> Bool {
   reach.size == table.levels.size and every level, each in reach { each.all.has(level) }
 }
 
