@@ -444,3 +444,12 @@ test "of pairs that are equally near, the loosest is kept" {
   table = solution(["a + b ^ c => (a + b) ^ c"], listed("+ * ^", ""), expected).table
   expect levels_of(table) == "right ^; left +; left *"
 }
+
+test "a misplaced prefix operator doesn't overturn the binary ones" {
+  expected = table_of("prefix not; left =; left +; left *")
+  table = solution(["not a * b => (not a) * b"], listed("= + *", "not"), expected).table
+  expect table.parse("1 + 2 * 3").text() == "(1 + (2 * 3))"
+  expect table.parse("2 * 3 = 6").text() == "((2 * 3) = 6)"
+  expect table.parse("not a = b").text() == "((not a) = b)"
+  expect levels_of(table) == "left =; left +; left *; prefix not"
+}
