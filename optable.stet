@@ -93,11 +93,12 @@ internal spec fn Solution.is_open(self, first: Name, second: Name) -> Bool {
     and any table: Table { @allows(table) and table.direction(first, second) == :right }
 }
 
-// Whether no table that fits the examples makes the same expected guesses as this one, and more.
-internal spec fn Solution.follows(self, expected: Table) -> Bool {
+// Whether no table that fits the examples makes this one's expected guesses for these pairs, and
+// more.
+internal spec fn Solution.follows(self, expected: Table, pairs: guess.Pairs) -> Bool {
   every other: Table {
-    if @allows(other) and guess.keeps_guesses(other, @table, expected) {
-      guess.guesses_alike(other, @table, expected)
+    if @allows(other) and guess.keeps_guesses(other, @table, expected, pairs) {
+      guess.guesses_alike(other, @table, expected, pairs)
     }
   }
 }
@@ -152,7 +153,12 @@ pub fn infer(examples: [Example], lists: OperatorLists? = none, expected: Table?
 
   // A guess only goes against the expected table if the examples and other guesses force it to.
   claim if succeeds and result is :solved(solution) and expected is some(guide) {
-    solution.follows(guide)
+    solution.follows(guide, :all)
+  }
+
+  // A guess about two binary operators never gives way to one about a prefix operator.
+  claim if succeeds and result is :solved(solution) and expected is some(guide) {
+    solution.follows(guide, :binary)
   }
 
   claim if succeeds and result is :conflict(conflict) {
@@ -259,7 +265,8 @@ fn solution_of(take table: Table, gathered: [Evidence], lists: OperatorLists?) -
 
 fn Solution.guided_by(take self, expected: Table) -> Solution {
   proved require @before_guidance is none
-  claim result.follows(expected) and result.allows(result.table)
+  claim result.follows(expected, :all) and result.follows(expected, :binary)
+  claim result.allows(result.table)
   claim every other: Table { result.allows(other) == (old self).allows(other) }
 
   table = guess.guided_table(@table, @constraints, @lists, expected)

@@ -272,7 +272,7 @@ pub proof fn every_guess_is_as_expected_if_it_can_be(
       }
     }
 
-    prove guesses_alike(other, solution.table, expected)
+    prove guesses_alike(other, solution.table, expected, :all)
     prove every pair in pairs { has_pair(pairs, pair.first_name(), pair.second_name()) }
   }
 }

@@ -25,13 +25,8 @@ pub fn guided_table(
   proved require meets_all(table, constraints) and are_levels_forced(table, constraints)
   proved require table.suits(lists)
   claim meets_all(result, constraints) and result.covers(table) and table.covers(result)
-  claim every other: Table {
-    if other.covers(table)
-        and meets_all(other, constraints)
-        and keeps_guesses(other, result, expected) {
-      guesses_alike(other, result, expected)
-    }
-  }
+  claim guesses_all_it_can(result, table, constraints, expected, :all)
+  claim guesses_all_it_can(result, table, constraints, expected, :binary)
 
   levels = shared_levels(table, expected)
   var guesses = Guesses.of(table, constraints)
@@ -219,11 +214,34 @@ fn expected_grouping(expected: Table, first: Name, second: Name) -> Constraint {
   if verify.is_met(expected, left) { left } else { Constraint { ..left, direction: :right } }
 }
 
-// Whether the other table groups as expected every pair that this one does.
-pub spec fn keeps_guesses(other: Table, table: Table, expected: Table) -> Bool {
+// Which pairs a claim is about: just those of two binary operators, or all of them.
+pub type Pairs = binary | all
+
+spec fn Pairs.can_have(self, name: Name) -> Bool { self is :all or name.kind is :binary }
+
+// Whether no table that meets the constraints makes the same guesses for these pairs, and more.
+spec fn guesses_all_it_can(
+  guided: Table,
+  table: Table,
+  constraints: Set<Constraint>,
+  expected: Table,
+  pairs: Pairs,
+) -> Bool {
+  every other: Table {
+    if other.covers(table)
+        and meets_all(other, constraints)
+        and keeps_guesses(other, guided, expected, pairs) {
+      guesses_alike(other, guided, expected, pairs)
+    }
+  }
+}
+
+// Whether the other table groups as expected each of these pairs that this one does.
+pub spec fn keeps_guesses(other: Table, table: Table, expected: Table, pairs: Pairs) -> Bool {
   every first: Name {
     every second: Name {
-      if table.direction(first, second) is some(direction)
+      if pairs.can_have(first)
+          and table.direction(first, second) is some(direction)
           and expected.direction(first, second) == direction {
         other.direction(first, second) == direction
       }
@@ -231,11 +249,15 @@ pub spec fn keeps_guesses(other: Table, table: Table, expected: Table) -> Bool {
   }
 }
 
-// Whether the other table agrees with this one on each of its pairs that the expected table has.
-pub spec fn guesses_alike(other: Table, table: Table, expected: Table) -> Bool {
+// Whether the other table agrees with this one on each of these pairs that the expected table has.
+pub spec fn guesses_alike(other: Table, table: Table, expected: Table, pairs: Pairs) -> Bool {
   every first: Name {
     every second: Name {
-      if table.has(first) and table.has(second) and expected.has(first) and expected.has(second) {
+      if pairs.can_have(first)
+          and table.has(first)
+          and table.has(second)
+          and expected.has(first)
+          and expected.has(second) {
         other.direction(first, second) == table.direction(first, second)
       }
     }
@@ -326,16 +348,10 @@ proof fn no_table_guesses_more(
     every other in levels { made.settles_between(table, one, other) }
   }
 
-  claim every other: Table {
-    if other.covers(table)
-        and meets_all(other, constraints)
-        and keeps_guesses(other, guided, expected) {
-      guesses_alike(other, guided, expected)
-    }
-  }
+  claim guesses_all_it_can(guided, table, constraints, expected, :all)
 
   prove every other: Table {
-    if meets_all(other, constraints) and keeps_guesses(other, guided, expected) {
+    if meets_all(other, constraints) and keeps_guesses(other, guided, expected, :all) {
       meets_all(other, made.constraints)
     }
   }

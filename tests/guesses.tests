@@ -93,6 +93,8 @@ test "the order within an expected level changes no pair, even of operators that
   }
 }
 
+fn Pair.has_prefix(self) -> Bool { @first.kind is :prefix }
+
 // An operator's level, counting only the levels that have one of these operators.
 fn place(name: Name, table: Table, counted: [Name]) -> Int {
   levels = Set.of(counted.map(each => table.level_of(each.symbol, each.kind) else -1))
@@ -100,20 +102,22 @@ fn place(name: Name, table: Table, counted: [Name]) -> Int {
 }
 
 // A guess of a lower rank is kept first. Ties go by spelling, and then the looser operator leads.
-fn Pair.rank(self, expected: Table, known: [Name]) -> (Bool, Int, Int, Text, Text, Bool) {
+fn Pair.rank(self, expected: Table, known: [Name]) -> (Bool, Bool, Int, Int, Text, Text, Bool) {
+  counted = known.filter(name => name.kind is :binary or @has_prefix())
   [(low, looser), (high, tighter)] = [@first, @second]
-      .map(name => (place(name, expected, known), name.symbol))
+      .map(name => (place(name, expected, counted), name.symbol))
       .sorted()
     else panic("a pair has two operators")
-  (@first != @second, high - low, low, looser, tighter, @first.symbol != looser)
+  (@has_prefix(), @first != @second, high - low, low, looser, tighter, @first.symbol != looser)
 }
 
 test "the guesses are kept in the README's order, each unless those before it rule it out" {
   set_time_limit(120s)
 
   var rng = random.new(1), given_up = 0
+  prefix_count = each(0, 1, 3)
   for _ in 0..500 {
-    clash = random_clash(edit rng, 0)
+    clash = random_clash(edit rng, prefix_count)
     (expected, table) = (clash.expected, clash.guided_by(clash.expected))
     known = clash.names.filter(name => expected.level_of(name.symbol, name.kind) is not none)
     var kept = copy clash.needs
@@ -129,4 +133,17 @@ test "the guesses are kept in the README's order, each unless those before it ru
   }
 
   expect given_up >= 100
+}
+
+test "binary operators that are expected group alike, wherever the prefix ones are expected" {
+  set_time_limit(120s)
+
+  var rng = random.new(1)
+  for _ in 0..500 {
+    clash = random_clash(edit rng, 3)
+    binary = Table.new(clash.expected.levels.filter(level => level.associativity is not :prefix))
+    (table, without) = (clash.guided_by(clash.expected), clash.guided_by(binary))
+    known = clash.names.filter(name => binary.level_of(name.symbol, name.kind) is not none)
+    for pair in pairs_of(known) { expect pair.by(table) == pair.by(without) }
+  }
 }
