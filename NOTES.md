@@ -1,7 +1,7 @@
 # Notes
 
 ## Open questions about the spec
-- **Which guesses give way when no table can make them all as expected?** Say that I expect `+`, `*` and `^` in that order, but an example has `a + b ^ c` as `(a + b) ^ c`. Then `a + b * c` and `a * b ^ c` are both undecided, yet no table that fits the example groups both as I expect. The examples win, by rule 1. Each operator's own associativity is guessed first, and then the pairs whose operators are nearest in the expected table, loosest first. A guess is only given up if the examples and the earlier guesses rule it out, but another choice may give up fewer. The alternative is to search for the fewest, which could take very long.
+- **Does a prefix level make the two binary levels around it less near?** I took it not to. If it did, where I expect `-` or `not` could change which of two binary guesses is kept, and so my arithmetic. For a pair with a prefix operator, levels of both kinds count. A level with none of my operators never does.
 
 ## Rules that must always hold
 They hold with prefix operators too, and with an expected table.
@@ -18,11 +18,14 @@ They hold with prefix operators too, and with an expected table.
 10. What I expect is never evidence. I get the same undecided pairs, in any order, the same conflict and the same bad example as without it.
 11. If the expected table has exactly my operators and fits all my examples, the table that I get parses every text as it does.
 12. The order of the operators within an expected level never changes how any text parses.
+13. A guess about two binary operators never gives way to a guess about a prefix operator.
 
 ## Other rules
 - A table is a list of levels, each of which is left, right or prefix as a whole. Several operators may share a level. There are no non-associative levels, since an example always has a grouping and so can't show one.
 - A pair is ordered, since `a * b + c` can be settled while `a + b * c` is still open: the two might share a level. A binary operator also makes a pair with itself, which asks for its associativity. A prefix operator is only ever first in a pair.
 - The caller may give an expected table, with or without the lists. An undecided pair is then guessed as that table groups it, if it has both operators, by kind and spelling. Its other operators are ignored, and no text is read by it. The same input always gives the same table.
+- Guesses that the README's order leaves tied go by the spelling of the looser operator, and then of the tighter. Of a pair's two orders, the one that begins with the looser is kept first. On one level, the earlier spelling counts as the looser.
+- The operators on a level of the table that I get are listed in the order that I expected, and any others after them.
 - A grouping that breaks up its own expression's parentheses, as `a + (b * c)` does for `(a + b) * c`, is a bad example and not a conflict.
 - The parser groups an expression that depends on an undecided pair by the table's guess. Only `undecided()` shows that it was one.
 - A conflict needs each of its examples, but needn't have the fewest possible. So a conflict of three may be reported where another has two.

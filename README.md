@@ -56,7 +56,16 @@ if optable.infer(examples, lists, expected) is :solved(solution) {
 }
 ```
 
-**A guess is still a guess.** What you expect is never evidence, so the same pairs stay undecided until you try them. Your examples always win, and if no table can fit them and make every guess as expected, some guesses give way.
+**A guess is still a guess.** What you expect is never evidence, so the same pairs stay undecided until you try them. Your examples always win, and if no table can fit them and make every guess as expected, some guesses give way. They're kept in this order, each unless your examples and the earlier ones rule it out:
+
+1. Each operator's own associativity.
+2. Pairs of binary operators on one expected level.
+3. Other pairs of binary operators, nearest levels first, and of those the loosest first.
+4. Pairs with a prefix operator, in that same order.
+
+Nearness is counted in the expected levels that have any of your operators, and for two binary operators, only in the binary ones. Any tie that's left goes by spelling, so the order in which you write a level never changes how a text parses.
+
+**One example can still overturn ordinary arithmetic,** and nothing tells you that a guess gave way. Say that you expect `+`, `-` to be looser than `*`, `/`. With `a / b - c` as `a / (b - c)`, the two levels change places, and `1 + 2 * 3` is `((1 + 2) * 3)`. A guess may also merge two levels: with `a + b * c` as `(a + b) * c`, all four share one.
 
 ## Calls
 
@@ -117,6 +126,7 @@ The search inside `infer` isn't proved, so `infer` checks what it finds, and pan
 - An expected table changes neither the bad example, the conflict, the table's operators nor which pairs are undecided.
 - If some table fits the examples and guesses every undecided pair as expected, the returned one does. A pair only counts if the expected table has both its operators.
 - Otherwise, a guess only gives way if no table that fits could make it along with the guesses that were kept. Another table may still give up fewer, and one example can change the guesses for operators that aren't in it.
+- A guess about two binary operators only gives way if no table that fits could make it along with the kept guesses about two binary operators. So it never gives way to one about a prefix operator.
 - If the expected table has exactly your operators and fits every example, the returned one accepts the same texts, and parses them into the same trees.
 
 ## What's only tested
@@ -126,7 +136,7 @@ The search inside `infer` isn't proved, so `infer` checks what it finds, and pan
 - A conflict starts from a shortest cycle, and the `cycle` that you're shown is a shortest one of its examples. src/solver.tests compares both with a model.
 - No pair is listed twice, and an expression to try is read as its two operators.
 - Without an expected table, a level of binary operators associates to the left unless the examples force the right. With or without one, each inferred prefix operator has a level to itself.
-- Which guesses give way when they clash, and that the expected table's other operators make no difference.
+- The rest of the order in which guesses are kept, which tests/guesses.tests compares with a model. Also that neither the order within an expected level nor the expected table's other operators change how a text parses.
 - `Table.new` accepts an inferred table's levels, and the new table refuses a text for the same reason.
 - Which flaw a bad example is said to have, the places and wording of errors, and that trees are printed and folded rightly.
 - Size and depth aren't limited. test/large.stet runs expressions of a million binary or prefix operators, parentheses a million deep, 250,000 examples, and a conflict of 1,000 examples, in a few seconds altogether. With a given table, parsing takes linear time, and n operators can have n² undecided pairs.

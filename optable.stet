@@ -265,8 +265,8 @@ fn solution_of(take table: Table, gathered: [Evidence], lists: OperatorLists?) -
 
 fn Solution.guided_by(take self, expected: Table) -> Solution {
   proved require @before_guidance is none
-  claim result.follows(expected, :all) and result.follows(expected, :binary)
-  claim result.allows(result.table)
+  claim result.follows(expected, :all) and result.allows(result.table)
+  claim result.follows(expected, :binary)
   claim every other: Table { result.allows(other) == (old self).allows(other) }
 
   table = guess.guided_table(@table, @constraints, @lists, expected)

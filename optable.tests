@@ -453,3 +453,10 @@ test "a misplaced prefix operator doesn't overturn the binary ones" {
   expect table.parse("not a = b").text() == "((not a) = b)"
   expect levels_of(table) == "left =; left +; left *; prefix not"
 }
+
+test "one example can still overturn ordinary arithmetic, as the README warns" {
+  (lists, expected) = (listed("+ - * /", ""), table_of("left + -; left * /"))
+  swapped = solution(["a / b - c => a / (b - c)"], lists, expected).table
+  expect swapped.parse("1 + 2 * 3").text() == "((1 + 2) * 3)"
+  expect solution(["a + b * c => (a + b) * c"], lists, expected).table.text() == "left  + - * /"
+}

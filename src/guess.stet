@@ -15,6 +15,11 @@ import ./reach {
 import ./solver
 import ./verify
 
+// Just the pairs of two binary operators, or all of them.
+pub type Pairs = binary | all
+
+fn Pairs.can_have(self, name: Name) -> Bool { self is :all or name.kind is :binary }
+
 // Rearranges the solver's table for these constraints, so that it makes the expected guesses.
 pub fn guided_table(
   table: Table,
@@ -28,32 +33,40 @@ pub fn guided_table(
   claim guesses_all_it_can(result, table, constraints, expected, :all)
   claim guesses_all_it_can(result, table, constraints, expected, :binary)
 
-  levels = shared_levels(table, expected)
+  // The binary operators are settled among themselves first, so no prefix one can disturb them.
+  binary = Round { table, expected, pairs: :binary }
+  all = Round { table, expected, pairs: :all }
   var guesses = Guesses.of(table, constraints)
-  guesses.add_nearest_first(table, expected, levels)
-
-  spec made = guesses
-  guided = listed_as(solved(guesses.constraints, table, lists, levels), expected)
-  prove meets_all(guided, made.constraints) and guided.covers(table) and table.covers(guided)
-  proof no_table_guesses_more(guided, table, constraints, expected, made, levels)
+  guesses.add_nearest_first(binary)
+  spec after_binary = guesses
+  if table.names().any(name => name.kind is :prefix) { guesses.add_nearest_first(all) }
+  spec after_all = guesses
+  guided = listed_as(solved(guesses.constraints, table, lists, all.levels()), expected)
+  prove meets_all(guided, after_all.constraints) and guided.covers(table) and table.covers(guided)
+  proof no_table_guesses_more(guided, constraints, binary, after_binary)
+  proof no_table_guesses_more(guided, constraints, all, after_all)
   guided
 }
+
+// A round of guessing, which settles these pairs of the operators that both tables have.
+type Round { table: read Table, expected: read Table, pairs: Pairs }
 
 // An operator that both tables have, with its level in the solver's.
 data Shared { name: Name, level: Size }
 
-// The expected levels that have any of the table's operators. Each is sorted by spelling, so that
+// The expected levels that have any of the round's operators. Each is sorted by spelling, so that
 // the order in which it was written can't reach a guess.
-fn shared_levels(table: Table, expected: Table) -> List<List<Shared>> {
-  claim every level in result { are_shared(level, table, expected) }
+fn Round.levels(self) -> List<List<Shared>> {
+  claim every level in result { @has_all(level) }
   claim every name: Name {
-    if table.has(name) and expected.has(name) { is_among(name, result) }
+    if @has(name) { is_among(name, result) }
   }
 
-  expected.levels
+  @expected.levels
     .map(level => level.operators.sorted().filter_map(symbol => {
       name = level.name_of(symbol)
-      Shared { name, level: try table.number_of(name) }
+      if not @pairs.can_have(name) { return none }
+      Shared { name, level: try @table.number_of(name) }
     }))
     .filter(level => not level.is_empty())
 }
@@ -123,80 +136,71 @@ fn Guesses.of(table: Table, constraints: Set<Constraint>) -> Guesses {
   Guesses { constraints, reach }
 }
 
-// Settles every pair of these operators: each with itself, then those on one level, and then the
+// Settles the round's pairs: each operator with itself, then those on one level, and then the
 // nearest levels, loosest first.
-fn Guesses.add_nearest_first(edit self, table: Table, expected: Table, levels: [List<Shared>]) {
-  proved require @is_sound(table) and every level in levels { are_shared(level, table, expected) }
-  claim @is_sound(table) and @extends(old self, table, expected)
-  claim every one in levels {
-    every other in levels { @settles_between(table, one, other) }
-  }
+fn Guesses.add_nearest_first(edit self, round: Round) {
+  proved require @is_sound(round.table)
+  claim @is_sound(round.table) and @extends(old self, round)
+  claim @settles_all(round)
 
+  levels = round.levels()
   for level in levels {
-    invariant @is_sound(table) and @extends(old self, table, expected)
+    invariant @is_sound(round.table) and @extends(old self, round)
 
     for each in level {
-      invariant @is_sound(table) and @extends(old self, table, expected)
+      invariant @is_sound(round.table) and @extends(old self, round)
 
-      @add(table, expected, each, each)
+      @add(round, each, each)
     }
   }
 
   for distance in 0..levels.size {
-    invariant @is_sound(table) and @extends(old self, table, expected)
-    invariant @settles_up_to(table, levels, distance, 0)
+    invariant @is_sound(round.table) and @extends(old self, round)
+    invariant @settles_up_to(round.table, levels, distance, 0)
 
     for at in distance..levels.size {
-      invariant @is_sound(table) and @extends(old self, table, expected)
-      invariant @settles_up_to(table, levels, distance, at)
+      invariant @is_sound(round.table) and @extends(old self, round)
+      invariant @settles_up_to(round.table, levels, distance, at)
 
-      @add_between(table, expected, levels[at - distance], levels[at])
+      @add_between(round, levels[at - distance], levels[at])
     }
   }
 }
 
-fn Guesses.add_between(
-  edit self,
-  table: Table,
-  expected: Table,
-  looser: [Shared],
-  tighter: [Shared],
-) {
-  proved require @is_sound(table)
-  proved require are_shared(looser, table, expected) and are_shared(tighter, table, expected)
-  claim @is_sound(table) and @extends(old self, table, expected)
-  claim @settles_between(table, looser, tighter)
+fn Guesses.add_between(edit self, round: Round, looser: [Shared], tighter: [Shared]) {
+  proved require @is_sound(round.table) and round.has_all(looser) and round.has_all(tighter)
+  claim @is_sound(round.table) and @extends(old self, round)
+  claim @settles_between(round.table, looser, tighter)
 
   for i, low in looser {
-    invariant @is_sound(table) and @extends(old self, table, expected)
+    invariant @is_sound(round.table) and @extends(old self, round)
     invariant every done in looser[..i] {
-      every each in tighter { @settles_both(table, done, each) }
+      every each in tighter { @settles_both(round.table, done, each) }
     }
 
     for j, high in tighter {
-      invariant @is_sound(table) and @extends(old self, table, expected)
+      invariant @is_sound(round.table) and @extends(old self, round)
       invariant every done in looser[..i] {
-        every each in tighter { @settles_both(table, done, each) }
+        every each in tighter { @settles_both(round.table, done, each) }
       }
 
-      invariant every done in tighter[..j] { @settles_both(table, low, done) }
+      invariant every done in tighter[..j] { @settles_both(round.table, low, done) }
 
-      @add(table, expected, low, high)
-      @add(table, expected, high, low)
+      @add(round, low, high)
+      @add(round, high, low)
     }
   }
 }
 
 // Guesses the pair as expected, unless it's already settled.
-fn Guesses.add(edit self, table: Table, expected: Table, first: Shared, second: Shared) {
-  proved require @is_sound(table)
-  proved require first.is_in(table, expected) and second.is_in(table, expected)
-  claim @is_sound(table) and @extends(old self, table, expected)
-  claim settles_pair(@reach, table, first.name, second.name)
+fn Guesses.add(edit self, round: Round, first: Shared, second: Shared) {
+  proved require @is_sound(round.table) and round.has_shared(first) and round.has_shared(second)
+  claim @is_sound(round.table) and @extends(old self, round)
+  claim settles_pair(@reach, round.table, first.name, second.name)
 
   if second.name.kind is :prefix or settles(@reach, first.level, second.level) { return }
-  guess = expected_grouping(expected, first.name, second.name)
-  add_constraint(edit @reach, table, guess)
+  guess = expected_grouping(round.expected, first.name, second.name)
+  add_constraint(edit @reach, round.table, guess)
   @constraints.put(guess)
 }
 
@@ -213,11 +217,6 @@ fn expected_grouping(expected: Table, first: Name, second: Name) -> Constraint {
 
   if verify.is_met(expected, left) { left } else { Constraint { ..left, direction: :right } }
 }
-
-// Which pairs a claim is about: just those of two binary operators, or all of them.
-pub type Pairs = binary | all
-
-spec fn Pairs.can_have(self, name: Name) -> Bool { self is :all or name.kind is :binary }
 
 // Whether no table that meets the constraints makes the same guesses for these pairs, and more.
 spec fn guesses_all_it_can(
@@ -264,12 +263,20 @@ pub spec fn guesses_alike(other: Table, table: Table, expected: Table, pairs: Pa
   }
 }
 
-spec fn Shared.is_in(self, table: Table, expected: Table) -> Bool {
-  table.number_of(@name) == @level and expected.has(@name)
+spec fn Round.has(self, name: Name) -> Bool {
+  @pairs.can_have(name) and @table.has(name) and @expected.has(name)
 }
 
-spec fn are_shared(level: [Shared], table: Table, expected: Table) -> Bool {
-  every each in level { each.is_in(table, expected) }
+spec fn Round.has_shared(self, shared: Shared) -> Bool {
+  @has(shared.name) and @table.number_of(shared.name) == shared.level
+}
+
+spec fn Round.has_all(self, level: [Shared]) -> Bool {
+  every each in level { @has_shared(each) }
+}
+
+spec fn Round.can_guess(self, constraint: Constraint) -> Bool {
+  @pairs.can_have(constraint.first_name()) and meets(@expected, constraint)
 }
 
 spec fn is_among(name: Name, levels: [List<Shared>]) -> Bool {
@@ -282,19 +289,27 @@ spec fn Guesses.is_sound(self, table: Table) -> Bool {
   starts_at_each_level(@reach, table) and follows_from(@reach, table, @constraints)
 }
 
-// Whether only expected guesses have been added, and what was settled still is.
-spec fn Guesses.extends(self, before: Guesses, table: Table, expected: Table) -> Bool {
+// Whether only the round's guesses have been added, and what was settled still is.
+spec fn Guesses.extends(self, before: Guesses, round: Round) -> Bool {
   (every constraint in before.constraints { @constraints.has(constraint) })
     and (every constraint in @constraints {
-      before.constraints.has(constraint) or meets(expected, constraint)
+      before.constraints.has(constraint) or round.can_guess(constraint)
     })
     and every first: Name {
       every second: Name {
-        if settles_pair(before.reach, table, first, second) {
-          settles_pair(@reach, table, first, second)
+        if settles_pair(before.reach, round.table, first, second) {
+          settles_pair(@reach, round.table, first, second)
         }
       }
     }
+}
+
+spec fn Guesses.settles_all(self, round: Round) -> Bool {
+  every first: Name {
+    every second: Name {
+      if round.has(first) and round.has(second) { settles_pair(@reach, round.table, first, second) }
+    }
+  }
 }
 
 spec fn Guesses.settles_both(self, table: Table, one: Shared, other: Shared) -> Bool {
@@ -326,45 +341,32 @@ spec fn Guesses.settles_up_to(
 }
 
 // The guesses leave each pair one grouping, so a table that keeps them all has no more to make.
-proof fn no_table_guesses_more(
-  guided: Table,
-  table: Table,
-  constraints: Set<Constraint>,
-  expected: Table,
-  made: Guesses,
-  levels: [List<Shared>],
-) {
-  require meets_all(guided, made.constraints), guided.covers(table), table.covers(guided)
-  require made.is_sound(table)
+proof fn no_table_guesses_more(guided: Table, given: Set<Constraint>, round: Round, made: Guesses) {
+  require meets_all(guided, made.constraints),
+    guided.covers(round.table),
+    round.table.covers(guided)
+  require made.is_sound(round.table), made.settles_all(round)
   require every constraint in made.constraints {
-    constraints.has(constraint) or meets(expected, constraint)
+    given.has(constraint) or round.can_guess(constraint)
   }
 
-  require every name: Name {
-    if table.has(name) and expected.has(name) { is_among(name, levels) }
-  }
-
-  require every one in levels {
-    every other in levels { made.settles_between(table, one, other) }
-  }
-
-  claim guesses_all_it_can(guided, table, constraints, expected, :all)
+  claim guesses_all_it_can(guided, round.table, given, round.expected, round.pairs)
 
   prove every other: Table {
-    if meets_all(other, constraints) and keeps_guesses(other, guided, expected, :all) {
+    if meets_all(other, given) and keeps_guesses(other, guided, round.expected, round.pairs) {
       meets_all(other, made.constraints)
     }
   }
 
   prove every first: Name {
     every second: Name {
-      if is_among(first, levels) and is_among(second, levels) {
-        has_one_grouping(table, made.constraints, first, second)
+      if round.has(first) and round.has(second) {
+        has_one_grouping(round.table, made.constraints, first, second)
       }
     }
   } by {
-    if is_among(first, levels) and is_among(second, levels) {
-      a_settled_pair_is_fixed(made.reach, table, made.constraints, first, second)
+    if round.has(first) and round.has(second) {
+      a_settled_pair_is_fixed(made.reach, round.table, made.constraints, first, second)
     }
   }
 }
