@@ -460,3 +460,35 @@ test "one example can still overturn ordinary arithmetic, as the README warns" {
   expect swapped.parse("1 + 2 * 3").text() == "((1 + 2) * 3)"
   expect solution(["a + b * c => (a + b) * c"], lists, expected).table.text() == "left  + - * /"
 }
+
+fn parsed_with_mod(text: Str) -> Text {
+  table_of("left + -; left * mod; prefix -").parse(text).text() catch e { "{e}" }
+}
+
+test parsed_with_mod {
+  "7.5mod-2"       => "an operand is neither a word nor a number at byte 0"
+  "1.5f"           => "an operand is neither a word nor a number at byte 0"
+  "1e-3x"          => "an operand is neither a word nor a number at byte 0"
+  "2*1.5D-3"       => "an operand is neither a word nor a number at byte 2"
+  "7.5 mod-2"      => "(7.5 mod (- 2))"
+  "2*1.5e3-1.5E-3" => "((2 * 1.5e3) - 1.5E-3)"
+  "0x1F+1_000"     => "(0x1F + 1_000)"
+  "7mod-2"         => "(7mod - 2)"
+  "2*1_000e-3"     => "((2 * 1_000e) - 3)"
+}
+
+test "an example is a bad one if a number in it has letters after it" {
+  lists: OperatorLists? = each(none, listed("+", ""), listed("+", "-"))
+  _ = infer(examples_from(["1.5f + b => (1.5f + b)"]), lists) catch e {
+    expect "{e.flaw}" == "in its expression, an operand is neither a word nor a number at byte 0"
+    return
+  }
+
+  panic("it was accepted")
+}
+
+test "where a point is an operator, what isn't a number is cut at it" {
+  table = table_of("left .; left -; left *")
+  expect table.parse("2*1.e-3").text() == "((2 * 1) . (e - 3))"
+  expect table.parse("2*1_000.5").text() == "((2 * 1_000) . 5)"
+}
