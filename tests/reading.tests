@@ -1,6 +1,7 @@
 // Compares the reading of text, which every proof starts from, with a model of the README's rules.
 // The model recurses at each parenthesis, and finds a token by trying every prefix.
 
+import optable { Level, Table, Tree }
 import random { Rng }
 import /src/expression { Expression, Operator, Reason, SyntaxError }
 import /src/lists { Kind, Name, OperatorLists }
@@ -26,12 +27,14 @@ fn is_number(text: Str) -> Bool {
   (whole, fraction) = mantissa.cut('.')
   is_run_of(digits, whole)
     and is_run_of(digits, fraction else "0")
-    and (exponent is none or is_signed(exponent else ""))
+    and (exponent is none or is_exponent(exponent else ""))
 }
 
-fn is_signed(text: Str) -> Bool {
-  text.get(0) is some('+' | '-') and is_run_of(digits, text[1..])
+fn is_exponent(text: Str) -> Bool {
+  is_run_of(digits, if text.get(0) is some('+' | '-') { text[1..] } else { text })
 }
+
+fn is_word_or_number(text: Str) -> Bool { is_marked_run_of(word_chars, text) or is_number(text) }
 
 // A word, or a number with any word characters that follow it.
 fn is_operand(text: Str) -> Bool {
@@ -223,4 +226,31 @@ test "runs are cut as the model cuts them, by lists that overlap" (seed: u64) {
     compare_all(run, ["a"], 1, lists)
     compare_all("(a{run}", ["1)", " a)"], 1, lists)
   }
+}
+
+fn operands_of(tree: Tree) -> List<Text> {
+  tree.fold<List<Text>>(operand => [operand], (left, _, right) => left + right, (_, inner) => inner)
+}
+
+// Tries this text, and each that's made by adding up to `count` pieces to it.
+fn check_operands(text: Str, table: Table, count: Int) {
+  parsed = operands_of(table.parse(text)) catch _ { [] }
+  grouped = operands_of(Tree.read(text)) catch _ { [] }
+  expect (text, (parsed + grouped).filter(operand => not is_word_or_number(operand))) == (text, [])
+  if is_word_or_number(text) { expect parsed == [text] and grouped == [text] }
+  if count == 0 { return }
+  for piece in ["7", "٣", ".", "e", "E", "+", "-", "a", "_", "\u{301}"] {
+    check_operands(text + piece, table, count - 1)
+  }
+}
+
+test "every operand in a tree is a word or a number, and each of those is an operand" {
+  set_time_limit(120s)
+
+  table = Table.new([
+    Level { associativity: :left, operators: ["+", "-", "."] },
+    Level { associativity: :prefix, operators: ["-"] },
+  ])
+
+  check_operands(each("1", "2.3", "4e-5", "-6.7E", "a+8"), table, 4)
 }
