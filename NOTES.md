@@ -19,6 +19,7 @@ They hold with prefix operators too, and with an expected table.
 11. If the expected table has exactly my operators and fits all my examples, the table that I get parses every text as it does.
 12. The order of the operators within an expected level never changes how any text parses.
 13. A guess about two binary operators never gives way to a guess about a prefix operator.
+14. Every operand in a tree is a word or a number.
 
 ## Other rules
 - A table is a list of levels, each of which is left, right or prefix as a whole. Several operators may share a level. There are no non-associative levels, since an example always has a grouping and so can't show one.
@@ -43,6 +44,7 @@ They hold with prefix operators too, and with an expected table.
 - A bad example is reported before any conflict. If neither of its texts can be read, its expression is reported.
 - Of several unclosed parentheses, the last is reported. Of several operators that the table lacks, the first is.
 - If a text has an unknown operator and a later syntax error, as `a % b +` does, it's refused for the unknown run if there's a prefix operator in the table or the lists. Otherwise it's refused for the syntax error.
+- A number with a point or a sign is refused if anything that continues a word comes straight after it: a letter, an underscore, a digit of another script or a combining mark. That holds even where `.` is an operator, so `1.5f` is never `1 . 5f`.
 - A word is an operand or an operator by where it stands, so `a + mod` is accepted even if `mod` is a binary operator. But a word that's a prefix operator is never an operand.
 - An expression to try has the operands `a`, `b` and `c`. If one of those is an operator of either kind, its letter is repeated until it isn't.
 - `Table.new` accepts a level with no operators.

@@ -86,7 +86,9 @@ Nearness is counted in the expected levels that have any of your operators, and 
 
 ## Expressions
 
-- An operand is a word of letters, digits and underscores, or a number such as `1.5e-3`. A leading sign is never part of a number.
+- An operand is a word or a number. A word is letters, digits and underscores. A number is digits, then optionally a point and digits, then optionally `e` or `E` with an optional sign and digits, as in `1.5e-3`. A leading sign is never part of it.
+- An operand that's neither, such as `1.5f` or the `7.5mod` in `7.5mod-2`, is refused at its first byte, with the reason `:not_a_word_or_number`.
+- That doesn't catch every number that's written another way. A word may begin with a digit, so `7mod` and `1_000e` are words, and `7mod-2` is `(7mod - 2)`. Where `.` is an operator, `1.e-3` and `1_000.5` are cut at the point.
 - An operator is one word, such as `mod`, or one run of symbols, such as `<=` or `×`.
 - Examples are read by the lists, and parsed text by the table's operators. Any number of prefix operators may stand before an operand or an opening parenthesis, and a word that's a prefix operator is never an operand.
 - A run of symbols is cut from the left, each time taking the longest operator that can stand there: one binary operator after an operand, and otherwise prefix operators. There's no second try. If that leaves anything, the run is refused at its start.
@@ -132,7 +134,7 @@ The search inside `infer` isn't proved, so `infer` checks what it finds, and pan
 ## What's only tested
 
 - `infer` finishes, and never panics. tests/model.tests compares its answers with trying all 730 tables of four binary operators, and all the tables of four with one or two prefix ones, and tests/real_size.tests compares them with a second model, on languages of 12 to 25 binary operators. It also recovers languages of 15 binary and 6 prefix operators. test/exhaustive.stet tries all 262,144 sets of constraints on three binary operators, and all 65,536 on two binary and two prefix ones, and each set that has a solution with every table as the expected one. Both models check the guesses too.
-- Reading text. tests/reading.tests compares the tokens, how runs are cut, each error's place and reason, and what `Table.new` takes for one operator with a model, on every short text of a few characters and on random longer ones. tests/marks.tests tries every combining mark in Unicode.
+- Reading text. tests/reading.tests compares the tokens, how runs are cut, each error's place and reason, and what `Table.new` takes for one operator with a model, on every short text of a few characters and on random longer ones. It also checks that every operand in a tree is a word or a number. tests/marks.tests tries every combining mark in Unicode.
 - A conflict starts from a shortest cycle, and the `cycle` that you're shown is a shortest one of its examples. src/solver.tests compares both with a model.
 - No pair is listed twice, and an expression to try is read as its two operators.
 - Without an expected table, a level of binary operators associates to the left unless the examples force the right. With or without one, each inferred prefix operator has a level to itself.

@@ -27,6 +27,7 @@ pub type Reason =
   | unopened_parenthesis
   | not_fully_parenthesized
   | unknown_operator(Text)
+  | not_a_word_or_number
 
 SyntaxError is Shown {
   fn text(self) -> Text {
@@ -37,6 +38,7 @@ SyntaxError is Shown {
       :unopened_parenthesis => "a parenthesis was never opened"
       :not_fully_parenthesized => "a second operator shares one pair of parentheses"
       :unknown_operator(symbol) => "the table has no operator {symbol}"
+      :not_a_word_or_number => "an operand is neither a word nor a number"
     }
 
     "{what} at byte {@offset}"
@@ -165,7 +167,13 @@ fn read_operand(edit input: Scanner) -> Text fails SyntaxError {
   offset = input.offset()
   if input.peek() is some(first) and is_word_char(first) {
     skip_number(edit input)
-    _ = input.eat_chars_while(c => is_word_char(c) or is_mark(c))
+
+    // Only a number with no point or sign can go on to be a word, as 0x1F does.
+    can_be_word = input.text_since(offset).chars.all(is_word_char)
+    rest = input.eat_chars_while(c => is_word_char(c) or is_mark(c))
+    if not (can_be_word or rest.is_empty()) {
+      fail SyntaxError { offset, reason: :not_a_word_or_number }
+    }
   }
 
   if input.offset() == offset { fail SyntaxError { offset, reason: :expected_operand } }
@@ -257,7 +265,7 @@ fn eat_longest(edit run: Scanner, symbols: [Text]) -> Text? {
 fn skip_number(edit input: Scanner) {
   if input.eat_while(digits).is_empty() { return }
   skip_digits_after(edit input, ".")
-  for marker in ["e+", "e-", "E+", "E-"] {
+  for marker in ["e", "e+", "e-", "E", "E+", "E-"] {
     if skip_digits_after(edit input, marker) { return }
   }
 }

@@ -1,7 +1,7 @@
 // A combining mark is part of the character before it, so it never changes where a token ends.
 
 import unicode
-import /src/expression { Expression }
+import /src/expression { Expression, SyntaxError }
 
 // Every character whose Unicode category begins with this letter.
 fn chars_in(category: Str) -> List<Char> {
@@ -29,8 +29,14 @@ fn tokens(text: Str) -> List<Text>? {
 
 test "any mark stays with the token that it's on" {
   for mark in chars_in("M") {
-    for word in ["a{mark}", "a{mark}{mark}b", "1{mark}", "1.5e-3{mark}"] {
+    for word in ["a{mark}", "a{mark}{mark}b", "1{mark}", "1e3{mark}"] {
       expect tokens("{word}+{word}") == [word, "+", word]
+    }
+
+    // With the mark, this is no longer a number.
+    expect Expression.read("a+1.5e-3{mark}+b") fails SyntaxError {
+      offset: 2,
+      reason: :not_a_word_or_number,
     }
 
     for symbol in ["={mark}", "<{mark}{mark}=", "€{mark}"] {

@@ -36,8 +36,9 @@ fn is_exponent(text: Str) -> Bool {
 
 fn is_word_or_number(text: Str) -> Bool { is_marked_run_of(word_chars, text) or is_number(text) }
 
-// A word, or a number with any word characters that follow it.
-fn is_operand(text: Str) -> Bool {
+// What's taken for one operand, even if it's then refused: a word, or a number with any word
+// characters that follow it.
+fn is_operand_token(text: Str) -> Bool {
   is_marked_run_of(word_chars, text) or prefixes(text).any(number => {
     is_number(number) and (number == text or is_run_of(word_chars + marks, text[number.size..]))
   })
@@ -112,7 +113,8 @@ fn Reader.read_term(edit self, depth: Size) fails SyntaxError {
   if @eat("(") {
     @read_chain(depth + 1)
     if not @eat(")") { refuse(offset, :unclosed_parenthesis) }
-  } else if @longest(is_operand) is some(word) {
+  } else if @longest(is_operand_token) is some(word) {
+    if not is_word_or_number(word) { refuse(offset, :not_a_word_or_number) }
     if @take_operators(word, :prefix, depth) { @read_term(depth) } else { @operands.push(word) }
   } else {
     run = @longest(is_operator) else refuse(offset, :expected_operand)
@@ -177,7 +179,7 @@ test "every character is read as the model reads it, wherever it stands" {
 test "long texts are read as the model reads them, with or without a slip" (seed: u64) {
   set_time_limit(120s)
 
-  operands = ["a", "_1", "öम\u{93e}", "٣", "90", "1.5", "6e+8", "7e-1", "2.0E+3", "4E-2a", "1e"]
+  operands = ["a", "_1", "öम\u{93e}", "٣", "90", "1.5", "6e+8", "7e-1", "2.0E+3", "4E2a", "1e"]
   operators = ["+", "-", ".", "<=", " ×\t", "€😀", "=\u{301}", " e ", "\nZ_1\u{a0}"]
   var rng = random.new(seed), pieces = List<Str>(), depth = 0
   for at in 0..rng.between(1, 8) {
@@ -195,7 +197,9 @@ test "long texts are read as the model reads them, with or without a slip" (seed
   }
 
   pieces.grow_by(depth, ")")
-  expect real_reading(pieces.join("")) is :tokens(_, _)
+
+  // Without spaces, "1e", "-" and "7e-1" begin with the operand 1e-7e, which has to be refused.
+  expect real_reading(pieces.join(" ")) is :tokens(_, _)
   compare_all(pieces.join(""), [], 0)
 
   pieces.remove(rng.below(pieces.size))
