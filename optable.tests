@@ -492,3 +492,23 @@ test "where a point is an operator, what isn't a number is cut at it" {
   expect table.parse("2*1.e-3").text() == "((2 * 1) . (e - 3))"
   expect table.parse("2*1_000.5").text() == "((2 * 1_000) . 5)"
 }
+
+fn refusal(text: Str) -> Text {
+  table_of("left +; left *; prefix - not").parse(text).text() catch e { "{e}" }
+}
+
+test refusal {
+  "1-2+3"   => "the table has no binary operator - at byte 1"
+  "a not b" => "the table has no binary operator not at byte 2"
+  "a % b"   => "the table has no binary operator % at byte 2"
+}
+
+test "a conflict with a prefix operator doesn't speak of one level" {
+  found = conflict(["-a * b => (-a) * b", "-a * b => -(a * b)"], listed("*", "-"))
+  expect found.examples == [0, 1]
+  expect found.text() == """
+    no order of the operators gives all of these:
+      example 1 needs - (_ * _)
+      example 0 needs (- _) * _
+    """
+}
