@@ -165,6 +165,12 @@ fn check_conflict(conflict: Conflict, examples: [Example], models: [Model]) {
     )
   }
 
+  // It speaks of one level exactly if its operators could share one.
+  names =
+    conflict.cycle.flat_map(each => [each.constraint.first_name(), each.constraint.second_name()])
+  expect conflict.text().contains("on one level")
+    == models.any(model => Set.of(names.map(name => model.level(name.kind, name.symbol))).size == 1)
+
   // Each finding really follows from its example.
   for finding in conflict.cycle {
     text = probe(finding.constraint.first_name(), finding.constraint.second_name())
@@ -197,6 +203,22 @@ test "the parser agrees with the model's, for every table" {
       text = random_example(edit rng, names, size).expression
       expect table.parse(text).text() == model.parse(text)
     }
+  }
+}
+
+test "what a refusal says that the table lacks, it does lack" {
+  table = all_models(languages[each(0..3)])[0].to_table()
+  symbols = ["+", "-", "*", "^", "or", "not", "--", "*-", "^-"]
+  text = "a {symbols[each(0..9)]} {each("", "- ", "not ")}b {symbols[each(0..9)]} c"
+  message = table.parse(text).text() catch e { "{e}" }
+  lacked = (message.strip_prefix("the table has no ") else return).words().list()
+
+  // A message that names no kind is about both.
+  kinds = Kind.all.filter(kind => lacked[0] == kind.name or lacked[0] == "operator")
+  symbol = lacked[lacked.size - 4]
+  expect not kinds.is_empty()
+  for kind in kinds {
+    expect (message, table.level_of(symbol, kind)) == (message, none)
   }
 }
 
