@@ -41,6 +41,8 @@ They hold with prefix operators too, and with an expected table.
 - Operators and operands are compared exactly, so `AND` and `and` are different operators, and so are the composed and decomposed spellings of `≠`. An operator can't begin with a digit from 0 to 9.
 - One example can be a conflict by itself, as `a - b - c - d` grouped as `(a - b) - (c - d)` is.
 - Only one conflict is reported at a time. It starts from a shortest cycle of constraints, but another conflict may have fewer examples. The cycle that's shown is a shortest one among its own examples.
+- A printed conflict only says that its operators are on one level if its cycle has no prefix operator.
+- An unknown operator is always reported as a binary one that the table lacks. An unknown symbol before an operand gets "expected an operand".
 - A bad example is reported before any conflict. If neither of its texts can be read, its expression is reported.
 - Of several unclosed parentheses, the last is reported. Of several operators that the table lacks, the first is.
 - If a text has an unknown operator and a later syntax error, as `a % b +` does, it's refused for the unknown run if there's a prefix operator in the table or the lists. Otherwise it's refused for the syntax error.

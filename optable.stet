@@ -107,13 +107,20 @@ internal spec fn Solution.follows(self, expected: Table, pairs: guess.Pairs) -> 
 // one of them, a table would fit the others.
 //
 // The cycle is the reason. The operator that each constraint applies later is the one that the next
-// applies earlier, so they all have to share a level, and yet they group in both directions.
+// applies earlier, so none can be tighter than another. Yet they can't share a level, since they
+// group in both directions, or one is a prefix operator.
 pub data Conflict { examples: List<Size>, cycle: List<Finding> }
 
 Conflict is Shown {
   fn text(self) -> Text {
     lines = @cycle.map(finding => "\n  example {finding.example} needs {finding.constraint}")
-    "these put their operators on one level, and have it group both ways:{lines.join("")}"
+    heading = if @cycle.any(finding => finding.constraint.first_kind is :prefix) {
+      "no order of the operators gives all of these:"
+    } else {
+      "these put their operators on one level, and have it group both ways:"
+    }
+
+    heading + lines.join("")
   }
 }
 

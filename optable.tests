@@ -273,8 +273,8 @@ fn flaw(line: Str) -> Text {
 }
 
 test flaw {
-  "a*.5+c => (a*.5)+c"     => "in its expression, the table has no operator *. at byte 1"
-  "a-b => a-b"             => "in its expression, the table has no operator - at byte 1"
+  "a*.5+c => (a*.5)+c"     => "in its expression, the table has no binary operator *. at byte 1"
+  "a-b => a-b"             => "in its expression, the table has no binary operator - at byte 1"
   "-a*b => -a*b"           => "in its grouping, a second operator shares one pair of parentheses at byte 2"
   "(-a)*b => -(a*b)"       => "its grouping breaks up parentheses that the expression has"
   "-(a*b) => (-a)*b"       => "its grouping breaks up parentheses that the expression has"

@@ -37,7 +37,7 @@ SyntaxError is Shown {
       :unclosed_parenthesis => "a parenthesis is never closed"
       :unopened_parenthesis => "a parenthesis was never opened"
       :not_fully_parenthesized => "a second operator shares one pair of parentheses"
-      :unknown_operator(symbol) => "the table has no operator {symbol}"
+      :unknown_operator(symbol) => "the table has no binary operator {symbol}"
       :not_a_word_or_number => "an operand is neither a word nor a number"
     }
 

@@ -51,7 +51,7 @@ test message {
   :unclosed_parenthesis    => "a parenthesis is never closed at byte 7"
   :unopened_parenthesis    => "a parenthesis was never opened at byte 7"
   :not_fully_parenthesized => "a second operator shares one pair of parentheses at byte 7"
-  :unknown_operator("%")   => "the table has no operator % at byte 7"
+  :unknown_operator("%")   => "the table has no binary operator % at byte 7"
 }
 
 test "of several unclosed parentheses, the last is reported" {
