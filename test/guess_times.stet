@@ -1,6 +1,7 @@
 // Checks the times that the README gives for guessing, with a thousand operators.
 
 import optable { Example, Level, OperatorLists, Table }
+import random
 import unix { Process }
 
 const promised = 30ms
@@ -49,7 +50,41 @@ fn reversed_halves(operators: [Text]) {
   }
 }
 
+fn fitting_expectations(operators: [Text]) {
+  minus = Level { associativity: :prefix, operators: ["-"] }
+  for level_size in [1, 40, 1000] {
+    levels = left_levels(operators, level_size) + [copy minus]
+    _ = guess_within(promised, "no examples, with {level_size} on each level", [], levels)
+  }
+
+  examples = falling(operators.reversed())
+  _ = guess_within(promised, "examples that agree", examples, left_levels(operators, 1))
+}
+
+// The examples order each of several runs of operators, and leave the rest to guesses.
+fn contradicted_expectations(operators: [Text]) {
+  var rng = random.new(1)
+  for run_size in [500, 334, 100] {
+    for level_size in [1, 500] {
+      var examples = List<Example>(), order = operators.sorted()
+      if rng.chance(0.3) { rng.shuffle(edit order) }
+      for run in order.chunks(run_size) {
+        examples.append(falling(if rng.chance(0.3) { run.reversed() } else { copy run }))
+      }
+
+      what = "runs of {run_size}, with {level_size} on each level"
+      _ = guess_within(promised, what, examples, left_levels(operators.sorted(), level_size))
+    }
+  }
+
+  (prefix, binary) = (operators[..500], operators[500..])
+  levels = [Level { associativity: :prefix, operators: prefix }] + left_levels(binary, 1)
+  _ = guess_within(promised, "prefix operators below reversed ones", falling(binary), levels)
+}
+
 fn main() {
   operators = List.filled_by(1000, at => "op{at}")
+  fitting_expectations(operators)
+  contradicted_expectations(operators)
   reversed_halves(operators)
 }
