@@ -142,5 +142,6 @@ The search inside `infer` isn't proved, so `infer` checks what it finds, and pan
 - `Table.new` accepts an inferred table's levels, and the new table refuses a text for the same reason.
 - Which flaw a bad example is said to have, the places and wording of errors, and that trees are printed and folded rightly.
 - Size and depth aren't limited. test/large.stet runs expressions of a million binary or prefix operators, parentheses a million deep, 250,000 examples, and a conflict of 1,000 examples, in a few seconds altogether. With a given table, parsing takes linear time, and n operators can have n² undecided pairs.
-- With an expected table, memory grows with the square of the number of your operators, and time with about the cube. A thousand take a few hundredths of a second, and ten thousand up to 20 seconds. test/large.stet runs 2,000.
+- With an expected table, memory grows with the square of the number of your operators. If that table fits your examples, time grows with about the cube: a thousand operators take a few hundredths of a second, and ten thousand up to about 20 seconds. test/large.stet runs 2,000.
+- If your examples contradict the expected table, most pairs may need a guess of their own, and time can grow with the fourth power. The slowest known inputs reverse long runs of its levels. Then a thousand operators take one or two seconds, 2,000 about ten seconds, and 4,000 about two minutes. test/guess_times.stet times both kinds with a thousand.
 - Finding a conflict's shortest cycle can take the number of operators times the number of constraints. Narrowing it takes time quadratic in the size of its examples, which test/growth.stet measures.

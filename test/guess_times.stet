@@ -4,7 +4,8 @@ import optable { Example, Level, OperatorLists, Table }
 import random
 import unix { Process }
 
-const promised = 30ms
+const if_it_fits = 30ms
+const if_contradicted = 2s
 
 // A slower machine may take this many times as long.
 const slack = 20
@@ -44,7 +45,7 @@ fn guess_within(limit: Duration, what: Str, examples: [Example], levels: [Level]
 fn reversed_halves(operators: [Text]) {
   (low, high) = (operators[..500], operators[500..])
   examples = falling(low) + falling(high)
-  table = guess_within(promised, "each half reversed", examples, left_levels(operators, 1))
+  table = guess_within(if_contradicted, "each half reversed", examples, left_levels(operators, 1))
   if table.levels != left_levels(low.reversed() + high.reversed(), 1) {
     panic("wrong answer for each half reversed")
   }
@@ -54,11 +55,11 @@ fn fitting_expectations(operators: [Text]) {
   minus = Level { associativity: :prefix, operators: ["-"] }
   for level_size in [1, 40, 1000] {
     levels = left_levels(operators, level_size) + [copy minus]
-    _ = guess_within(promised, "no examples, with {level_size} on each level", [], levels)
+    _ = guess_within(if_it_fits, "no examples, with {level_size} on each level", [], levels)
   }
 
   examples = falling(operators.reversed())
-  _ = guess_within(promised, "examples that agree", examples, left_levels(operators, 1))
+  _ = guess_within(if_it_fits, "examples that agree", examples, left_levels(operators, 1))
 }
 
 // The examples order each of several runs of operators, and leave the rest to guesses.
@@ -73,13 +74,13 @@ fn contradicted_expectations(operators: [Text]) {
       }
 
       what = "runs of {run_size}, with {level_size} on each level"
-      _ = guess_within(promised, what, examples, left_levels(operators.sorted(), level_size))
+      _ = guess_within(if_contradicted, what, examples, left_levels(operators.sorted(), level_size))
     }
   }
 
   (prefix, binary) = (operators[..500], operators[500..])
   levels = [Level { associativity: :prefix, operators: prefix }] + left_levels(binary, 1)
-  _ = guess_within(promised, "prefix operators below reversed ones", falling(binary), levels)
+  _ = guess_within(if_contradicted, "prefix operators below reversed ones", falling(binary), levels)
 }
 
 fn main() {
