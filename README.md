@@ -40,6 +40,8 @@ try a ^ b ^ c
 
 **For an undecided pair, the table is only a guess.** Try one of the expressions on the old system, add the answer as an example, and infer again until none are left. Each answer may settle several pairs. demo/main.stet does that, and then shows a conflict.
 
+**A pair that the old system chains or refuses stays undecided for good.** Many languages do that with `a > b > c`, and there's then no grouping to give as an example, so stop when only such pairs are left. The parser groups them anyway, with no error: `3 > 2 > 1` may be `((3 > 2) > 1)`.
+
 If you know roughly what the table will be, pass the one that you expect, with or without the lists. Undecided pairs are then guessed as it groups them.
 
 ```stet
