@@ -512,3 +512,62 @@ test "a conflict with a prefix operator doesn't speak of one level" {
       example 0 needs (- _) * _
     """
 }
+
+test "a prefix operator keeps its expected neighbors when a binary guess gives way" {
+  expected = table_of("left +; prefix -; left *; right ^")
+  table = solution(["a + b ^ c => (a + b) ^ c"], listed("+ * ^", "-"), expected).table
+  expect table == table_of("right ^; left +; prefix -; left *")
+  expect table.parse("1 + -2 * 3").text() == "(1 + (- (2 * 3)))"
+}
+
+test "an expected level that's split is listed as it was written, and parses alike" {
+  (written, levels) = each(("- + &", "left + &; left -"), ("& - +", "left & +; left -"))
+  expected = table_of("left {written}")
+  table = solution(["a + b - c => a + (b - c)"], listed("+ - &", ""), expected).table
+  expect table == table_of(levels)
+  expect table.parse("a & b - c + d").text() == "((a & (b - c)) + d)"
+}
+
+test "an operator that wasn't expected is listed last on its level" {
+  lines = ["a & b + c => (a & b) + c", "a + b & c => (a + b) & c"]
+  found = solution(lines, listed("+ - &", ""), table_of("left - +"))
+  expect found.table == table_of("left - + &")
+  expect found.undecided().map(pair => pair.expression).sorted()
+    == ["a & b - c", "a + b - c", "a - b & c", "a - b + c", "a - b - c"]
+}
+
+test "where a point is an operator, a number still takes one" {
+  table = table_of("left .; left +")
+  expect table.parse("1.5.2").text() == "(1.5 . 2)"
+  expect table.parse("a.5").text() == "(a . 5)"
+  expect (table.parse("a+1.5f").text() catch e { "{e}" })
+    == "an operand is neither a word nor a number at byte 2"
+}
+
+fn parsed_by(levels: Str, text: Str) -> Text {
+  table_of(levels).parse(text).text() catch e { "{e}" }
+}
+
+test "runs are only cut if a prefix level has an operator" {
+  expect parsed_by("left +; prefix", "a % b +") == "expected an operand at byte 7"
+  expect parsed_by("left +; prefix", "a+-b") == "the table has no binary operator +- at byte 1"
+  expect parsed_by("left +; prefix -", "a % b +") == "the table has no binary operator % at byte 2"
+  expect parsed_by("left +; prefix -", "a+-b") == "(a + (- b))"
+}
+
+test "a pair that the old system chains stays undecided, and is grouped anyway" {
+  lines = ["a + b + c => (a + b) + c", "a > b + c => a > (b + c)", "a + b > c => (a + b) > c"]
+  expect to_try(lines, listed("> +", "")) == ["a > b > c"]
+  expect solution(lines, listed("> +", "")).table.parse("3 > 2 > 1").text() == "((3 > 2) > 1)"
+}
+
+test "an old system that goes by no table can conflict after nothing is undecided" {
+  lists = listed("* /", "-")
+  lines: List<Str> = ["a / b * c => (a / b) * c", "a * b / c => (a * b) / c", "-a * b => -(a * b)"]
+  expect to_try(lines, lists).is_empty()
+  expect solution(lines, lists).table.parse("8 / -2 * 2").text() == "(8 / (- (2 * 2)))"
+
+  found = conflict(lines + ["a / -b * c => (a / (-b)) * c"], lists)
+  expect found.examples == [2, 3]
+  expect found.text().lines()[0] == "no order of the operators gives all of these:"
+}
