@@ -1,20 +1,4 @@
-// Each line is an expression, " => " and its grouping.
-fn examples_from(lines: [Str]) -> List<Example> {
-  lines.map(line => {
-    (expression, grouping) = line.cut_text(" => ")
-    Example { expression, grouping: grouping else panic("a line has no arrow") }
-  })
-}
-
-fn solution(lines: [Str], lists: OperatorLists? = none, expected: Table? = none) -> Solution {
-  :solved(found) = infer(examples_from(lines), lists, expected) else panic("expected a table")
-  found
-}
-
-fn conflict(lines: [Str], lists: OperatorLists? = none, expected: Table? = none) -> Conflict {
-  :conflict(found) = infer(examples_from(lines), lists, expected) else panic("expected a conflict")
-  found
-}
+import ./tests/helpers { conflict, examples_from, listed, solution, table_of }
 
 test "levels and their directions are worked out, and the parser follows them" {
   table = solution([
@@ -194,11 +178,6 @@ test "each operand's letter is repeated until it isn't an operator" {
   }
 }
 
-// Each list is written with spaces between its operators.
-fn listed(binary: Str, prefix: Str) -> OperatorLists {
-  OperatorLists.new(binary.words().map(word => "{word}"), prefix.words().map(word => "{word}"))
-}
-
 fn tight_minus() -> Solution {
   solution(["-a^b => (-a)^b", "a*b^c => a*(b^c)", "a-b*c => a-(b*c)"], listed("- * ^", "-"))
 }
@@ -319,17 +298,6 @@ test "a pair says which kind each of its operators is" {
 
 test "the operands to try avoid both lists" {
   expect to_try([], listed("a", "aa b")) == ["aa aaa a bb", "aaa a bb a c", "b aaa a bb"]
-}
-
-// The levels are written loosest first, as in "left + -; prefix -".
-fn table_of(levels: Str) -> Table {
-  Table.new(levels.split(';').map(level => {
-    words = level.words().map(word => "{word}")
-    Level {
-      associativity: Associativity.from_name(words[0]) else panic("not an associativity"),
-      operators: words[1..],
-    }
-  }))
 }
 
 test "undecided pairs are guessed as expected, and are still undecided" {
@@ -461,22 +429,6 @@ test "one example can still overturn ordinary arithmetic, as the README warns" {
   expect solution(["a + b * c => (a + b) * c"], lists, expected).table.text() == "left  + - * /"
 }
 
-fn parsed_with_mod(text: Str) -> Text {
-  table_of("left + -; left * mod; prefix -").parse(text).text() catch e { "{e}" }
-}
-
-test parsed_with_mod {
-  "7.5mod-2"       => "an operand is neither a word nor a number at byte 0"
-  "1.5f"           => "an operand is neither a word nor a number at byte 0"
-  "1e-3x"          => "an operand is neither a word nor a number at byte 0"
-  "2*1.5D-3"       => "an operand is neither a word nor a number at byte 2"
-  "7.5 mod-2"      => "(7.5 mod (- 2))"
-  "2*1.5e3-1.5E-3" => "((2 * 1.5e3) - 1.5E-3)"
-  "0x1F+1_000"     => "(0x1F + 1_000)"
-  "7mod-2"         => "(7mod - 2)"
-  "2*1_000e-3"     => "((2 * 1_000e) - 3)"
-}
-
 test "an example is a bad one if a number in it has letters after it" {
   lists: OperatorLists? = each(none, listed("+", ""), listed("+", "-"))
   _ = infer(examples_from(["1.5f + b => (1.5f + b)"]), lists) catch e {
@@ -485,22 +437,6 @@ test "an example is a bad one if a number in it has letters after it" {
   }
 
   panic("it was accepted")
-}
-
-test "where a point is an operator, what isn't a number is cut at it" {
-  table = table_of("left .; left -; left *")
-  expect table.parse("2*1.e-3").text() == "((2 * 1) . (e - 3))"
-  expect table.parse("2*1_000.5").text() == "((2 * 1_000) . 5)"
-}
-
-fn refusal(text: Str) -> Text {
-  table_of("left +; left *; prefix - not").parse(text).text() catch e { "{e}" }
-}
-
-test refusal {
-  "1-2+3"   => "the table has no binary operator - at byte 1"
-  "a not b" => "the table has no binary operator not at byte 2"
-  "a % b"   => "the table has no binary operator % at byte 2"
 }
 
 test "a conflict with a prefix operator doesn't speak of one level" {
@@ -534,25 +470,6 @@ test "an operator that wasn't expected is listed last on its level" {
   expect found.table == table_of("left - + &")
   expect found.undecided().map(pair => pair.expression).sorted()
     == ["a & b - c", "a + b - c", "a - b & c", "a - b + c", "a - b - c"]
-}
-
-test "where a point is an operator, a number still takes one" {
-  table = table_of("left .; left +")
-  expect table.parse("1.5.2").text() == "(1.5 . 2)"
-  expect table.parse("a.5").text() == "(a . 5)"
-  expect (table.parse("a+1.5f").text() catch e { "{e}" })
-    == "an operand is neither a word nor a number at byte 2"
-}
-
-fn parsed_by(levels: Str, text: Str) -> Text {
-  table_of(levels).parse(text).text() catch e { "{e}" }
-}
-
-test "runs are only cut if a prefix level has an operator" {
-  expect parsed_by("left +; prefix", "a % b +") == "expected an operand at byte 7"
-  expect parsed_by("left +; prefix", "a+-b") == "the table has no binary operator +- at byte 1"
-  expect parsed_by("left +; prefix -", "a % b +") == "the table has no binary operator % at byte 2"
-  expect parsed_by("left +; prefix -", "a+-b") == "(a + (- b))"
 }
 
 test "a pair that the old system chains stays undecided, and is grouped anyway" {

@@ -1,12 +1,17 @@
-fn arithmetic() -> Table {
-  Table.new([
-    Level { associativity: :left, operators: ["+", "-"] },
-    Level { associativity: :left, operators: ["*", "mod"] },
-    Level { associativity: :right, operators: ["^", "**"] },
-  ])
+import /tests/helpers { table_of }
+
+fn arithmetic() -> Table { table_of("left + -; left * mod; right ^ **") }
+
+fn with_prefixes() -> Table {
+  table_of("left and; prefix not; left < <- <=; left + - &&; prefix - & !")
 }
 
 fn parsed(text: Str) -> Text { arithmetic().parse(text).text() }
+
+// The tree, or else why the text was refused.
+fn parsed_by(levels: Str, text: Str) -> Text {
+  table_of(levels).parse(text).text() catch e { "{e}" }
+}
 
 test "a tighter operator is applied first" {
   expect parsed("a + b * c ^ d") == "(a + (b * (c ^ d)))"
@@ -77,16 +82,6 @@ test message {
   :listed_twice("+")         => "the operator + is listed twice"
 }
 
-fn with_prefixes() -> Table {
-  Table.new([
-    Level { associativity: :left, operators: ["and"] },
-    Level { associativity: :prefix, operators: ["not"] },
-    Level { associativity: :left, operators: ["<", "<-", "<="] },
-    Level { associativity: :left, operators: ["+", "-", "&&"] },
-    Level { associativity: :prefix, operators: ["-", "&", "!"] },
-  ])
-}
-
 fn prefixed(text: Str) -> Text { with_prefixes().parse(text).text() }
 
 test prefixed {
@@ -124,4 +119,46 @@ test "a table can't have a prefix operator twice" {
 
 test "a table with no prefix operator reports a syntax error before an unknown operator" {
   expect parsed("a % b +") fails SyntaxError { offset: 7, reason: :expected_operand }
+}
+
+test "runs are only cut if a prefix level has an operator" {
+  expect parsed_by("left +; prefix", "a % b +") == "expected an operand at byte 7"
+  expect parsed_by("left +; prefix", "a+-b") == "the table has no binary operator +- at byte 1"
+  expect parsed_by("left +; prefix -", "a % b +") == "the table has no binary operator % at byte 2"
+  expect parsed_by("left +; prefix -", "a+-b") == "(a + (- b))"
+}
+
+fn refusal(text: Str) -> Text { parsed_by("left +; left *; prefix - not", text) }
+
+test refusal {
+  "1-2+3"   => "the table has no binary operator - at byte 1"
+  "a not b" => "the table has no binary operator not at byte 2"
+  "a % b"   => "the table has no binary operator % at byte 2"
+}
+
+fn parsed_with_mod(text: Str) -> Text { parsed_by("left + -; left * mod; prefix -", text) }
+
+test parsed_with_mod {
+  "7.5mod-2"       => "an operand is neither a word nor a number at byte 0"
+  "1.5f"           => "an operand is neither a word nor a number at byte 0"
+  "1e-3x"          => "an operand is neither a word nor a number at byte 0"
+  "2*1.5D-3"       => "an operand is neither a word nor a number at byte 2"
+  "7.5 mod-2"      => "(7.5 mod (- 2))"
+  "2*1.5e3-1.5E-3" => "((2 * 1.5e3) - 1.5E-3)"
+  "0x1F+1_000"     => "(0x1F + 1_000)"
+  "7mod-2"         => "(7mod - 2)"
+  "2*1_000e-3"     => "((2 * 1_000e) - 3)"
+}
+
+test "where a point is an operator, what isn't a number is cut at it" {
+  table = table_of("left .; left -; left *")
+  expect table.parse("2*1.e-3").text() == "((2 * 1) . (e - 3))"
+  expect table.parse("2*1_000.5").text() == "((2 * 1_000) . 5)"
+}
+
+test "where a point is an operator, a number still takes one" {
+  expect parsed_by("left .; left +", "1.5.2") == "(1.5 . 2)"
+  expect parsed_by("left .; left +", "a.5") == "(a . 5)"
+  expect parsed_by("left .; left +", "a+1.5f")
+    == "an operand is neither a word nor a number at byte 2"
 }

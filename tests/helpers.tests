@@ -1,0 +1,39 @@
+// Short ways to write examples, lists and tables in a test, and to infer from them.
+
+import optable { Associativity, Conflict, Example, Level, OperatorLists, Solution, Table }
+
+// Each line is an expression, " => " and its grouping.
+pub fn examples_from(lines: [Str]) -> List<Example> {
+  lines.map(line => {
+    (expression, grouping) = line.cut_text(" => ")
+    Example { expression, grouping: grouping else panic("a line has no arrow") }
+  })
+}
+
+// Each list is written with spaces between its operators.
+pub fn listed(binary: Str, prefix: Str) -> OperatorLists {
+  OperatorLists.new(binary.words().map(word => "{word}"), prefix.words().map(word => "{word}"))
+}
+
+// The levels are written loosest first, as in "left + -; prefix -".
+pub fn table_of(levels: Str) -> Table {
+  Table.new(levels.split(';').map(level => {
+    words = level.words().map(word => "{word}")
+    Level {
+      associativity: Associativity.from_name(words[0]) else panic("not an associativity"),
+      operators: words[1..],
+    }
+  }))
+}
+
+pub fn solution(lines: [Str], lists: OperatorLists? = none, expected: Table? = none) -> Solution {
+  :solved(found) =
+    optable.infer(examples_from(lines), lists, expected) else panic("expected a table")
+  found
+}
+
+pub fn conflict(lines: [Str], lists: OperatorLists? = none, expected: Table? = none) -> Conflict {
+  :conflict(found) =
+    optable.infer(examples_from(lines), lists, expected) else panic("expected a conflict")
+  found
+}
