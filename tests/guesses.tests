@@ -1,8 +1,9 @@
 // Which guesses give way, where the examples and the expected table come from unrelated languages.
 
-import optable { Example, Level, Name, OperatorLists, Table }
+import optable { Example, Name, Table }
 import random { Rng }
-import ./real_size { Need, is_possible, number_of }
+import ./helpers { lists_of, random_table }
+import ./peeling_model { Need, is_possible, operator_number }
 
 // The operators are op0, op1 and so on. The expected table lacks some, and has a few others.
 data Clash { names: List<Name>, examples: List<Example>, needs: List<Need>, expected: Table }
@@ -15,7 +16,8 @@ fn random_clash(edit rng: Rng, prefix_count: Int) -> Clash {
 
   others = List.filled_by(2, at => Name { kind: :binary, symbol: "other{at}" })
   known = names.filter(_ => rng.chance(0.8))
-  (hidden, expected) = (random_table(edit rng, names), random_table(edit rng, known + others))
+  hidden = random_small_table(edit rng, names)
+  expected = random_small_table(edit rng, known + others)
   tried = pairs_of(names).filter(_ => rng.chance(0.08))
   Clash {
     names,
@@ -25,19 +27,9 @@ fn random_clash(edit rng: Rng, prefix_count: Int) -> Clash {
   }
 }
 
-fn random_table(edit rng: Rng, names: [Name]) -> Table {
-  var levels = List.filled_by(8, at => Level {
-    associativity: if at >= 6 { :prefix } else if at >= 4 { :right } else { :left },
-    operators: [],
-  })
-
-  for name in names {
-    at = if name.kind is :prefix { 6 + rng.below(2) } else { rng.below(6) }
-    levels[at].operators.push(name.symbol)
-  }
-
-  rng.shuffle(edit levels)
-  with_levels_shuffled_inside(edit rng, Table.new(levels))
+fn random_small_table(edit rng: Rng, names: [Name]) -> Table {
+  table = random_table(edit rng, names, left: 4, right: 2, prefix: 2)
+  with_levels_shuffled_inside(edit rng, table)
 }
 
 fn with_levels_shuffled_inside(edit rng: Rng, table: Table) -> Table {
@@ -47,12 +39,8 @@ fn with_levels_shuffled_inside(edit rng: Rng, table: Table) -> Table {
 }
 
 fn Clash.guided_by(self, expected: Table) -> Table {
-  lists = OperatorLists.new(
-    @names.filter(name => name.kind is :binary).map(name => name.symbol),
-    @names.filter(name => name.kind is :prefix).map(name => name.symbol),
-  )
-
-  :solved(solution) = optable.infer(@examples, lists, expected) else panic("the hidden table fits")
+  :solved(solution) =
+    optable.infer(@examples, lists_of(@names), expected) else panic("the hidden table fits")
   solution.table
 }
 
@@ -71,7 +59,7 @@ fn Pair.by(self, table: Table) -> Text { table.parse(@probe()).text() }
 
 // What it takes to group the pair as this table does.
 fn Pair.need(self, table: Table) -> Need {
-  (first, second) = (number_of(@first.symbol), number_of(@second.symbol))
+  (first, second) = (operator_number(@first.symbol), operator_number(@second.symbol))
   if @by(table).starts_with("((") {
     Need { tighter: first, looser: second, direction: :left }
   } else {

@@ -1,6 +1,7 @@
 // Short ways to write examples, lists and tables in a test, and to infer from them.
 
-import optable { Associativity, Conflict, Example, Level, OperatorLists, Solution, Table }
+import optable { Associativity, Conflict, Example, Level, Name, OperatorLists, Solution, Table }
+import random { Rng }
 
 // Each line is an expression, " => " and its grouping.
 pub fn examples_from(lines: [Str]) -> List<Example> {
@@ -15,6 +16,13 @@ pub fn listed(binary: Str, prefix: Str) -> OperatorLists {
   OperatorLists.new(binary.words().map(word => "{word}"), prefix.words().map(word => "{word}"))
 }
 
+pub fn lists_of(names: [Name]) -> OperatorLists {
+  OperatorLists.new(
+    names.filter(name => name.kind is :binary).map(name => name.symbol),
+    names.filter(name => name.kind is :prefix).map(name => name.symbol),
+  )
+}
+
 // The levels are written loosest first, as in "left + -; prefix -".
 pub fn table_of(levels: Str) -> Table {
   Table.new(levels.split(';').map(level => {
@@ -24,6 +32,23 @@ pub fn table_of(levels: Str) -> Table {
       operators: words[1..],
     }
   }))
+}
+
+// Spreads the operators over this many levels of each sort, in any order. Some may stay empty.
+pub fn random_table(edit rng: Rng, names: [Name], left: Size, right: Size, prefix: Size) -> Table {
+  binary = left + right
+  var levels = List.filled_by(binary + prefix, at => Level {
+    associativity: if at >= binary { :prefix } else if at >= left { :right } else { :left },
+    operators: [],
+  })
+
+  for name in names {
+    at = if name.kind is :prefix { binary + rng.below(prefix) } else { rng.below(binary) }
+    levels[at].operators.push(name.symbol)
+  }
+
+  rng.shuffle(edit levels)
+  Table.new(levels)
 }
 
 pub fn solution(lines: [Str], lists: OperatorLists? = none, expected: Table? = none) -> Solution {

@@ -1,29 +1,28 @@
-// Tries languages of 12 to 25 operators, which have too many tables to list. The model has no
-// graph: it looks for a table by peeling off the loosest level, again and again.
+// Tries languages of 12 to 25 operators, which have too many tables to list. The answers are
+// compared with the peeling model's.
 
-import optable { Direction, Example, Level, OperatorLists, Solution, Table }
+import optable { Direction, Example, Level, Name, Solution, Table }
 import random { Rng }
+import ./helpers { lists_of, random_table }
+import ./peeling_model { Need, is_possible, max_operators, operator_number }
 
-// Operators are numbers here, and are written as op0, op1 and so on.
-data Language { levels: List<Int>, directions: List<Direction> }
-
-// One operator is at least as tight as another, and if they share a level, it has this direction.
-pub data Need { tighter: Int, looser: Int, direction: Direction }
+// A table of binary operators, as each numbered operator's level and each level's direction.
+data NumberedTable { levels: List<Int>, directions: List<Direction> }
 
 // An example, with all that it asks of a table.
 data Sample { example: Example, needs: List<Need> }
 
-fn random_language(edit rng: Rng) -> Language {
-  size = rng.between(12, 25)
+fn random_numbered_table(edit rng: Rng) -> NumberedTable {
+  size = rng.between(12, max_operators)
   level_count = rng.between(4, size)
-  Language {
+  NumberedTable {
     levels: List.filled_by(size, _ => rng.below(level_count)),
     directions: List.filled_by(level_count, _ => if rng.chance(0.6) { :left } else { :right }),
   }
 }
 
 // Groups a chain of operators by splitting it at the loosest.
-fn Language.sample(self, operators: [Int]) -> Sample {
+fn NumberedTable.sample(self, operators: [Int]) -> Sample {
   loosest = operators.map(operator => @levels[operator]).min()
     else return Sample { example: Example { expression: "x", grouping: "x" }, needs: [] }
   tied = List.filled_by(operators.size, at => at).filter(at => @levels[operators[at]] == loosest)
@@ -45,66 +44,34 @@ fn Language.sample(self, operators: [Int]) -> Sample {
   Sample { example, needs }
 }
 
-fn Language.random_sample(self, edit rng: Rng) -> Sample {
+fn NumberedTable.random_sample(self, edit rng: Rng) -> Sample {
   @sample(List.filled_by(rng.between(2, 5), _ => rng.below(@levels.size)))
 }
 
 // One example for each operator, with no evidence, and then this many random ones.
-fn Language.random_samples(self, edit rng: Rng, count: Int) -> List<Sample> {
+fn NumberedTable.random_samples(self, edit rng: Rng, count: Int) -> List<Sample> {
   List.filled_by(@levels.size, operator => @sample([operator]))
     + List.filled_by(count, _ => @random_sample(edit rng))
-}
-
-// Whether any table meets these needs.
-pub fn is_possible(take needs: List<Need>) -> Bool {
-  while not needs.is_empty() {
-    size = needs.size
-    for direction in Direction.all {
-      is_loosest = loosest_level(needs, direction)
-      needs.retain(need => not is_loosest[need.looser])
-    }
-
-    if needs.size == size { return false }
-  }
-
-  true
-}
-
-// The most operators that can share the loosest level, if it has this direction.
-fn loosest_level(needs: [Need], direction: Direction) -> [Bool; 25] {
-  var is_loosest = [true; 25]
-  loop {
-    before = is_loosest
-    for need in needs {
-      if need.direction != direction or not is_loosest[need.looser] {
-        is_loosest[need.tighter] = false
-      }
-    }
-
-    if is_loosest == before { return is_loosest }
-  }
 }
 
 fn needs_of(samples: [Sample]) -> List<Need> { samples.flat_map(sample => sample.needs) }
 
 fn solve(samples: [Sample]) -> Solution {
   :solved(solution) =
-    optable.infer(samples.map(sample => sample.example)) else panic("the language's own table fits")
+    optable.infer(samples.map(sample => sample.example)) else panic("the hidden table fits")
   solution
 }
-
-pub fn number_of(symbol: Str) -> Int { symbol[2..].to_int() else panic("not an operator") }
 
 test "the undecided pairs are those that the model can group either way" {
   set_time_limit(120s)
 
   var rng = random.new(each(0..6))
-  language = random_language(edit rng)
-  samples = language.random_samples(edit rng, each(5, 20, 60))
+  hidden = random_numbered_table(edit rng)
+  samples = hidden.random_samples(edit rng, each(5, 20, 60))
   needs = needs_of(samples)
   var open = List<Text>()
-  for first in 0..language.levels.size {
-    for second in 0..language.levels.size {
+  for first in 0..hidden.levels.size {
+    for second in 0..hidden.levels.size {
       if is_possible(needs + [Need { tighter: first, looser: second, direction: :left }])
           and is_possible(needs + [Need { tighter: second, looser: first, direction: :right }]) {
         open.push("a op{first} b op{second} c")
@@ -117,9 +84,9 @@ test "the undecided pairs are those that the model can group either way" {
 
 test "a level only associates to the right if the model can't have it go to the left" (seed: u64) {
   var rng = random.new(seed)
-  samples = random_language(edit rng).random_samples(edit rng, 20)
+  samples = random_numbered_table(edit rng).random_samples(edit rng, 20)
   for level in solve(samples).table.levels {
-    operator = number_of(level.operators[0])
+    operator = operator_number(level.operators[0])
     to_left = Need { tighter: operator, looser: operator, direction: :left }
     expect (level.associativity is :left) == is_possible(needs_of(samples) + [to_left])
   }
@@ -129,18 +96,18 @@ test "asking until nothing is undecided recovers the language" {
   set_time_limit(120s)
 
   var rng = random.new(each(0..10))
-  language = random_language(edit rng)
-  var samples = language.random_samples(edit rng, 5)
+  hidden = random_numbered_table(edit rng)
+  var samples = hidden.random_samples(edit rng, 5)
   while rng.choice(solve(samples).undecided()) is some(pair) {
-    answer = language.sample([number_of(pair.first), number_of(pair.second)])
+    answer = hidden.sample([operator_number(pair.first), operator_number(pair.second)])
     expect not samples.has(answer)
     samples.push(answer)
   }
 
   table = solve(samples).table
-  expect table.levels.size == Set.of(language.levels).size
+  expect table.levels.size == Set.of(hidden.levels).size
   for _ in 0..100 {
-    example = language.random_sample(edit rng).example
+    example = hidden.random_sample(edit rng).example
     expect table.parse(example.expression).text() == example.grouping
   }
 }
@@ -150,10 +117,10 @@ test "examples from another language conflict when the model says so, and all ar
 
   var rng = random.new(each(0..4)), sizes = Set<Int>()
   for _ in 0..400 {
-    language = random_language(edit rng)
-    var other = copy language
+    hidden = random_numbered_table(edit rng)
+    var other = copy hidden
     rng.shuffle(edit other.levels)
-    samples = language.random_samples(edit rng, 15) + other.random_samples(edit rng, 2)
+    samples = hidden.random_samples(edit rng, 15) + other.random_samples(edit rng, 2)
     blamed: List<Size> = match optable.infer(samples.map(sample => sample.example)) {
       :solved(_) => []
       :conflict(conflict) => conflict.examples
@@ -177,15 +144,9 @@ test "asking until nothing is undecided recovers a language with prefix operator
 
   var rng = random.new(each(0..10))
   (binary, prefix) = (List.filled_by(15, at => "op{at}"), List.filled_by(6, at => "op{at + 12}"))
-  var levels = List.filled_by(11, at => Level {
-    associativity: if at >= 8 { :prefix } else if at >= 5 { :right } else { :left },
-    operators: [],
-  })
-
-  for symbol in binary { levels[rng.below(8)].operators.push(symbol) }
-  for symbol in prefix { levels[8 + rng.below(3)].operators.push(symbol) }
-  rng.shuffle(edit levels)
-  (hidden, lists) = (Table.new(levels), OperatorLists.new(binary, prefix))
+  names = binary.map(symbol => Name { kind: :binary, symbol })
+    + prefix.map(symbol => Name { kind: :prefix, symbol })
+  (hidden, lists) = (random_table(edit rng, names, left: 5, right: 3, prefix: 3), lists_of(names))
 
   var examples = List<Example>()
   while optable.infer(examples, lists) is :solved(solution) {
@@ -216,8 +177,8 @@ test "asking until nothing is undecided recovers a language with prefix operator
   panic("the hidden table fits")
 }
 
-// The language as a table, with only these of its operators.
-fn Language.to_table(self, operators: [Int]) -> Table {
+// The package's own table, with only these of the operators.
+fn NumberedTable.to_table(self, operators: [Int]) -> Table {
   Table.new(List.filled_by(@directions.size, level => Level {
     associativity: if @directions[level] is :left { :left } else { :right },
     operators: operators.filter(each => @levels[each] == level).map(each => "op{each}"),
@@ -228,21 +189,21 @@ test "a guess is only missed if the model can't add it to the examples and the o
   set_time_limit(120s)
 
   var rng = random.new(each(0..10))
-  language = random_language(edit rng)
-  size = language.levels.size
-  samples = language.random_samples(edit rng, each(5, 20))
+  hidden = random_numbered_table(edit rng)
+  size = hidden.levels.size
+  samples = hidden.random_samples(edit rng, each(5, 20))
 
   // What's expected has some operators on the wrong levels, and lacks a few.
-  var similar = copy language
+  var similar = copy hidden
   for _ in 0..each(1, 4, 25) {
-    similar.levels[rng.below(size)] = rng.below(language.directions.size)
+    similar.levels[rng.below(size)] = rng.below(hidden.directions.size)
   }
 
   known = List.filled_by(size, at => at).filter(_ => rng.chance(0.9))
   :solved(solution) = optable.infer(
     samples.map(sample => sample.example),
     expected: similar.to_table(known),
-  ) else panic("the language's own table fits")
+  ) else panic("the hidden table fits")
   for sample in samples {
     expect solution.table.parse(sample.example.expression).text() == sample.example.grouping
   }
@@ -259,7 +220,7 @@ test "a guess is only missed if the model can't add it to the examples and the o
 
   var kept = needs_of(samples), missed = List<Need>()
   for pair in solution.undecided() {
-    operators = [number_of(pair.first), number_of(pair.second)]
+    operators = [operator_number(pair.first), operator_number(pair.second)]
     if not operators.all(operator => known.has(operator)) { continue }
     Sample { example, needs } = similar.sample(operators)
     if solution.table.parse(example.expression).text() == example.grouping {
