@@ -1,137 +1,157 @@
-// Which guesses give way, where the examples and the expected table come from unrelated languages.
+// What an expected table does to the guesses, case by case. tests/guess_order.tests compares their
+// order with a model.
 
-import optable { Example, Name, Table }
-import random { Rng }
-import ./helpers { lists_of, random_table }
-import ./peeling_model { Need, is_possible, operator_number }
+import optable { BadExample, SyntaxError, Table }
+import ./helpers { conflict, examples_from, listed, solution, table_of }
 
-// The operators are op0, op1 and so on. The expected table lacks some, and has a few others.
-data Clash { names: List<Name>, examples: List<Example>, needs: List<Need>, expected: Table }
+// The levels as `table_of` takes them, each with its operators sorted.
+fn levels_of(table: Table) -> Text {
+  table.levels
+    .map(level => "{level.associativity.name} {level.operators.sorted().join(" ")}")
+    .join("; ")
+}
 
-fn random_clash(edit rng: Rng, prefix_count: Int) -> Clash {
-  names = List.filled_by(prefix_count + rng.between(3, 9), at => Name {
-    kind: if at < prefix_count { :prefix } else { :binary },
-    symbol: "op{at}",
-  })
+test "undecided pairs are guessed as expected, and are still undecided" {
+  expected = table_of("left + -; left * /")
+  found = solution(["a + b - c => (a + b) - c"], listed("+ - * /", ""), expected)
+  expect found.table == expected
+  expect found.table.parse("10 - 3 + 2").text() == "((10 - 3) + 2)"
+  expect found.table.parse("a + b / c * d").text() == "(a + ((b / c) * d))"
+  expect found.undecided().size == 15
+  expect found.undecided().all(pair => pair.expression != "a + b - c")
+}
 
-  others = List.filled_by(2, at => Name { kind: :binary, symbol: "other{at}" })
-  known = names.filter(_ => rng.chance(0.8))
-  hidden = random_small_table(edit rng, names)
-  expected = random_small_table(edit rng, known + others)
-  tried = pairs_of(names).filter(_ => rng.chance(0.08))
-  Clash {
-    names,
-    examples: tried.map(pair => Example { expression: pair.probe(), grouping: pair.by(hidden) }),
-    needs: tried.map(pair => pair.need(hidden)),
-    expected,
+test "with no examples, everything is guessed and nothing is decided" {
+  found = solution([], listed("and ==", "not"), table_of("left and; prefix not; left =="))
+  expect found.table.parse("not a == b and c").text() == "((not (a == b)) and c)"
+  expect found.undecided().size == 6
+}
+
+test "an example overrules what's expected, and the other pairs still follow it" {
+  expected = table_of("left +; left *; prefix -; right ^")
+  table = solution(["-a^b => (-a)^b"], listed("+ * ^", "-"), expected).table
+  expect table.text() == "left  +\nleft  *\nright ^\nprefix -"
+  expect table.parse("-2^3^2*4").text() == "(((- 2) ^ (3 ^ 2)) * 4)"
+}
+
+test "prefix operators that are expected on one level get one each" {
+  table = solution([], listed("+ ^", "- !"), table_of("left +; prefix - !; left; right ^")).table
+  expect table.text() == "left  +\nprefix !\nprefix -\nright ^"
+}
+
+test "operators share a level if that's the only way to guess as expected" {
+  table = solution(["a + b * c => (a + b) * c"], none, table_of("left +; left *")).table
+  expect table.text() == "left  + *"
+}
+
+test "the expected table's other operators are ignored, and no text is read by it" {
+  expected = table_of("left +; prefix -; right ^")
+  found = solution(["a ^ b => a ^ b"], none, expected)
+  expect found.table.text() == "right ^"
+  expect found.undecided().map(pair => pair.expression) == ["a ^ b ^ c"]
+  expect found.table.parse("a + b") fails SyntaxError { offset: 2, reason: :unknown_operator("+") }
+  expect found.table.parse("a^-b") fails SyntaxError { offset: 1, reason: :unknown_operator("^-") }
+  expect solution(["a^-b => a^-b"], none, expected).table.text() == "left  ^-"
+}
+
+test "expected operators are matched by kind as well as spelling" {
+  table = solution([], listed("- *", ""), table_of("right -; left *; prefix -")).table
+  expect table.text() == "right -\nleft  *"
+  expect table.parse("a - b - c * d").text() == "(a - (b - (c * d)))"
+}
+
+test "an expected table with none of the operators changes nothing" {
+  (lines, lists) = (["a+b*c => (a+b)*c", "a^b-c => a^(b-c)"], listed("+ - * ^", "!"))
+  expected = each(Table.new([]), table_of("right ! %; prefix + *"))
+  expect solution(lines, lists, expected).table == solution(lines, lists).table
+}
+
+test "an operator that wasn't expected still follows its examples" {
+  expected = table_of("left +; left *")
+  table = solution(["a & b + c => a & (b + c)"], listed("& + *", ""), expected).table
+  expect table.parse("a & b + c * d").text() == "(a & (b + (c * d)))"
+  expect table.parse("a * b + c").text() == "((a * b) + c)"
+}
+
+test "an operator that wasn't expected is listed last on its level" {
+  lines = ["a & b + c => (a & b) + c", "a + b & c => (a + b) & c"]
+  found = solution(lines, listed("+ - &", ""), table_of("left - +"))
+  expect found.table == table_of("left - + &")
+  expect found.undecided().map(pair => pair.expression).sorted()
+    == ["a & b - c", "a + b - c", "a - b & c", "a - b + c", "a - b - c"]
+}
+
+test "what's expected takes no side in a conflict" {
+  lines = ["a + b * c => a + (b * c)", "a + b + c => (a + b) + c", "x + y * z => (x + y) * z"]
+  found = conflict(lines, listed("+ *", ""), table_of("left +; left *"))
+  expect found.examples == [0, 2]
+  expect found == conflict(lines, listed("+ *", ""))
+}
+
+test "what's expected doesn't excuse an operator that isn't listed" {
+  examples = examples_from(["a + b => a + b", "a * b => a * b"])
+  expect optable.infer(examples, listed("+", ""), table_of("left +; left *")) fails BadExample {
+    example: 1,
+    flaw: :in_expression(SyntaxError { offset: 2, reason: :unknown_operator("*") }),
   }
 }
 
-fn random_small_table(edit rng: Rng, names: [Name]) -> Table {
-  table = random_table(edit rng, names, left: 4, right: 2, prefix: 2)
-  with_levels_shuffled_inside(edit rng, table)
+test "where guesses clash, associativity is kept first, and then the nearest pairs" {
+  expect solution(["a * b + c => a * (b + c)"], none, table_of("left +; left *")).table.text()
+    == "left  *\nleft  +"
+
+  expected = table_of("left + -; left *; right ^")
+  table = solution(["a + b ^ c => (a + b) ^ c"], listed("+ - * ^", ""), expected).table
+  expect table.text() == "right ^\nleft  + -\nleft  *"
 }
 
-fn with_levels_shuffled_inside(edit rng: Rng, table: Table) -> Table {
-  var levels = copy table.levels
-  for edit level in levels { rng.shuffle(edit level.operators) }
-  Table.new(levels)
+test "an expected level stays together, in whichever order it's written" {
+  expected = table_of("left &; left ==; left {each("+ -", "- +")}")
+  table = solution(["a - b & c => a - (b & c)"], listed("& == + -", ""), expected).table
+  expect table.parse("10 - 3 + 2").text() == "((10 - 3) + 2)"
+  expect levels_of(table) == "left + -; left &; left =="
 }
 
-fn Clash.guided_by(self, expected: Table) -> Table {
-  :solved(solution) =
-    optable.infer(@examples, lists_of(@names), expected) else panic("the hidden table fits")
-  solution.table
+test "two expected levels stay together when an example swaps them" {
+  expected = table_of("left {each("+ -", "- +")}; left {each("* /", "/ *")}")
+  table = solution(["a / b - c => a / (b - c)"], listed("+ - * /", ""), expected).table
+  expect table.parse("8 / 4 * 2").text() == "((8 / 4) * 2)"
+  expect levels_of(table) == "left * /; left + -"
 }
 
-data Pair { first: Name, second: Name }
-
-fn pairs_of(names: [Name]) -> List<Pair> {
-  binary = names.filter(name => name.kind is :binary)
-  names.flat_map(first => binary.map(second => Pair { first, second }))
+test "an expected level that's split is listed as it was written, and parses alike" {
+  (written, levels) = each(("- + &", "left + &; left -"), ("& - +", "left & +; left -"))
+  expected = table_of("left {written}")
+  table = solution(["a + b - c => a + (b - c)"], listed("+ - &", ""), expected).table
+  expect table == table_of(levels)
+  expect table.parse("a & b - c + d").text() == "((a & (b - c)) + d)"
 }
 
-fn Pair.probe(self) -> Text {
-  "{if @first.kind is :binary { "a " } else { "" }}{@first.symbol} b {@second.symbol} c"
+test "of pairs that are equally near, the loosest is kept" {
+  expected = table_of("left +; left *; right ^")
+  table = solution(["a + b ^ c => (a + b) ^ c"], listed("+ * ^", ""), expected).table
+  expect levels_of(table) == "right ^; left +; left *"
 }
 
-fn Pair.by(self, table: Table) -> Text { table.parse(@probe()).text() }
-
-// What it takes to group the pair as this table does.
-fn Pair.need(self, table: Table) -> Need {
-  (first, second) = (operator_number(@first.symbol), operator_number(@second.symbol))
-  if @by(table).starts_with("((") {
-    Need { tighter: first, looser: second, direction: :left }
-  } else {
-    Need { tighter: second, looser: first, direction: :right }
-  }
+test "a misplaced prefix operator doesn't overturn the binary ones" {
+  expected = table_of("prefix not; left =; left +; left *")
+  table = solution(["not a * b => (not a) * b"], listed("= + *", "not"), expected).table
+  expect table.parse("1 + 2 * 3").text() == "(1 + (2 * 3))"
+  expect table.parse("2 * 3 = 6").text() == "((2 * 3) = 6)"
+  expect table.parse("not a = b").text() == "((not a) = b)"
+  expect levels_of(table) == "left =; left +; left *; prefix not"
 }
 
-// Tables that group every pair alike parse every text alike, as `pairs_decide_the_parser` proves.
-test "the order within an expected level changes no pair, even of operators that it lacks" {
-  set_time_limit(120s)
-
-  var rng = random.new(1)
-  prefix_count = each(0, 3)
-  for _ in 0..500 {
-    clash = random_clash(edit rng, prefix_count)
-    table = clash.guided_by(clash.expected)
-    again = clash.guided_by(with_levels_shuffled_inside(edit rng, clash.expected))
-    for pair in pairs_of(clash.names) { expect pair.by(again) == pair.by(table) }
-  }
+test "a prefix operator keeps its expected neighbors when a binary guess gives way" {
+  expected = table_of("left +; prefix -; left *; right ^")
+  table = solution(["a + b ^ c => (a + b) ^ c"], listed("+ * ^", "-"), expected).table
+  expect table == table_of("right ^; left +; prefix -; left *")
+  expect table.parse("1 + -2 * 3").text() == "(1 + (- (2 * 3)))"
 }
 
-fn Pair.has_prefix(self) -> Bool { @first.kind is :prefix }
-
-// An operator's level, counting only the levels that have one of these operators.
-fn place(name: Name, table: Table, counted: [Name]) -> Int {
-  levels = Set.of(counted.map(each => table.level_of(each.symbol, each.kind) else -1))
-  levels.count(level => level < (table.level_of(name.symbol, name.kind) else -1))
-}
-
-// A guess of a lower rank is kept first. Ties go by spelling, and then the looser operator leads.
-fn Pair.rank(self, expected: Table, known: [Name]) -> (Bool, Bool, Int, Int, Text, Text, Bool) {
-  counted = known.filter(name => name.kind is :binary or @has_prefix())
-  [(low, looser), (high, tighter)] = [@first, @second]
-      .map(name => (place(name, expected, counted), name.symbol))
-      .sorted()
-    else panic("a pair has two operators")
-  (@has_prefix(), @first != @second, high - low, low, looser, tighter, @first.symbol != looser)
-}
-
-test "the guesses are kept in the README's order, each unless those before it rule it out" {
-  set_time_limit(120s)
-
-  var rng = random.new(1), given_up = 0
-  prefix_count = each(0, 1, 3)
-  for _ in 0..500 {
-    clash = random_clash(edit rng, prefix_count)
-    (expected, table) = (clash.expected, clash.guided_by(clash.expected))
-    known = clash.names.filter(name => expected.level_of(name.symbol, name.kind) is not none)
-    var kept = copy clash.needs
-    for pair in pairs_of(known).sorted_by(pair => pair.rank(expected, known)) {
-      guess = pair.need(expected)
-      expect (pair, pair.need(table) == guess) == (pair, is_possible(kept + [guess]))
-      if pair.need(table) == guess {
-        kept.push(guess)
-      } else if is_possible(clash.needs + [guess]) {
-        given_up += 1
-      }
-    }
-  }
-
-  expect given_up >= 100
-}
-
-test "binary operators that are expected group alike, wherever the prefix ones are expected" {
-  set_time_limit(120s)
-
-  var rng = random.new(1)
-  for _ in 0..500 {
-    clash = random_clash(edit rng, 3)
-    binary = Table.new(clash.expected.levels.filter(level => level.associativity is not :prefix))
-    (table, without) = (clash.guided_by(clash.expected), clash.guided_by(binary))
-    known = clash.names.filter(name => binary.level_of(name.symbol, name.kind) is not none)
-    for pair in pairs_of(known) { expect pair.by(table) == pair.by(without) }
-  }
+test "one example can still overturn ordinary arithmetic, as the README warns" {
+  (lists, expected) = (listed("+ - * /", ""), table_of("left + -; left * /"))
+  swapped = solution(["a / b - c => a / (b - c)"], lists, expected).table
+  expect swapped.parse("1 + 2 * 3").text() == "((1 + 2) * 3)"
+  expect solution(["a + b * c => (a + b) * c"], lists, expected).table.text() == "left  + - * /"
 }
