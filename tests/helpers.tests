@@ -62,3 +62,13 @@ pub fn conflict(lines: [Str], lists: OperatorLists? = none, expected: Table? = n
     optable.infer(examples_from(lines), lists, expected) else panic("expected a conflict")
   found
 }
+
+// A language in which -2^2 is 4.
+pub fn tight_minus() -> Solution {
+  solution(["-a^b => (-a)^b", "a*b^c => a*(b^c)", "a-b*c => a-(b*c)"], listed("- * ^", "-"))
+}
+
+// One in which it's -4.
+pub fn loose_minus() -> Solution {
+  solution(["-a^b => -(a^b)", "-a*b => (-a)*b"], listed("* ^", "-"))
+}
