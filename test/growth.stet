@@ -3,6 +3,7 @@
 import optable { Direction, Example }
 import random { Rng }
 import unix { Process }
+import ./pair_examples { grouped_left, grouped_right }
 
 // Operators in a ring, where each is applied before the next. The ith link groups in the direction
 // `directions[i]`, and the ith example has `overlap` links from that one on.
@@ -12,13 +13,13 @@ fn ring(directions: [Direction], overlap: Int) -> List<Example> {
     var example = Example { expression: "x", grouping: "x" }
     for at in start..start + overlap {
       (earlier, later) = ("op{at % size}", "op{(at + 1) % size}")
-      link: Text = match directions[at % size] {
-        :left => "(a {earlier} b) {later} c"
-        :right => "a {later} (b {earlier} c)"
+      link = match directions[at % size] {
+        :left => grouped_left(earlier, later)
+        :right => grouped_right(later, earlier)
       }
 
-      example.expression = "({example.expression}), ({link.replace("(", "").replace(")", "")})"
-      example.grouping = "({example.grouping}), ({link})"
+      example.expression = "({example.expression}), ({link.expression})"
+      example.grouping = "({example.grouping}), ({link.grouping})"
     }
 
     example

@@ -3,6 +3,7 @@
 import optable { Example, Level, OperatorLists, Table }
 import random
 import unix { Process }
+import ./pair_examples { grouped_left, grouped_right }
 
 const if_it_fits = 30ms
 const if_contradicted = 2s
@@ -14,9 +15,9 @@ const slack = 20
 fn falling(operators: [Text]) -> List<Example> {
   var examples = List<Example>()
   for at in 1..operators.size {
-    (p, q) = (operators[at - 1], operators[at])
-    examples.push(Example { expression: "a {p} b {q} c", grouping: "(a {p} b) {q} c" })
-    examples.push(Example { expression: "a {q} b {p} c", grouping: "a {q} (b {p} c)" })
+    (tighter, looser) = (operators[at - 1], operators[at])
+    examples.push(grouped_left(tighter, looser))
+    examples.push(grouped_right(looser, tighter))
   }
 
   examples

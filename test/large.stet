@@ -1,18 +1,11 @@
 // Runs the package on inputs far larger than any real language has.
 
 import optable { Example, Level, OperatorLists, Table }
+import ./pair_examples { grouped_left, grouped_right }
 
 fn check(is_right: Bool, what: Str) {
   if not is_right { panic("wrong answer for {what}") }
   Console.print("ok: {what}")
-}
-
-fn grouped_left(first: Str, second: Str) -> Example {
-  Example { expression: "a {first} b {second} c", grouping: "(a {first} b) {second} c" }
-}
-
-fn grouped_right(first: Str, second: Str) -> Example {
-  Example { expression: "a {first} b {second} c", grouping: "a {first} (b {second} c)" }
 }
 
 fn long_expressions() {
@@ -110,7 +103,7 @@ fn long_chain_of_operators() {
 }
 
 // Each level has this many of the operators, and the levels go left and right in turn.
-fn table_of(operators: [Text], level_size: Size) -> Table {
+fn alternating_table(operators: [Text], level_size: Size) -> Table {
   Table.new(List.filled_by(operators.size / level_size, at => Level {
     associativity: if at % 2 == 0 { :left } else { :right },
     operators: operators[at * level_size..(at + 1) * level_size],
@@ -121,14 +114,14 @@ fn many_expected_operators() {
   operators = List.filled_by(2000, at => "op{at}")
   lists = OperatorLists.new(operators, [])
   for level_size in [1, 40, 2000] {
-    expected = table_of(operators, level_size)
+    expected = alternating_table(operators, level_size)
     check(
       optable.infer([], lists, expected) is :solved(found) and found.table == expected,
       "2,000 expected operators, with {level_size} on each level",
     )
   }
 
-  expected = table_of(List.filled_by(200_000, at => "op{at}"), 1)
+  expected = alternating_table(List.filled_by(200_000, at => "op{at}"), 1)
   check(
     optable.infer([grouped_left("op3", "op1")], expected: expected) is :solved(found)
       and found.table.text() == "right op1\nright op3",
