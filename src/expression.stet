@@ -3,7 +3,7 @@
 
 import scan { Scanner }
 import unicode
-import ./lists { Kind, Name, OperatorLists, for_cutting }
+import ./lists { Kind, Name, OperatorLists }
 
 const digits = ascii_set("0123456789")
 
@@ -54,8 +54,8 @@ pub fn Expression.read(text: Str, lists: OperatorLists? = none) -> Expression fa
     every operator in result.operators { permits(lists, operator.name) }
   }
 
-  claim if succeeds { read_tokens(text, for_cutting(lists)) returns _ }
-  claim if read_tokens(text, for_cutting(lists)) returns tokens {
+  claim if succeeds { read_tokens(text, for_cutting(lists)) returns :complete(_) }
+  claim if read_tokens(text, for_cutting(lists)) returns :complete(tokens) {
     if every operator in tokens.operators { permits(lists, operator.name) } {
       succeeds and identical(result, tokens)
     } else {
@@ -63,34 +63,55 @@ pub fn Expression.read(text: Str, lists: OperatorLists? = none) -> Expression fa
     }
   }
 
-  listed = lists else return read_tokens(text, none)
-
-  // With no prefix operator, no run can be cut. The text is then read as by a table that has none,
-  // which reports a syntax error before an unknown operator.
-  expression = if listed.prefix.is_empty() {
-    read_tokens(text, none)
-  } else {
-    read_tokens(text, lists)
-  }
-
-  for operator in expression.operators {
-    if not listed.has(operator.name) { fail operator.unknown() }
-  }
-
-  expression
+  Expression.read_known(text, lists, name => if lists is some(all) { all.has(name) } else { true })
 }
 
-internal fn Operator.unknown(self) -> SyntaxError {
+// The same, for a caller that has its own way to tell whether an operator is listed, as a table
+// does with its map. Only this function refuses an unknown operator.
+//
+// Faults are reported in two stages. First comes whatever stops the reading, from the left: a
+// syntax error, or a run that can't be cut into listed operators. Runs that were kept whole are
+// only looked up after that, so with no prefix operator, "a % b +" is refused for its end.
+internal fn Expression.read_known(
+  text: Str,
+  lists: OperatorLists?,
+  is_known: fn(Name) -> Bool,
+) -> Expression fails SyntaxError {
+  match read_tokens(text, Cutting.of(lists)) {
+    :stopped_at(run) => fail run.unknown()
+    :complete(expression) => {
+      for operator in expression.operators {
+        if not is_known(operator.name) { fail operator.unknown() }
+      }
+
+      expression
+    }
+  }
+}
+
+fn Operator.unknown(self) -> SyntaxError {
   SyntaxError { offset: @offset, reason: :unknown_operator(@name.symbol) }
 }
 
-fn read_tokens(text: Str, lists: OperatorLists?) -> Expression fails SyntaxError {
+// What's done with a run of symbols, such as the *- in "a*-b".
+type Cutting = keep_whole | cut_by(read OperatorLists)
+
+// With no prefix operator, nothing is cut.
+fn Cutting.of(lists: OperatorLists?) -> Cutting {
+  if lists is some(listed) and not listed.prefix.is_empty() { :cut_by(listed) } else { :keep_whole }
+}
+
+// A whole text, or else the run at which reading stopped, since it couldn't be cut.
+type Tokens = complete(Expression) | stopped_at(Operator)
+
+fn read_tokens(text: Str, cutting: Cutting) -> Tokens fails SyntaxError {
   claim never panics
   claim terminates
   claim if fails SyntaxError(error) { error.offset <= text.size }
-  claim if succeeds {
-    every operator in result.operators {
-      operator.offset <= text.size and (lists is not none or operator.name.kind is :binary)
+  claim if succeeds and result is :stopped_at(run) { run.offset <= text.size }
+  claim if succeeds and result is :complete(expression) {
+    every operator in expression.operators {
+      operator.offset <= text.size and (cutting is :cut_by(_) or operator.name.kind is :binary)
     }
   }
 
@@ -104,7 +125,7 @@ fn read_tokens(text: Str, lists: OperatorLists?) -> Expression fails SyntaxError
     invariant operands.size <= operators.size and has_no_prefix_after_group(operators)
     invariant operators.is_empty() or operators[operators.size - 1].depth <= open_offsets.size
     invariant every operator in operators {
-      operator.offset <= text.size and (lists is not none or operator.name.kind is :binary)
+      operator.offset <= text.size and (cutting is :cut_by(_) or operator.name.kind is :binary)
     }
 
     while eat_parenthesis(edit input, "(") is some(offset) {
@@ -113,12 +134,13 @@ fn read_tokens(text: Str, lists: OperatorLists?) -> Expression fails SyntaxError
       open_offsets.push(offset)
     }
 
-    if lists is some(listed)
-        and eat_prefixes(edit input, open_offsets.size, listed) is some(found) {
+    if cutting is :cut_by(lists)
+        and eat_prefixes(edit input, open_offsets.size, lists) is some(found) {
       operators.append(found)
       continue
     }
 
+    // Each prefix operator that was just read gets its empty operand, before the real one.
     operands.grow_to(operators.size, "")
     operands.push(read_operand(edit input))
     while eat_parenthesis(edit input, ")") is some(offset) {
@@ -129,10 +151,9 @@ fn read_tokens(text: Str, lists: OperatorLists?) -> Expression fails SyntaxError
 
     if input.is_at_end() { break }
     whole = read_operator(edit input, :binary, open_offsets.size)
-    if lists is some(listed) {
-      operators.append(cut(whole, listed) else fail whole.unknown())
-    } else {
-      operators.push(whole)
+    match cutting {
+      :keep_whole => operators.push(whole)
+      :cut_by(lists) => operators.append(cut(whole, lists) else return :stopped_at(whole))
     }
   }
 
@@ -140,13 +161,14 @@ fn read_tokens(text: Str, lists: OperatorLists?) -> Expression fails SyntaxError
     fail SyntaxError { offset, reason: :unclosed_parenthesis }
   }
 
-  Expression { operands, operators }
+  :complete(Expression { operands, operators })
 }
 
 // Whether this text would be read as exactly one operator.
 pub fn is_operator(symbol: Str) -> Bool {
-  between = Expression.read("a {symbol} b") catch _ { return false }
-  between.operators.first() is some(operator) and operator.name.symbol == symbol
+  var input = scan.new(symbol)
+  _ = read_operator(edit input, :binary, 0) catch _ { return false }
+  input.is_at_end()
 }
 
 // Skips any spaces. If the parenthesis comes next, this consumes it and returns its offset.
@@ -288,6 +310,11 @@ fn is_word_char(c: Char) -> Bool { c == '_' or unicode.is_letter(c) or unicode.i
 
 fn is_symbol_char(c: Char) -> Bool {
   not (is_word_char(c) or is_mark(c) or c.is_space() or c is '(' | ')')
+}
+
+// What the runs in a text are cut by. With no prefix operator, no run can be cut.
+internal spec fn for_cutting(lists: OperatorLists?) -> Cutting {
+  if lists is some(listed) and not listed.prefix.is_empty() { :cut_by(listed) } else { :keep_whole }
 }
 
 // Whether a text that's read by these lists may have this operator.

@@ -81,16 +81,23 @@ internal fn OperatorLists.of(names: [Name]) -> OperatorLists {
   claim every name: Name { result.has(name) == names.has(name) }
 
   OperatorLists {
-    binary: ascending(names.filter(name => name.kind is :binary).map(name => name.symbol)),
-    prefix: ascending(names.filter(name => name.kind is :prefix).map(name => name.symbol)),
+    binary: ascending(symbols_of(names, :binary)),
+    prefix: ascending(symbols_of(names, :prefix)),
   }
 }
 
-fn ascending(symbols: [Text]) -> List<Text> {
-  require not symbols.has("")
-  claim is_ascending(result) and every symbol: Text { result.has(symbol) == symbols.has(symbol) }
+fn symbols_of(names: [Name], kind: Kind) -> List<Text> {
+  names.filter_map(name => if name.kind == kind { name.symbol } else { none })
+}
 
-  Set.of(symbols).keys().sorted()
+fn ascending(take symbols: List<Text>) -> List<Text> {
+  require not symbols.has("")
+  claim is_ascending(result)
+  claim every symbol: Text { result.has(symbol) == (old symbols).has(symbol) }
+
+  symbols.sort()
+  symbols.dedup()
+  symbols
 }
 
 internal fn OperatorLists.names(self) -> List<Name> {
@@ -109,11 +116,6 @@ internal fn OperatorLists.has(self, name: Name) -> Bool {
 
   symbols = @of_kind(name.kind)
   symbols.get(symbols.partition_point(each => each < name.symbol)) == name.symbol
-}
-
-// The lists that runs of symbols are cut by. With no prefix operator, no run can be cut.
-pub spec fn for_cutting(lists: OperatorLists?) -> OperatorLists? {
-  if lists is some(listed) and not listed.prefix.is_empty() { lists } else { none }
 }
 
 // This is why the lists are kept sorted.

@@ -2,10 +2,8 @@
 
 part proofs/precedence
 
-import ./expression { Expression, Operator, SyntaxError, is_operator, permits }
-import ./lists {
-  BadTable, Kind, Name, OperatorLists, for_cutting, is_listed, same_operators_make_same_lists,
-}
+import ./expression { Expression, Operator, SyntaxError, for_cutting, is_operator, permits }
+import ./lists { BadTable, Kind, Name, OperatorLists, is_listed, same_operators_make_same_lists }
 import ./tree {
   Rank, Span, Tree, has_no_deeper_neighbor, is_joined, is_nested, neighbors_show_respect,
 }
@@ -34,8 +32,8 @@ internal fn associativity_of(direction: Direction) -> Associativity {
 pub type Table {
   pub readonly levels: List<Level>,
   level_numbers: Map<Name, Size>,
-  // What text is read by. Without a prefix operator, there's nothing to cut a run of symbols into.
-  lists: OperatorLists?,
+  // The same operators, which text is read by.
+  lists: OperatorLists,
 }
   // The parser goes by exactly the levels that a caller sees.
   claim every name, number in @level_numbers { number < @levels.size and @levels[number].has(name) }
@@ -44,11 +42,7 @@ pub type Table {
     every symbol in level.operators { @level_numbers.get(level.name_of(symbol)) == number }
   }
 
-  claim if @lists is some(lists) {
-    not lists.prefix.is_empty() and every name: Name { lists.has(name) == @level_numbers.has(name) }
-  } else {
-    every name, _ in @level_numbers { name.kind is :binary }
-  }
+  claim every name: Name { @lists.has(name) == @level_numbers.has(name) }
 
 Table is Equal
 
@@ -103,8 +97,7 @@ pub fn Table.new(take levels: List<Level>) -> Table fails BadTable {
     }
   }
 
-  has_prefix = level_numbers.any((name, _) => name.kind is :prefix)
-  lists: OperatorLists? = if has_prefix { OperatorLists.of(level_numbers.keys()) } else { none }
+  lists = OperatorLists.of(level_numbers.keys())
   Table { levels, level_numbers, lists }
 }
 
@@ -137,10 +130,7 @@ internal fn Table.names(self) -> List<Name> {
 pub fn Table.parse(self, text: Str) -> Tree fails SyntaxError {
   claim never panics
   claim terminates
-  claim if @read(text) returns expression {
-    if @knows(expression.operators) { succeeds and @gives(expression, result) } else { fails }
-  }
-
+  claim if @read(text) returns expression { succeeds and @gives(expression, result) }
   claim if succeeds { @read(text) returns _ }
 
   claim if succeeds {
@@ -151,29 +141,35 @@ pub fn Table.parse(self, text: Str) -> Tree fails SyntaxError {
   claim if succeeds and @read(text) returns expression { result.respects(expression) }
 
   expression = @read(text)
+  spec as_read = expression
   operators = expression.operators
-  tree = Tree.of(expression, @ranks(operators))
+  tree = Tree.of(expression.operands, operators, @ranks(operators))
 
   // The ranks put each operator in order with its neighbors, and the rest follows from that.
   prove every at, span in tree.spans { @keeps_together(operators, at, span) }
-  proof neighbors_are_enough(self, expression, tree)
-  proof keeps_the_parentheses(self, expression, tree)
+  proof neighbors_are_enough(self, as_read, tree)
+  proof keeps_the_parentheses(self, as_read, tree)
   tree
 }
 
+// Reads the text as the table's lists do. The map is only a quicker way to look an operator up.
 internal fn Table.read(self, text: Str) -> Expression fails SyntaxError {
-  Expression.read(text, @lists)
+  claim if succeeds {
+    Expression.read(text, @lists) returns _ and @knows(result.operators)
+  }
+
+  claim if Expression.read(text, @lists) returns listed { succeeds and identical(result, listed) }
+
+  Expression.read_known(text, @lists, name => @level_numbers.has(name))
 }
 
-fn Table.ranks(self, operators: [Operator]) -> List<Rank> fails SyntaxError {
-  claim succeeds == @knows(operators)
-  claim if succeeds { result.size == operators.size }
-  claim if succeeds {
-    every j in 0..operators.size {
-      every i in 0..j {
-        (operators[j].name.kind is :binary and result[i] >= result[j])
-          == @goes_first(operators[i], operators[j])
-      }
+fn Table.ranks(self, operators: [Operator]) -> List<Rank> {
+  proved require @knows(operators)
+  claim result.size == operators.size
+  claim every j in 0..operators.size {
+    every i in 0..j {
+      (operators[j].name.kind is :binary and result[i] >= result[j])
+        == @goes_first(operators[i], operators[j])
     }
   }
 
@@ -190,8 +186,10 @@ fn Table.ranks(self, operators: [Operator]) -> List<Rank> fails SyntaxError {
 }
 
 // On a level that associates to the right, a later position ranks higher.
-fn Table.rank(self, operator: Operator, position: Size) -> Rank fails SyntaxError {
-  level = @number_of(operator.name) else fail operator.unknown()
+fn Table.rank(self, operator: Operator, position: Size) -> Rank {
+  proved require @has(operator.name)
+
+  level = @level_numbers[operator.name]
   tiebreak = if @levels[level].associativity is :right { position } else { 0 }
   Rank { depth: operator.depth, level, tiebreak }
 }

@@ -29,16 +29,17 @@ Rank is Ordered
 // Groups an expression, given a rank for each operator. A higher rank is applied earlier, and equal
 // ranks are applied from left to right. But nothing is applied before a prefix operator that
 // follows it.
-internal fn Tree.of(expression: Expression, ranks: [Rank]) -> Tree {
-  require ranks.size == expression.operators.size
-  claim result.has_tokens_of(expression)
-  claim every at, span in result.spans { is_first(expression.operators, ranks, at, span.first) }
+internal fn Tree.of(take operands: List<Text>, operators: [Operator], ranks: [Rank]) -> Tree {
+  require ranks.size == operators.size and operands.size == operators.size + 1
+  claim result.operands == old operands and result.operators.size == operators.size
+  claim every at, operator in operators { result.operators[at] == operator.name }
+  claim every at, span in result.spans { is_first(operators, ranks, at, span.first) }
 
-  firsts = first_operands(expression.operators, ranks)
+  firsts = first_operands(operators, ranks)
   lasts = last_operands(firsts)
   Tree {
-    operands: expression.operands,
-    operators: expression.operators.map(operator => operator.name),
+    operands,
+    operators: operators.map(operator => operator.name),
     spans: List.filled_by(ranks.size, at => Span { first: firsts[at], last: lasts[at] }),
   }
 }
@@ -106,9 +107,11 @@ pub fn Tree.read(grouping: Str, lists: OperatorLists? = none) -> Tree fails Synt
   }
 
   expression = Expression.read(grouping, lists)
+  spec as_read = expression
   operators = expression.operators
-  tree = Tree.of(expression, operators.map(operator => Rank { depth: operator.depth }))
-  proof neighbors_show_respect(tree, expression)
+  ranks = operators.map(operator => Rank { depth: operator.depth })
+  tree = Tree.of(expression.operands, operators, ranks)
+  proof neighbors_show_respect(tree, as_read)
   for at, span in tree.spans {
     invariant every i in 0..at {
       (i + 1 == operators.size or operators[i + 1].depth != operators[i].depth)

@@ -83,13 +83,12 @@ pub proof fn reads_as_the_lists_do(table: Table, lists: OperatorLists?, text: St
 
 proof fn cuts_as_the_lists_do(table: Table, lists: OperatorLists?) {
   require table.suits(lists)
-  claim identical(table.lists, for_cutting(lists))
+  claim identical(for_cutting(table.lists), for_cutting(lists))
 
-  if table.lists is some(own) {
-    prove table.has(Name { kind: :prefix, symbol: own.prefix[0] })
-    if lists is some(listed) { same_operators_make_same_lists(own, listed) }
-  } else if for_cutting(lists) is some(listed) {
-    prove table.has(Name { kind: :prefix, symbol: listed.prefix[0] })
+  if lists is some(listed) {
+    same_operators_make_same_lists(table.lists, listed)
+  } else if table.lists.prefix.first() is some(symbol) {
+    prove table.has(Name { kind: :prefix, symbol })
   }
 }
 
