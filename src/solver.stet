@@ -10,7 +10,7 @@
 
 import graph { Network }
 import ./chains { max_levels }
-import ./evidence { Constraint, Evidence, Finding }
+import ./evidence { Constraint, Evidence, Finding, meets_all }
 import ./lists { Name, OperatorLists, is_listed }
 import ./precedence { Direction, Level, Table, associativity_of }
 import ./verify
@@ -49,6 +49,23 @@ pub fn solve(evidence: [Evidence], lists: OperatorLists? = none) -> Answer {
     :fits(table) => :fits(table)
     :cycle(first_cycle) => :cycle(shrink(evidence, lists, first_cycle))
   }
+}
+
+// A table of these operators that meets the constraints, if there is one. `solve` only keeps
+// examples apart so that it can name those in a conflict. None is named here, so the constraints
+// can all go in as the evidence of one.
+pub fn table_meeting(
+  take constraints: Set<Constraint>,
+  take operators: Set<Name>,
+  lists: OperatorLists?,
+) -> Table? {
+  claim if result is some(table) {
+    meets_all(table, old constraints) and every name: Name {
+      table.has(name) == ((old operators).has(name) or is_listed(lists, name))
+    }
+  }
+
+  if solve([Evidence { operators, constraints }], lists) is :fits(table) { table } else { none }
 }
 
 // The indexes of the examples that a cycle draws on, in ascending order.

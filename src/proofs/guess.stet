@@ -6,19 +6,19 @@ spec fn Round.has(self, name: Name) -> Bool {
   @pairs.can_have(name) and @table.has(name) and @expected.has(name)
 }
 
-spec fn Round.has_shared(self, shared: Shared) -> Bool {
-  @has(shared.name) and @table.number_of(shared.name) == shared.level
+spec fn Round.has_operator(self, operator: ExpectedOperator) -> Bool {
+  @has(operator.name) and @table.number_of(operator.name) == operator.solver_level
 }
 
-spec fn Round.has_all(self, level: [Shared]) -> Bool {
-  every each in level { @has_shared(each) }
+spec fn Round.has_all(self, level: [ExpectedOperator]) -> Bool {
+  every each in level { @has_operator(each) }
 }
 
 spec fn Round.can_guess(self, constraint: Constraint) -> Bool {
   @pairs.can_have(constraint.first_name()) and meets(@expected, constraint)
 }
 
-spec fn is_among(name: Name, levels: [List<Shared>]) -> Bool {
+spec fn is_among(name: Name, levels: [List<ExpectedOperator>]) -> Bool {
   any level in levels {
     any each in level { each.name == name }
   }
@@ -51,12 +51,22 @@ spec fn Guesses.settles_all(self, round: Round) -> Bool {
   }
 }
 
-spec fn Guesses.settles_both(self, table: Table, one: Shared, other: Shared) -> Bool {
+spec fn Guesses.settles_both(
+  self,
+  table: Table,
+  one: ExpectedOperator,
+  other: ExpectedOperator,
+) -> Bool {
   settles_pair(@reach, table, one.name, other.name)
     and settles_pair(@reach, table, other.name, one.name)
 }
 
-spec fn Guesses.settles_between(self, table: Table, ones: [Shared], others: [Shared]) -> Bool {
+spec fn Guesses.settles_between(
+  self,
+  table: Table,
+  ones: [ExpectedOperator],
+  others: [ExpectedOperator],
+) -> Bool {
   every one in ones {
     every other in others { @settles_both(table, one, other) }
   }
@@ -66,7 +76,7 @@ spec fn Guesses.settles_between(self, table: Table, ones: [Shared], others: [Sha
 spec fn Guesses.settles_up_to(
   self,
   table: Table,
-  levels: [List<Shared>],
+  levels: [List<ExpectedOperator>],
   distance: Int,
   at: Int,
 ) -> Bool {
