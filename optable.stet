@@ -37,7 +37,8 @@ pub type Outcome = solved(Solution) | conflict(Conflict)
 // A table that parses every example into its grouping. For an undecided pair, it's only a guess.
 pub type Solution {
   pub readonly table: Table,
-  // If an expected table guided the guesses, this is the table that the examples alone gave.
+  // Read this through `unguided_table`, which says why it's kept. With no expected table it's none,
+  // which saves a copy of `table`.
   before_guidance: Table? = none,
   constraints: Set<Constraint>,
   lists: OperatorLists?,
@@ -47,6 +48,11 @@ pub type Solution {
   claim if @before_guidance is some(unguided) {
     unguided.covers(@table) and @table.covers(unguided)
   }
+
+// The table that the examples alone give. The undecided pairs are worked out a level at a time, so
+// they need this one, whose operators only share a level where the examples force them to. A guess
+// can merge levels that the examples leave free to part, and that would hide their pairs.
+fn Solution.unguided_table(self) -> read Table { @before_guidance else @table }
 
 // Whether the table fits, and has only the shared levels that the examples call for.
 spec fn is_unguided(table: Table, constraints: Set<Constraint>, lists: OperatorLists?) -> Bool {
@@ -67,7 +73,7 @@ pub fn Solution.undecided(self) -> List<UndecidedPair> {
     }
   }
 
-  unguided = @before_guidance else @table
+  unguided = @unguided_table()
   pairs = undecided.undecided_pairs(unguided, @constraints)
   prove every first: Name {
     every second: Name {
