@@ -77,7 +77,7 @@ fn check_list(symbols: [Text]) fails BadTable {
 }
 
 // The lists of operators that are known to be good ones.
-internal fn OperatorLists.of(names: [Name]) -> OperatorLists {
+internal fn OperatorLists.of_keys(names: Map<Name, Size>) -> OperatorLists {
   claim every name: Name { result.has(name) == names.has(name) }
 
   OperatorLists {
@@ -86,8 +86,8 @@ internal fn OperatorLists.of(names: [Name]) -> OperatorLists {
   }
 }
 
-fn symbols_of(names: [Name], kind: Kind) -> List<Text> {
-  names.filter_map(name => if name.kind == kind { name.symbol } else { none })
+fn symbols_of(names: Map<Name, Size>, kind: Kind) -> List<Text> {
+  names.filter_map((name, _) => if name.kind == kind { name.symbol } else { none })
 }
 
 fn ascending(take symbols: List<Text>) -> List<Text> {

@@ -69,6 +69,7 @@ pub fn Table.new(take levels: List<Level>) -> Table fails BadTable {
   }
 
   var level_numbers = Map<Name, Size>()
+  level_numbers.reserve(levels.sum(level => level.operators.size))
   for number, level in levels {
     invariant every each: Name {
       times_listed(levels[..number], each) == if level_numbers.has(each) { 1 } else { 0 }
@@ -97,7 +98,7 @@ pub fn Table.new(take levels: List<Level>) -> Table fails BadTable {
     }
   }
 
-  lists = OperatorLists.of(level_numbers.keys())
+  lists = OperatorLists.of_keys(level_numbers)
   Table { levels, level_numbers, lists }
 }
 
