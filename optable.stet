@@ -4,7 +4,7 @@
 pub module
 
 import ./src/chains
-import ./src/evidence { Evidence, asks_for, fits, fits_all, is_sound, meets_all }
+import ./src/evidence { Evidence, asks_for, fits, fits_all, is_usable, meets_all }
 import ./src/expression { permits }
 import ./src/forced
 import ./src/guess
@@ -145,11 +145,11 @@ BadExample is Shown {
 // still fit the examples. The expected table is never evidence, and no text is read by it.
 pub fn infer(examples: [Example], lists: OperatorLists? = none, expected: Table? = none) -> Outcome
     fails BadExample {
-  claim succeeds == every example in examples { is_sound(example, lists) }
+  claim succeeds == every example in examples { is_usable(example, lists) }
   claim if fails BadExample(bad) {
     bad.example < examples.size
-      and not is_sound(examples[bad.example], lists)
-      and every at in 0..bad.example { is_sound(examples[at], lists) }
+      and not is_usable(examples[bad.example], lists)
+      and every at in 0..bad.example { is_usable(examples[at], lists) }
   }
 
   claim if succeeds and result is :solved(solution) {

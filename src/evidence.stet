@@ -65,7 +65,7 @@ Flaw is Shown {
 pub fn Evidence.of(example: Example, lists: OperatorLists? = none) -> Evidence fails Flaw {
   claim never panics
   claim terminates
-  claim succeeds == is_sound(example, lists)
+  claim succeeds == is_usable(example, lists)
   claim if succeeds {
     every table: Table { result.allows(table) == fits(table, example, lists) }
   }
@@ -131,11 +131,11 @@ fn constraints_of(operators: [Operator], spans: [Span]) -> Set<Constraint> fails
     }
 
     if span.first > 0 and operators[at].name.kind is :binary {
-      add_constraint(edit constraints, operators[span.first - 1], operators[at], :right)
+      note_grouping(edit constraints, operators[span.first - 1], operators[at], :right)
     }
 
     if span.last < operators.size {
-      add_constraint(edit constraints, operators[at], operators[span.last], :left)
+      note_grouping(edit constraints, operators[at], operators[span.last], :left)
     }
   }
 
@@ -144,7 +144,7 @@ fn constraints_of(operators: [Operator], spans: [Span]) -> Set<Constraint> fails
 
 // Notes that of two operators, the one in this direction is applied first. If parentheses separate
 // them, those have decided it, and any table would do.
-fn add_constraint(
+fn note_grouping(
   edit constraints: Set<Constraint>,
   first: Operator,
   second: Operator,
@@ -191,7 +191,7 @@ spec fn is_about(constraints: Set<Constraint>, operators: [Operator]) -> Bool {
 
 // Whether both texts can be read, and the grouping has the expression's operands and operators and
 // keeps its parentheses.
-pub spec fn is_sound(example: Example, lists: OperatorLists?) -> Bool {
+pub spec fn is_usable(example: Example, lists: OperatorLists?) -> Bool {
   if Expression.read(example.expression, lists) returns expression
       and Tree.read(example.grouping, lists) returns tree {
     return tree.respects(expression)

@@ -36,12 +36,12 @@ fn steps_within_levels(
   constraints: Set<Constraint>,
   way: Way,
 ) -> Map<Name, List<Name>> {
-  claim all_lead(result, constraints, way)
+  claim all_always_ordered(result, constraints, way)
 
   var steps = Map<Name, List<Name>>()
   for constraint in constraints {
     (earlier, later) = (constraint.earlier(), constraint.later())
-    if table.number_of(earlier) != table.number_of(later) { continue }
+    if table.level_number(earlier) != table.level_number(later) { continue }
     (from, to) = if way is :down { (earlier, later) } else { (later, earlier) }
     steps.get_or_insert(from, []).push(to)
   }
@@ -52,8 +52,8 @@ fn steps_within_levels(
 fn reached_from(start: Name, steps: Map<Name, List<Name>>) -> Set<Name> {
   claim every constraints: Set<Constraint> {
     every way: Way {
-      if all_lead(steps, constraints, way) {
-        every name in result { leads(constraints, way, start, name) }
+      if all_always_ordered(steps, constraints, way) {
+        every name in result { always_ordered(constraints, way, start, name) }
       }
     }
   }
@@ -87,7 +87,7 @@ spec fn always_share_level(constraints: Set<Constraint>, first: Name, second: Na
 }
 
 // Whether `to` is never tighter than `from`, or going up, never looser.
-spec fn leads(constraints: Set<Constraint>, way: Way, from: Name, to: Name) -> Bool {
+spec fn always_ordered(constraints: Set<Constraint>, way: Way, from: Name, to: Name) -> Bool {
   every table: Table {
     if meets_all(table, constraints) {
       if way is :down {
@@ -99,8 +99,12 @@ spec fn leads(constraints: Set<Constraint>, way: Way, from: Name, to: Name) -> B
   }
 }
 
-spec fn all_lead(steps: Map<Name, List<Name>>, constraints: Set<Constraint>, way: Way) -> Bool {
+spec fn all_always_ordered(
+  steps: Map<Name, List<Name>>,
+  constraints: Set<Constraint>,
+  way: Way,
+) -> Bool {
   every from, next in steps {
-    every to in next { leads(constraints, way, from, to) }
+    every to in next { always_ordered(constraints, way, from, to) }
   }
 }

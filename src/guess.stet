@@ -17,7 +17,7 @@ import ./forced { are_levels_forced }
 import ./lists { Name, OperatorLists }
 import ./precedence { Level, Table }
 import ./reach {
-  Reach, a_settled_pair_is_fixed, add_constraint, chains_follow_from_constraints, follows_from,
+  Reach, a_settled_pair_is_fixed, extend_chains, chains_follow_from_constraints, follows_from,
   has_one_grouping, reach_by_level, settles, settles_pair, starts_at_each_level,
 }
 import ./solver
@@ -93,7 +93,7 @@ fn Round.of(table: Table, expected: Table, pairs: Pairs) -> Round {
     .map(level => level.operators.sorted().filter_map(symbol => {
       name = level.name_of(symbol)
       if not pairs.can_have(name) { return none }
-      ExpectedOperator { name, solver_level: try table.number_of(name) }
+      ExpectedOperator { name, solver_level: try table.level_number(name) }
     }))
     .filter(level => not level.is_empty())
   Round { table, expected, pairs, levels }
@@ -104,7 +104,7 @@ type Guesses { constraints: Set<Constraint>, reach: List<Reach> }
 
 fn Guesses.of(table: Table, constraints: Set<Constraint>) -> Guesses {
   proved require meets_all(table, constraints) and are_levels_forced(table, constraints)
-  claim result.is_sound(table) and identical(result.constraints, constraints)
+  claim result.has_true_chains(table) and identical(result.constraints, constraints)
 
   reach = reach_by_level(table, constraints)
   proof chains_follow_from_constraints(reach, table, constraints)
@@ -113,14 +113,14 @@ fn Guesses.of(table: Table, constraints: Set<Constraint>) -> Guesses {
 
 // Settles each operator with itself.
 fn Guesses.add_associativities(edit self, round: Round) {
-  proved require @is_sound(round.table)
-  claim @is_sound(round.table) and @extends(old self, round)
+  proved require @has_true_chains(round.table)
+  claim @has_true_chains(round.table) and @extends(old self, round)
 
   for level in round.levels {
-    invariant @is_sound(round.table) and @extends(old self, round)
+    invariant @has_true_chains(round.table) and @extends(old self, round)
 
     for each in level {
-      invariant @is_sound(round.table) and @extends(old self, round)
+      invariant @has_true_chains(round.table) and @extends(old self, round)
 
       @add(round, each, each)
     }
@@ -130,17 +130,17 @@ fn Guesses.add_associativities(edit self, round: Round) {
 // Settles the round's pairs: those on one level, which are at a distance of 0, and then those of
 // the nearest levels, loosest first.
 fn Guesses.add_nearest_first(edit self, round: Round) {
-  proved require @is_sound(round.table)
-  claim @is_sound(round.table) and @extends(old self, round)
+  proved require @has_true_chains(round.table)
+  claim @has_true_chains(round.table) and @extends(old self, round)
   claim @settles_all(round)
 
   levels = round.levels
   for distance in 0..levels.size {
-    invariant @is_sound(round.table) and @extends(old self, round)
+    invariant @has_true_chains(round.table) and @extends(old self, round)
     invariant @settles_up_to(round.table, levels, distance, 0)
 
     for at in distance..levels.size {
-      invariant @is_sound(round.table) and @extends(old self, round)
+      invariant @has_true_chains(round.table) and @extends(old self, round)
       invariant @settles_up_to(round.table, levels, distance, at)
 
       @add_between(round, levels[at - distance], levels[at])
@@ -154,18 +154,18 @@ fn Guesses.add_between(
   looser: [ExpectedOperator],
   tighter: [ExpectedOperator],
 ) {
-  proved require @is_sound(round.table) and round.has_all(looser) and round.has_all(tighter)
-  claim @is_sound(round.table) and @extends(old self, round)
+  proved require @has_true_chains(round.table) and round.has_all(looser) and round.has_all(tighter)
+  claim @has_true_chains(round.table) and @extends(old self, round)
   claim @settles_between(round.table, looser, tighter)
 
   for i, low in looser {
-    invariant @is_sound(round.table) and @extends(old self, round)
+    invariant @has_true_chains(round.table) and @extends(old self, round)
     invariant every done in looser[..i] {
       every each in tighter { @settles_both(round.table, done, each) }
     }
 
     for j, high in tighter {
-      invariant @is_sound(round.table) and @extends(old self, round)
+      invariant @has_true_chains(round.table) and @extends(old self, round)
       invariant every done in looser[..i] {
         every each in tighter { @settles_both(round.table, done, each) }
       }
@@ -180,8 +180,10 @@ fn Guesses.add_between(
 
 // Guesses the pair as expected, unless it's already settled.
 fn Guesses.add(edit self, round: Round, first: ExpectedOperator, second: ExpectedOperator) {
-  proved require @is_sound(round.table) and round.has_operator(first) and round.has_operator(second)
-  claim @is_sound(round.table) and @extends(old self, round)
+  proved require @has_true_chains(round.table)
+    and round.has_operator(first)
+    and round.has_operator(second)
+  claim @has_true_chains(round.table) and @extends(old self, round)
   claim settles_pair(@reach, round.table, first.name, second.name)
 
   if second.name.kind is :prefix or settles(@reach, first.solver_level, second.solver_level) {
@@ -189,7 +191,7 @@ fn Guesses.add(edit self, round: Round, first: ExpectedOperator, second: Expecte
   }
 
   guess = expected_grouping(round.expected, first.name, second.name)
-  add_constraint(edit @reach, round.table, guess)
+  extend_chains(edit @reach, round.table, guess)
   @constraints.put(guess)
 }
 
@@ -225,7 +227,7 @@ fn Round.operators_in_order(self) -> Set<Name> {
 
 // The same table, with each level's operators in the expected order, and any others after them.
 fn with_operators_in_expected_order(table: Table, expected: Table) -> Table {
-  claim every name: Name { result.number_of(name) == table.number_of(name) }
+  claim every name: Name { result.level_number(name) == table.level_number(name) }
   claim every first: Name {
     every second: Name {
       result.direction(first, second) == table.direction(first, second)

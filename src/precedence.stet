@@ -110,10 +110,10 @@ pub fn Table.level_of(self, operator: Str, kind: Kind = :binary) -> Size? {
       == (level.kind() == kind and level.operators.any(symbol => symbol == operator))
   }
 
-  @number_of(Name { kind, symbol: operator })
+  @level_number(Name { kind, symbol: operator })
 }
 
-internal fn Table.number_of(self, name: Name) -> Size? {
+internal fn Table.level_number(self, name: Name) -> Size? {
   claim if result is some(number) { number < @levels.size }
   claim every number, level in @levels { (result == number) == level.has(name) }
 
@@ -214,10 +214,10 @@ spec fn times_listed(levels: [Level], name: Name) -> Int {
   levels.sum(level => level.operators.count(each => level.name_of(each) == name))
 }
 
-pub spec fn Table.has(self, operator: Name) -> Bool { @number_of(operator) is not none }
+pub spec fn Table.has(self, operator: Name) -> Bool { @level_number(operator) is not none }
 
 // The operator's level as a plain number, which is -1 if the table lacks it.
-internal spec fn Table.height(self, operator: Name) -> Int { @number_of(operator) else -1 }
+internal spec fn Table.height(self, operator: Name) -> Int { @level_number(operator) else -1 }
 
 // Whether it has all the other table's operators.
 pub spec fn Table.covers(self, other: Table) -> Bool {
@@ -240,7 +240,7 @@ internal spec fn Table.knows(self, operators: [Operator]) -> Bool {
 // Which way "a FIRST b SECOND c" groups, or "FIRST a SECOND b" if the first is a prefix operator.
 // It's none if the table lacks one of them, or the second isn't binary.
 pub spec fn Table.direction(self, first: Name, second: Name) -> Direction? {
-  (left, right) = (try @number_of(first), try @number_of(second))
+  (left, right) = (try @level_number(first), try @level_number(second))
   if second.kind is :prefix { return none }
   if left > right or (left == right and @levels[left].associativity is :left) {
     :left

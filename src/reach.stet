@@ -12,8 +12,8 @@ import ./precedence { Direction, Table }
 // A constraint, as seen from the level of the operator that it applies earlier.
 data Edge { to: Size, direction: Direction }
 
-// The levels that chains from one level lead to: any chain, and those with a constraint of each
-// kind.
+// The levels that chains from one level lead to: any chain, and those with a constraint in each
+// direction.
 pub data Reach { all: BitSet, through_left: BitSet, through_right: BitSet }
 
 pub fn reach_by_level(table: Table, constraints: Set<Constraint>) -> List<Reach> {
@@ -49,8 +49,8 @@ fn edges_by_level(table: Table, constraints: Set<Constraint>) -> List<Set<Edge>>
   claim never panics
   claim result.size == table.levels.size
   claim every constraint in constraints {
-    table.number_of(constraint.earlier()) is some(from)
-      and table.number_of(constraint.later()) is some(to)
+    table.level_number(constraint.earlier()) is some(from)
+      and table.level_number(constraint.later()) is some(to)
       and result[from].has(Edge { to, direction: constraint.direction })
   }
 
@@ -66,8 +66,8 @@ fn edges_by_level(table: Table, constraints: Set<Constraint>) -> List<Set<Edge>>
 
   var edges_from = List.filled(table.levels.size, Set<Edge>())
   for constraint in constraints {
-    from = table.number_of(constraint.earlier()) else panic("the table has every operator")
-    to = table.number_of(constraint.later()) else panic("the table has every operator")
+    from = table.level_number(constraint.earlier()) else panic("the table has every operator")
+    to = table.level_number(constraint.later()) else panic("the table has every operator")
     edges_from[from].put(Edge { to, direction: constraint.direction })
   }
 
@@ -88,7 +88,7 @@ fn Reach.of(level: Size, edges: Set<Edge>, looser: [Reach]) -> Reach {
         == if edges.has(Edge { to: level, direction }) {
           result.all.has(to)
         } else {
-          any edge in edges { edge.leads_through(looser, to, direction) }
+          any edge in edges { edge.starts_chain_through(looser, to, direction) }
         }
     }
   }
@@ -97,13 +97,13 @@ fn Reach.of(level: Size, edges: Set<Edge>, looser: [Reach]) -> Reach {
   for edge in edges {
     invariant every to: Int {
       reach.through_left.has(to) == any done in edges {
-        not _rest.has(done) and done.leads_through(looser, to, :left)
+        not _rest.has(done) and done.starts_chain_through(looser, to, :left)
       }
     }
 
     invariant every to: Int {
       reach.through_right.has(to) == any done in edges {
-        not _rest.has(done) and done.leads_through(looser, to, :right)
+        not _rest.has(done) and done.starts_chain_through(looser, to, :right)
       }
     }
 
@@ -122,13 +122,19 @@ fn Reach.of(level: Size, edges: Set<Edge>, looser: [Reach]) -> Reach {
 }
 
 // Whether a chain says how an operator on the first level groups with a later one on the second.
+//
+// Take a chain of constraints that leads from p down to q. Then p is at least as tight as q, and if
+// they share a level, so does the whole chain. So a left constraint anywhere in it settles that
+// "a p b q c" groups to the left, and a right one settles that "a q b p c" groups to the right.
+// With no such chain, the opposite constraint closes no cycle that goes both ways, so some table
+// meets it. The same goes for "p a q b", where p is a prefix operator.
 pub fn settles(reach: [Reach], first: Size, second: Size) -> Bool {
   reach[first].through_left.has(second) or reach[second].through_right.has(first)
 }
 
 // Continues the chains through one more constraint, which the table needn't meet. Its pair has to
 // be an open one, so that any cycle that it closes goes only one way, and adds nothing to a chain.
-pub fn add_constraint(edit reach: [Reach], table: Table, constraint: Constraint) {
+pub fn extend_chains(edit reach: [Reach], table: Table, constraint: Constraint) {
   proved require starts_at_each_level(reach, table)
   claim starts_at_each_level(reach, table)
   claim settles_pair(reach, table, constraint.first_name(), constraint.second_name())
@@ -142,12 +148,12 @@ pub fn add_constraint(edit reach: [Reach], table: Table, constraint: Constraint)
     if obeys(other, table, old reach) and meets(other, constraint) { obeys(other, table, reach) }
   }
 
-  from = table.number_of(constraint.earlier()) else panic("the table has every operator")
-  to = table.number_of(constraint.later()) else panic("the table has every operator")
+  from = table.level_number(constraint.earlier()) else panic("the table has every operator")
+  to = table.level_number(constraint.later()) else panic("the table has every operator")
   onward = copy reach[to]
   for level in 0..reach.size {
     invariant every i in 0..level {
-      reach[i].is_joined((old reach)[i], from, constraint.direction, onward)
+      reach[i].is_join_of((old reach)[i], from, constraint.direction, onward)
     }
 
     invariant every i in level..reach.size { identical(reach[i], (old reach)[i]) }
@@ -164,7 +170,7 @@ pub fn add_constraint(edit reach: [Reach], table: Table, constraint: Constraint)
 
 // Adds the chains that reach a level, leave it in this direction, and go on as `onward` does.
 fn Reach.join(edit self, level: Size, direction: Direction, onward: Reach) {
-  claim @is_joined(old self, level, direction, onward)
+  claim @is_join_of(old self, level, direction, onward)
 
   if not @all.has(level) { return }
   has_left = direction is :left or @through_left.has(level)
@@ -187,12 +193,12 @@ spec fn Reach.has_through(self, to: Int, direction: Direction) -> Bool {
 }
 
 // Whether a chain that starts down this edge has a constraint in this direction.
-spec fn Edge.leads_through(self, looser: [Reach], to: Int, direction: Direction) -> Bool {
+spec fn Edge.starts_chain_through(self, looser: [Reach], to: Int, direction: Direction) -> Bool {
   looser.get(@to) is some(reach)
     and (reach.has_through(to, direction) or (@direction == direction and reach.all.has(to)))
 }
 
-spec fn Reach.is_joined(
+spec fn Reach.is_join_of(
   self,
   before: Reach,
   level: Int,

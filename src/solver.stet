@@ -176,8 +176,8 @@ fn Ordering.of(evidence: [Evidence], lists: OperatorLists?, chosen: [Size]) -> O
 
   if lists is some(listed) { operators.extend(listed.names()) }
   edges = seen.map(constraint => Edge {
-    from: number_of(operators, constraint.earlier()),
-    to: number_of(operators, constraint.later()),
+    from: node_of(operators, constraint.earlier()),
+    to: node_of(operators, constraint.later()),
     direction: constraint.direction,
   })
 
@@ -186,7 +186,7 @@ fn Ordering.of(evidence: [Evidence], lists: OperatorLists?, chosen: [Size]) -> O
   Ordering { operators, findings, edges, network }
 }
 
-fn number_of(operators: Set<Name>, name: Name) -> Size {
+fn node_of(operators: Set<Name>, name: Name) -> Size {
   operators.position(name) else panic("a constraint only names its example's operators")
 }
 
@@ -241,7 +241,7 @@ fn Ordering.shortest_cycle_from(self, start: Size) -> List<Finding> {
     at += 1
   }
 
-  panic("the operator has an edge of each kind within its component")
+  panic("the operator has an edge in each direction within its component")
 }
 
 // The findings on the way to the last step, in order.

@@ -1,10 +1,5 @@
-// Finds the pairs of operators whose grouping the examples leave open.
-//
-// Take a chain of constraints that leads from p down to q. Then p is at least as tight as q, and if
-// they share a level, so does the whole chain. So a left constraint anywhere in it settles that
-// "a p b q c" groups to the left, and a right one settles that "a q b p c" groups to the right.
-// With no such chain, the opposite constraint closes no cycle that goes both ways, so some table
-// meets it. The same goes for "p a q b", where p is a prefix operator.
+// Finds the pairs of operators whose grouping the examples leave open: those that no chain of
+// constraints `settles`.
 
 import ./chains { is_settled }
 import ./evidence { Constraint, meets_all }

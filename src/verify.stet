@@ -9,7 +9,7 @@ internal fn is_solution(table: Table, evidence: [Evidence], chosen: [Size]) -> B
 
   chosen.all(at => {
     each = evidence.get(at) else return false
-    each.operators.all(name => table.number_of(name) is not none)
+    each.operators.all(name => table.level_number(name) is not none)
       and each.constraints.all(constraint => is_met(table, constraint))
   })
 }
@@ -17,8 +17,8 @@ internal fn is_solution(table: Table, evidence: [Evidence], chosen: [Size]) -> B
 internal fn is_met(table: Table, constraint: Constraint) -> Bool {
   claim result == meets(table, constraint)
 
-  earlier = table.number_of(constraint.earlier()) else return false
-  later = table.number_of(constraint.later()) else return false
+  earlier = table.level_number(constraint.earlier()) else return false
+  later = table.level_number(constraint.later()) else return false
   earlier > later
     or (earlier == later
       and table.levels[earlier].associativity == associativity_of(constraint.direction))

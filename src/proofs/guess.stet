@@ -7,7 +7,7 @@ spec fn Round.has(self, name: Name) -> Bool {
 }
 
 spec fn Round.has_operator(self, operator: ExpectedOperator) -> Bool {
-  @has(operator.name) and @table.number_of(operator.name) == operator.solver_level
+  @has(operator.name) and @table.level_number(operator.name) == operator.solver_level
 }
 
 spec fn Round.has_all(self, level: [ExpectedOperator]) -> Bool {
@@ -24,7 +24,8 @@ spec fn is_among(name: Name, levels: [List<ExpectedOperator>]) -> Bool {
   }
 }
 
-spec fn Guesses.is_sound(self, table: Table) -> Bool {
+// Whether `reach` only has chains that the constraints bear out.
+spec fn Guesses.has_true_chains(self, table: Table) -> Bool {
   starts_at_each_level(@reach, table) and follows_from(@reach, table, @constraints)
 }
 
@@ -94,7 +95,7 @@ proof fn no_table_guesses_more(guided: Table, given: Set<Constraint>, round: Rou
   require meets_all(guided, made.constraints),
     guided.covers(round.table),
     round.table.covers(guided)
-  require made.is_sound(round.table), made.settles_all(round)
+  require made.has_true_chains(round.table), made.settles_all(round)
   require every constraint in made.constraints {
     given.has(constraint) or round.can_guess(constraint)
   }

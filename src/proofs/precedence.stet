@@ -131,7 +131,7 @@ pub proof fn the_levels_are_all_that_counts(table: Table, other: Table, text: St
     not (other.parse(text) fails) and if other.parse(text) returns other_tree { other_tree == tree }
   }
 
-  prove every name: Name { table.number_of(name) == other.number_of(name) }
+  prove every name: Name { table.level_number(name) == other.level_number(name) }
 
   pairs_decide_the_parser(table, other, table.lists, text)
 }
@@ -143,7 +143,7 @@ internal fn Table.rearranged(self, places: [Int], associativities: [Associativit
   require places.size == @levels.size, associativities.size <= 1 << 40
   require every place in places { 0 <= place < associativities.size }
   proved require every name: Name {
-    if @number_of(name) is some(number) {
+    if @level_number(name) is some(number) {
       (associativities[places[number]] is :prefix) == (name.kind is :prefix)
     }
   }
@@ -153,7 +153,7 @@ internal fn Table.rearranged(self, places: [Int], associativities: [Associativit
   claim result.levels.size == associativities.size
   claim every number, level in result.levels { level.associativity == associativities[number] }
   claim every name: Name {
-    result.height(name) == if @number_of(name) is some(number) { places[number] } else { -1 }
+    result.height(name) == if @level_number(name) is some(number) { places[number] } else { -1 }
   }
 
   names = @level_numbers.keys()
@@ -161,7 +161,7 @@ internal fn Table.rearranged(self, places: [Int], associativities: [Associativit
   for at, name in names {
     invariant level_numbers.size <= at
     invariant every key, number in level_numbers {
-      @number_of(key) is some(was) and number == places[was]
+      @level_number(key) is some(was) and number == places[was]
     }
 
     invariant every i in 0..at { level_numbers.has(names[i]) }

@@ -36,7 +36,7 @@ proof fn joined_chains_bind(
   require before.size == after.size == table.levels.size
   require table.has(link.earlier()), table.has(link.later())
   require every level, each in after {
-    each.is_joined(
+    each.is_join_of(
       before[level],
       table.height(link.earlier()),
       link.direction,
