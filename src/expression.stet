@@ -1,6 +1,8 @@
 // Reads text as operands and operators. Without prefix operators it needs no lists, since whether a
 // word is an operand or an operator then follows from where it stands.
 
+part proofs/expression
+
 import scan { Scanner }
 import unicode
 import ./lists { Kind, Name, OperatorLists }
@@ -310,21 +312,4 @@ fn is_word_char(c: Char) -> Bool { c == '_' or unicode.is_letter(c) or unicode.i
 
 fn is_symbol_char(c: Char) -> Bool {
   not (is_word_char(c) or is_mark(c) or c.is_space() or c is '(' | ')')
-}
-
-// What the runs in a text are cut by. With no prefix operator, no run can be cut.
-internal spec fn for_cutting(lists: OperatorLists?) -> Cutting {
-  if lists is some(listed) and not listed.prefix.is_empty() { :cut_by(listed) } else { :keep_whole }
-}
-
-// Whether a text that's read by these lists may have this operator.
-pub spec fn permits(lists: OperatorLists?, name: Name) -> Bool {
-  if lists is some(listed) { listed.has(name) } else { name.kind is :binary }
-}
-
-// No parenthesis closes between a prefix operator and the operator before it.
-internal spec fn has_no_prefix_after_group(operators: [Operator]) -> Bool {
-  every at in 1..operators.size {
-    operators[at].name.kind is :binary or operators[at - 1].depth <= operators[at].depth
-  }
 }

@@ -1,6 +1,91 @@
-// Lemmas about what a table means.
+// What a table means, for the claims, and then the lemmas about that.
 
 part of precedence
+
+import ../expression { for_cutting, permits }
+import ../lists { is_listed, same_operators_make_same_lists }
+import ../tree { Span, has_no_deeper_neighbor, is_joined, is_nested, neighbors_show_respect }
+
+internal spec fn Level.has(self, name: Name) -> Bool {
+  @kind() == name.kind and @operators.has(name.symbol)
+}
+
+spec fn times_listed(levels: [Level], name: Name) -> Int {
+  levels.sum(level => level.operators.count(each => level.name_of(each) == name))
+}
+
+pub spec fn Table.has(self, operator: Name) -> Bool { @level_number(operator) is not none }
+
+// The operator's level as a plain number, which is -1 if the table lacks it.
+internal spec fn Table.height(self, operator: Name) -> Int { @level_number(operator) else -1 }
+
+// Whether it has all the other table's operators.
+pub spec fn Table.covers(self, other: Table) -> Bool {
+  every name: Name {
+    if other.has(name) { @has(name) }
+  }
+}
+
+// Whether it has exactly the listed operators, or if there are no lists, no prefix operator.
+pub spec fn Table.suits(self, lists: OperatorLists?) -> Bool {
+  every name: Name {
+    if @has(name) { permits(lists, name) } else { not is_listed(lists, name) }
+  }
+}
+
+internal spec fn Table.knows(self, operators: [Operator]) -> Bool {
+  every operator in operators { @has(operator.name) }
+}
+
+// Which way "a FIRST b SECOND c" groups, or "FIRST a SECOND b" if the first is a prefix operator.
+// It's none if the table lacks one of them, or the second isn't binary.
+pub spec fn Table.direction(self, first: Name, second: Name) -> Direction? {
+  (left, right) = (try @level_number(first), try @level_number(second))
+  if second.kind is :prefix { return none }
+  if left > right or (left == right and @levels[left].associativity is :left) {
+    :left
+  } else {
+    :right
+  }
+}
+
+// Whether an operator is applied before one that's further right, if they compete for an operand.
+// A prefix operator never competes for what's on its left.
+internal spec fn Table.goes_first(self, first: Operator, second: Operator) -> Bool {
+  second.name.kind is :binary
+    and if first.depth == second.depth {
+      @direction(first.name, second.name) == :left
+    } else {
+      first.depth > second.depth
+    }
+}
+
+// Whether this is the expression's tree. Each operator is applied after all the others in its
+// group, and before the ones just outside it. Its group only has one that it would go before if a
+// later prefix operator has taken that in.
+internal spec fn Table.gives(self, expression: Expression, tree: Tree) -> Bool {
+  operators = expression.operators
+  @knows(operators) and tree.has_tokens_of(expression) and every at, span in tree.spans {
+    (every i in span.first..at { @goes_first(operators[i], operators[at]) })
+      and (every i in at + 1..span.last {
+        not @goes_first(operators[at], operators[i]) or is_taken_in(operators, tree.spans, at, i)
+      })
+      and @keeps_together(operators, at, span)
+  }
+}
+
+// Whether operator i is in the group of a prefix operator that comes after operator `at`.
+spec fn is_taken_in(operators: [Operator], spans: [Span], at: Int, i: Int) -> Bool {
+  0 <= at and i <= spans.size == operators.size and any between in at + 1..i {
+    operators[between].name.kind is :prefix and spans[between].last > i
+  }
+}
+
+// Whether an operator is applied before the ones just outside its group.
+internal spec fn Table.keeps_together(self, operators: [Operator], at: Int, span: Span) -> Bool {
+  (span.first == 0 or not @goes_first(operators[span.first - 1], operators[at]))
+    and (span.last == operators.size or @goes_first(operators[at], operators[span.last]))
+}
 
 // Comparing each operator with its group's two neighbors settles the whole tree. That's why an
 // example needs only two constraints for each operator.
