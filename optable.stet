@@ -3,7 +3,7 @@
 
 pub module
 
-import ./src/chains
+import ./src/proofs/chains
 import ./src/evidence { Evidence, asks_for, fits, fits_all, is_usable, meets_all }
 import ./src/expression { permits }
 import ./src/forced

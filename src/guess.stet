@@ -17,8 +17,7 @@ import ./forced { are_levels_forced }
 import ./lists { Name, OperatorLists }
 import ./precedence { Level, Table }
 import ./reach {
-  Reach, a_settled_pair_is_fixed, extend_chains, chains_follow_from_constraints, follows_from,
-  has_one_grouping, reach_by_level, settles, settles_pair, starts_at_each_level,
+  Reach, extend_chains, chains_follow_from_constraints, reach_by_level, settles, settles_pair,
 }
 import ./solver
 import ./verify
@@ -243,49 +242,4 @@ fn with_operators_in_expected_order(table: Table, expected: Table) -> Table {
   })
 
   Table.new(levels) catch e { panic("these are a table's own levels: {e}") }
-}
-
-// Whether no table that meets the constraints makes the same guesses for these pairs, and more.
-spec fn guesses_all_it_can(
-  guided: Table,
-  table: Table,
-  constraints: Set<Constraint>,
-  expected: Table,
-  pairs: Pairs,
-) -> Bool {
-  every other: Table {
-    if other.covers(table)
-        and meets_all(other, constraints)
-        and keeps_guesses(other, guided, expected, pairs) {
-      guesses_alike(other, guided, expected, pairs)
-    }
-  }
-}
-
-// Whether the other table groups as expected each of these pairs that this one does.
-pub spec fn keeps_guesses(other: Table, table: Table, expected: Table, pairs: Pairs) -> Bool {
-  every first: Name {
-    every second: Name {
-      if pairs.can_have(first)
-          and table.direction(first, second) is some(direction)
-          and expected.direction(first, second) == direction {
-        other.direction(first, second) == direction
-      }
-    }
-  }
-}
-
-// Whether the other table agrees with this one on each of these pairs that the expected table has.
-pub spec fn guesses_alike(other: Table, table: Table, expected: Table, pairs: Pairs) -> Bool {
-  every first: Name {
-    every second: Name {
-      if pairs.can_have(first)
-          and table.has(first)
-          and table.has(second)
-          and expected.has(first)
-          and expected.has(second) {
-        other.direction(first, second) == table.direction(first, second)
-      }
-    }
-  }
 }

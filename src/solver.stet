@@ -11,7 +11,7 @@
 part proofs/solver
 
 import graph { Network }
-import ./chains { max_levels }
+import ./proofs/chains { max_levels }
 import ./evidence { Constraint, Evidence, Finding, meets_all }
 import ./lists { Name, OperatorLists, is_listed }
 import ./precedence { Direction, Level, Table, associativity_of }

@@ -1,6 +1,54 @@
-// What holds while a round of guesses is made, and what follows once it has been.
+// What's claimed of the guesses, what holds while a round of them is made, and what follows once it
+// has been.
 
 part of guess
+
+import ../reach { a_settled_pair_is_fixed, follows_from, has_one_grouping, starts_at_each_level }
+
+// Whether no table that meets the constraints makes the same guesses for these pairs, and more.
+spec fn guesses_all_it_can(
+  guided: Table,
+  table: Table,
+  constraints: Set<Constraint>,
+  expected: Table,
+  pairs: Pairs,
+) -> Bool {
+  every other: Table {
+    if other.covers(table)
+        and meets_all(other, constraints)
+        and keeps_guesses(other, guided, expected, pairs) {
+      guesses_alike(other, guided, expected, pairs)
+    }
+  }
+}
+
+// Whether the other table groups as expected each of these pairs that this one does.
+pub spec fn keeps_guesses(other: Table, table: Table, expected: Table, pairs: Pairs) -> Bool {
+  every first: Name {
+    every second: Name {
+      if pairs.can_have(first)
+          and table.direction(first, second) is some(direction)
+          and expected.direction(first, second) == direction {
+        other.direction(first, second) == direction
+      }
+    }
+  }
+}
+
+// Whether the other table agrees with this one on each of these pairs that the expected table has.
+pub spec fn guesses_alike(other: Table, table: Table, expected: Table, pairs: Pairs) -> Bool {
+  every first: Name {
+    every second: Name {
+      if pairs.can_have(first)
+          and table.has(first)
+          and table.has(second)
+          and expected.has(first)
+          and expected.has(second) {
+        other.direction(first, second) == table.direction(first, second)
+      }
+    }
+  }
+}
 
 spec fn Round.has(self, name: Name) -> Bool {
   @pairs.can_have(name) and @table.has(name) and @expected.has(name)

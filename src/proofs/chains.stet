@@ -1,16 +1,17 @@
-// What chains of constraints say about a pair of operators. This module is only here for proofs.
+// What chains of constraints say about a pair of operators. Unlike the other files here, this is a
+// module of its own, since it has no running code to be a part of.
 
-import ./evidence { Constraint, meets, meets_all }
-import ./forced { are_levels_forced }
-import ./lists { Name, OperatorLists }
-import ./precedence { Direction, Table, associativity_of }
+import ../evidence { Constraint, meets, meets_all }
+import ../forced { are_levels_forced }
+import ../lists { Name, OperatorLists }
+import ../precedence { Direction, Table, associativity_of }
 
 // The most nodes that the solver's graph can have. A proof needs room for twice as many levels.
 pub const max_levels = 1 << 30
 
 // Whether a chain of constraints leads from one of the table's levels down to another, or they're
 // the same.
-internal spec fn leads(table: Table, constraints: Set<Constraint>, from: Int, to: Int) -> Bool {
+pub spec fn leads(table: Table, constraints: Set<Constraint>, from: Int, to: Int) -> Bool {
   decreases max(from, 0)
 
   from == to or any constraint in constraints {
@@ -22,7 +23,7 @@ internal spec fn leads(table: Table, constraints: Set<Constraint>, from: Int, to
 }
 
 // Whether such a chain has a constraint in this direction.
-internal spec fn leads_through(
+pub spec fn leads_through(
   table: Table,
   constraints: Set<Constraint>,
   from: Int,
@@ -121,7 +122,7 @@ proof fn a_settled_pair_has_one_grouping(
 }
 
 // A chain between two of the solver's levels orders their operators in any other table too.
-internal proof fn chains_bind_every_table(
+pub proof fn chains_bind_every_table(
   table: Table,
   constraints: Set<Constraint>,
   other: Table,
