@@ -3,13 +3,15 @@
 
 pub module
 
-import ./src/proofs/chains
+part src/proofs/optable
+
 import ./src/evidence { Evidence, asks_for, fits, fits_all, is_usable, meets_all }
 import ./src/expression { permits }
 import ./src/forced
 import ./src/guess
 import ./src/lists as operator_lists
 import ./src/precedence
+import ./src/proofs/chains
 import ./src/solver
 import ./src/tree
 import ./src/undecided
@@ -54,14 +56,6 @@ pub type Solution {
 // can merge levels that the examples leave free to part, and that would hide their pairs.
 fn Solution.unguided_table(self) -> read Table { @before_guidance else @table }
 
-// Whether the table fits, and has only the shared levels that the examples call for.
-spec fn is_unguided(table: Table, constraints: Set<Constraint>, lists: OperatorLists?) -> Bool {
-  meets_all(table, constraints)
-    and forced.are_levels_forced(table, constraints)
-    and table.levels.size <= chains.max_levels
-    and table.suits(lists)
-}
-
 // Lists every ordered pair of operators that the examples allow to group either way. If there are
 // none, all the tables that fit the examples parse these operators alike.
 pub fn Solution.undecided(self) -> List<UndecidedPair> {
@@ -84,29 +78,6 @@ pub fn Solution.undecided(self) -> List<UndecidedPair> {
   }
 
   pairs
-}
-
-// Whether a table fits the examples that the solution came from, as `infer` claims.
-internal spec fn Solution.allows(self, table: Table) -> Bool {
-  table.suits(@lists) and table.covers(@table) and meets_all(table, @constraints)
-}
-
-// Whether two such tables group this pair differently.
-internal spec fn Solution.is_open(self, first: Name, second: Name) -> Bool {
-  @table.has(first)
-    and @table.has(second)
-    and (any table: Table { @allows(table) and table.direction(first, second) == :left })
-    and any table: Table { @allows(table) and table.direction(first, second) == :right }
-}
-
-// Whether no table that fits the examples makes this one's expected guesses for these pairs, and
-// more.
-internal spec fn Solution.follows(self, expected: Table, pairs: guess.Pairs) -> Bool {
-  every other: Table {
-    if @allows(other) and guess.keeps_guesses(other, @table, expected, pairs) {
-      guess.guesses_alike(other, @table, expected, pairs)
-    }
-  }
 }
 
 // Examples that no table can fit, by their indexes in ascending order. Each is needed: without any
@@ -145,18 +116,34 @@ BadExample is Shown {
 // still fit the examples. The expected table is never evidence, and no text is read by it.
 pub fn infer(examples: [Example], lists: OperatorLists? = none, expected: Table? = none) -> Outcome
     fails BadExample {
+  // The rules are numbered as in NOTES.md.
+
+  // --- Bad examples ---
+
+  // The call fails exactly if there is one.
   claim succeeds == every example in examples { is_usable(example, lists) }
+
+  // It names the first.
   claim if fails BadExample(bad) {
     bad.example < examples.size
       and not is_usable(examples[bad.example], lists)
       and every at in 0..bad.example { is_usable(examples[at], lists) }
   }
 
+  // The expected table has no say in which it is (rule 10), since `gather` never sees that.
+  claim if fails BadExample(bad) {
+    gather(examples, lists) fails BadExample(same) and same == bad
+  }
+
+  // --- Solutions ---
+
+  // The table fits every example (rule 1), and has just the listed operators (rule 9).
   claim if succeeds and result is :solved(solution) {
     solution.table.suits(lists)
       and every example in examples { fits(solution.table, example, lists) }
   }
 
+  // The tables that `undecided` speaks of are exactly those that fit the examples (rule 5).
   claim if succeeds and result is :solved(solution) {
     every table: Table {
       solution.allows(table)
@@ -164,21 +151,26 @@ pub fn infer(examples: [Example], lists: OperatorLists? = none, expected: Table?
     }
   }
 
-  // A guess only goes against the expected table if the examples and other guesses force it to.
+  // A guess only goes against the expected table if the examples and other guesses force it to. So
+  // one that fits gives its own parser (rule 11).
   claim if succeeds and result is :solved(solution) and expected is some(guide) {
     solution.follows(guide, :all)
   }
 
-  // A guess about two binary operators never gives way to one about a prefix operator.
+  // A guess about two binary operators never gives way to one about a prefix operator (rule 13).
   claim if succeeds and result is :solved(solution) and expected is some(guide) {
     solution.follows(guide, :binary)
   }
 
+  // --- Conflicts ---
+
+  // No table fits the examples that are named (rule 2).
   claim if succeeds and result is :conflict(conflict) {
     (every at in conflict.examples { at < examples.size })
       and every table: Table { not fits_all(table, examples, lists, conflict.examples) }
   }
 
+  // Each of them is needed (rule 3).
   claim if succeeds and result is :conflict(conflict) {
     every left_out in conflict.examples {
       any table: Table {
@@ -188,7 +180,13 @@ pub fn infer(examples: [Example], lists: OperatorLists? = none, expected: Table?
     }
   }
 
-  // The reason that's shown is a whole contradiction, made of what the named examples ask for.
+  // They're in ascending order, with none twice.
+  claim if succeeds and result is :conflict(conflict) {
+    every at in 1..conflict.examples.size { conflict.examples[at - 1] < conflict.examples[at] }
+  }
+
+  // The reason that's shown is a whole contradiction, made of what the named examples ask for. It
+  // only has listed operators (rule 9).
   claim if succeeds and result is :conflict(conflict) {
     verify.is_two_way_cycle(conflict.cycle) and every finding in conflict.cycle {
       conflict.examples.has(finding.example)
@@ -198,20 +196,14 @@ pub fn infer(examples: [Example], lists: OperatorLists? = none, expected: Table?
     }
   }
 
-  claim if succeeds and result is :conflict(conflict) {
-    every at in 1..conflict.examples.size { conflict.examples[at - 1] < conflict.examples[at] }
-  }
-
-  // A bad example and a conflict come from calls that never see the expected table.
-  claim if fails BadExample(bad) {
-    gather(examples, lists) fails BadExample(same) and same == bad
-  }
-
+  // The expected table has no say in the conflict (rule 10), since these calls never see it.
   claim if succeeds and result is :conflict(conflict) {
     gather(examples, lists) returns evidence
       and solver.solve(evidence, lists) is :cycle(cycle)
       and conflict == Conflict { examples: solver.examples_in(cycle), cycle }
   }
+
+  // --- The code ---
 
   gathered = gather(examples, lists)
   prove every table: Table {

@@ -17,7 +17,7 @@ import ./forced { are_levels_forced }
 import ./lists { Name, OperatorLists }
 import ./precedence { Level, Table }
 import ./reach {
-  Reach, extend_chains, chains_follow_from_constraints, reach_by_level, settles, settles_pair,
+  Reach, chains_follow_from_constraints, extend_chains, reach_by_level, settles, settles_pair,
 }
 import ./solver
 import ./verify

@@ -3,10 +3,10 @@
 part proofs/reach
 
 import bitset { BitSet }
-import ./proofs/chains { leads, leads_through }
 import ./evidence { Constraint, meets, meets_all }
 import ./lists { Name }
 import ./precedence { Direction, Table }
+import ./proofs/chains { leads, leads_through }
 
 // A constraint, as seen from the level of the operator that it applies earlier.
 data Edge { to: Size, direction: Direction }

@@ -11,10 +11,10 @@
 part proofs/solver
 
 import graph { Network }
-import ./proofs/chains { max_levels }
 import ./evidence { Constraint, Evidence, Finding, meets_all }
 import ./lists { Name, OperatorLists, is_listed }
 import ./precedence { Direction, Level, Table, associativity_of }
+import ./proofs/chains { max_levels }
 import ./verify
 
 pub type Answer = fits(Table) | cycle(List<Finding>)

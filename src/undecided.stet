@@ -3,10 +3,10 @@
 
 part proofs/undecided
 
-import ./proofs/chains { is_settled }
 import ./evidence { Constraint, meets_all }
 import ./lists { Kind, Name }
 import ./precedence { Level, Table }
+import ./proofs/chains { is_settled }
 import ./reach { reach_by_level, settles }
 
 // Two operators that may group either way when they come in this order, and an expression that will
