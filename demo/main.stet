@@ -1,7 +1,7 @@
 // Recovers the table of a spreadsheet's formula language, by asking about each undecided pair in
 // turn. Then it shows what one miscopied example does.
 
-import optable { Example, Level, Table }
+import optable { Example, Level, OperatorLists, Table }
 
 // Stands in for the old system, where you would type the expression and see how it's grouped.
 fn ask_old_system(expression: Str) -> Example {
@@ -16,13 +16,14 @@ fn ask_old_system(expression: Str) -> Example {
 }
 
 fn main() {
+  lists = OperatorLists.new(binary: ["&", "+", "-", "*", "^"], prefix: [])
   var examples: List<Example> = [
     Example { expression: "net + net * rate - fee", grouping: "(net + (net * rate)) - fee" },
     Example { expression: "sum * (1 + rate) ^ n", grouping: "sum * ((1 + rate) ^ n)" },
     Example { expression: "label & a + b", grouping: "label & (a + b)" },
   ]
 
-  while optable.infer(examples) is :solved(solution) {
+  while optable.infer(examples, lists) is :solved(solution) {
     undecided = solution.undecided()
     pair = undecided.first() else {
       Console.print("\nThe table, loosest first:\n{solution.table}")
@@ -36,7 +37,7 @@ fn main() {
   }
 
   examples.push(Example { expression: "a & b ^ c", grouping: "(a & b) ^ c" })
-  if optable.infer(examples) is :conflict(conflict) {
+  if optable.infer(examples, lists) is :conflict(conflict) {
     Console.print("\nWith a miscopied example, these conflict:")
     for at in conflict.examples { Console.print("  {at}: {examples[at].grouping}") }
     Console.print("\nWhy: {conflict}")
