@@ -1,8 +1,12 @@
 # optable
 
-Works out the precedence and associativity of binary and prefix operators from examples of how expressions group. It's for replacing a formula language that has no documentation: give it expressions with the fully parenthesized forms that the old system shows, and you get a table with a parser, and short expressions to try for whatever is still undecided. If no table fits, you get the examples that contradict each other.
+This package works out the precedence and associativity of binary and prefix operators from examples of how expressions group. It's for replacing a formula language that has no documentation. You give it expressions, each with the fully parenthesized form that the old system shows. It gives you a table with a parser, and short expressions to try for whatever is still undecided. If no table fits, it names the examples that contradict each other.
 
-Add it to a Stet project with `stet add PATH/TO/optable local/optable`.
+The parser's grouping is proved. The search for a table isn't, so each answer goes through a proved check before you get it. Reading text and printing trees are only tested.
+
+## Inferring a table
+
+Add the package to a Stet project with `stet add PATH/TO/optable local/optable`. Then save this program there as main.stet, and run it with `stet run main.stet`.
 
 ```stet
 import local/optable { Example, OperatorLists }
@@ -36,26 +40,57 @@ try a * b * c
 try a ^ b ^ c
 ```
 
+The table is printed from its loosest level to its tightest. Here two pairs of operators are still undecided, so try one of those expressions on the old system, add its answer as an example, and infer again until none are left. Each answer may settle several pairs. To watch that happen, and then see a conflict, run `stet run demo/main.stet` in this package's folder.
+
+## Calls
+
+| Call | What it does |
+|-|-|
+| `OperatorLists.new(binary, prefix)` | It lists the language's operators. A spelling that's in both lists is two independent operators. It fails with a `BadTable` that names a spelling which is twice in one list, or isn't one operator. |
+| `infer(examples, lists, expected)` | It returns `:solved(solution)` or `:conflict(conflict)`, and fails with `BadExample` if an example can't be read, or its grouping isn't one of its expression. The lists and the [expected table](#guiding-the-guesses) are optional. Without lists, write `infer(examples, expected: table)`. |
+| `solution.table` | This is the table. Its `levels` go from the loosest to the tightest, and each has its `operators` and an `associativity` of `:left`, `:right` or `:prefix`. |
+| `solution.undecided()` | It returns the pairs that may still group either way, each with its `first` and `second` operator and an `expression` to try, such as `a * b ^ c` or `- a ^ b`. `first_kind` is `:binary` or `:prefix`, and the second is always binary. `first_name()` and `second_name()` return each one's `kind` and `symbol` together. |
+| `conflict.examples` | These are the indexes of examples that no table fits, counted from 0. Each is needed. |
+| `conflict.cycle` | These are the constraints that contradict each other, each with the example that it comes from. A constraint names its operators as a pair does. Printing the conflict shows them. |
+| `table.parse(text)` | It returns a `Tree`, or fails with a `SyntaxError` that has a byte `offset` and a `reason`. |
+| `table.level_of(operator, kind)` | It returns the operator's index in `levels`, if it has one. The kind is `:prefix`, or by default `:binary`. |
+| `Table.new(levels)` | It makes a table from levels that you've kept or written. Several prefix operators may share a level. |
+| `tree.text()` | It returns the fully parenthesized form. |
+| `tree.fold(operand, apply, apply_prefix)` | It evaluates the tree or builds your own, as in `tree.fold<Int>(_ => 1, (left, _, right) => left + right, (_, inner) => inner)`, which counts the operands. |
+| `Tree.read(grouping, lists)` | It reads a fully parenthesized form. The lists are optional. Trees compare with `==`. |
+
+## What to watch for
+
 **Give the lists of operators, even if the prefix list is empty.** Then an example with any other operator is refused. Without them there are no prefix operators, and each run of symbols is taken for a binary one, so `a*-b` or `a*.5` can teach a false operator such as `*-` or `*.`.
 
-**For an undecided pair, the table is only a guess.** Try one of the expressions on the old system, add the answer as an example, and infer again until none are left. Each answer may settle several pairs. demo/main.stet does that, and then shows a conflict.
+**For an undecided pair, the table is only a guess.** The parser goes by it with no error, and only `undecided()` tells you.
 
-**A pair that the old system chains or refuses stays undecided for good.** Many languages do that with `a > b > c`, and there's then no grouping to give as an example, so stop when only such pairs are left. The parser groups them anyway, with no error: `3 > 2 > 1` may be `((3 > 2) > 1)`.
+**A pair that the old system chains or refuses stays undecided for good.** Many languages do that with `a > b > c`, and there's then no grouping to give as an example, so stop when only such pairs are left. A table has no non-associative levels, so the parser groups them anyway, with no error: `3 > 2 > 1` may be `((3 > 2) > 1)`.
+
+## Guiding the guesses
 
 If you know roughly what the table will be, pass the one that you expect, with or without the lists. Undecided pairs are then guessed as it groups them.
 
 ```stet
-expected = Table.new([
-  Level { associativity: :left, operators: ["+", "-"] },
-  Level { associativity: :left, operators: ["*", "/"] },
-])
+import local/optable { Example, Level, OperatorLists, Table }
 
-lists = OperatorLists.new(binary: ["+", "-", "*", "/"], prefix: [])
-examples = [Example { expression: "a + b - c", grouping: "(a + b) - c" }]
-if optable.infer(examples, lists, expected) is :solved(solution) {
-  Console.print("{solution.table.parse("10 - 3 + 2")}")  // ((10 - 3) + 2)
-  Console.print("{solution.undecided().size} undecided")  // 15 undecided
+fn main() {
+  expected = Table.new([
+    Level { associativity: :left, operators: ["+", "-"] },
+    Level { associativity: :left, operators: ["*", "/"] },
+  ])
+
+  lists = OperatorLists.new(binary: ["+", "-", "*", "/"], prefix: [])
+  examples = [Example { expression: "a + b - c", grouping: "(a + b) - c" }]
+  if optable.infer(examples, lists, expected) is :solved(solution) {
+    Console.print("{solution.table.parse("10 - 3 + 2")}")
+    Console.print("{solution.undecided().size} undecided")
+  }
 }
+```
+```text
+((10 - 3) + 2)
+15 undecided
 ```
 
 **A guess is still a guess.** What you expect is never evidence, so the same pairs stay undecided until you try them. Your examples always win, and if no table can fit them and make every guess as expected, some guesses give way. They're kept in this order, each unless your examples and the earlier ones rule it out:
@@ -69,23 +104,6 @@ Nearness is counted in the expected levels that have any of your operators, and 
 
 **One example can still overturn ordinary arithmetic,** and nothing tells you that a guess gave way. Say that you expect `+`, `-` to be looser than `*`, `/`. With `a / b - c` as `a / (b - c)`, the two levels change places, and `1 + 2 * 3` is `((1 + 2) * 3)`. A guess may also merge two levels: with `a + b * c` as `(a + b) * c`, all four share one.
 
-## Calls
-
-| Call | What it does |
-|-|-|
-| `OperatorLists.new(binary, prefix)` | Lists the language's operators. A spelling that's in both lists is two independent operators. It fails with a `BadTable` that names a spelling which is twice in one list, or isn't one operator. |
-| `infer(examples, lists, expected)` | The lists and the expected table are optional. Without lists, write `infer(examples, expected: table)`. Returns `:solved(solution)` or `:conflict(conflict)`. It fails with `BadExample` if an example can't be read, or its grouping isn't one of its expression. |
-| `solution.table` | The table. Its `levels` go from the loosest to the tightest, and each has its `operators` and an `associativity` of `:left`, `:right` or `:prefix`. |
-| `solution.undecided()` | The pairs that may still group either way, each with its `first` and `second` operator and an `expression` to try, such as `a * b ^ c` or `- a ^ b`. `first_kind` is `:binary` or `:prefix`, and the second is always binary. `first_name()` and `second_name()` return each one's `kind` and `symbol` together. |
-| `conflict.examples` | The indexes of examples that no table fits, counted from 0. Without any one of them, a table would fit the rest of them. |
-| `conflict.cycle` | The reason: constraints that contradict each other, each with the example that it comes from. A constraint names its operators as a pair does. Printing the conflict shows them. |
-| `table.parse(text)` | Returns a `Tree`, or fails with a `SyntaxError` that has a byte `offset` and a `reason`. |
-| `table.level_of(operator, kind)` | The operator's index in `levels`, if it has one. The kind is `:prefix`, or by default `:binary`. |
-| `Table.new(levels)` | Makes a table from levels that you've kept or written. Several prefix operators may share a level. |
-| `tree.text()` | The fully parenthesized form. |
-| `tree.fold(operand, apply, apply_prefix)` | Evaluates the tree or builds your own, as in `tree.fold<Int>(_ => 1, (left, _, right) => left + right, (_, inner) => inner)`, which counts the operands. |
-| `Tree.read(grouping, lists)` | Reads a fully parenthesized form. The lists are optional. Trees compare with `==`. |
-
 ## Expressions
 
 - An operand is a word or a number. A word is letters, digits and underscores. A number is digits, then optionally a point and digits, then optionally `e` or `E` with an optional sign and digits, as in `1.5e-3`. A leading sign is never part of it.
@@ -93,12 +111,21 @@ Nearness is counted in the expected levels that have any of your operators, and 
 - That doesn't catch every number that's written another way. A word may begin with a digit, so `7mod` and `1_000e` are words, and `7mod-2` is `(7mod - 2)`. Where `.` is an operator, `1.e-3` and `1_000.5` are cut at the point.
 - An operator is one word, such as `mod`, or one run of symbols, such as `<=` or `×`.
 - Examples are read by the lists, and parsed text by the table's operators. Any number of prefix operators may stand before an operand or an opening parenthesis, and a word that's a prefix operator is never an operand.
-- A run of symbols is cut from the left, each time taking the longest operator that can stand there: one binary operator after an operand, and otherwise prefix operators. There's no second try. If that leaves anything, the run is refused at its start.
+- A run of symbols is cut from the left, each time taking the longest operator that can stand there: one binary operator after an operand, and otherwise prefix operators. There's no second try. If that leaves anything, the run is refused at its start. A word is never cut, and nor is a symbol from its combining mark.
 - A prefix operator takes in what follows it, whatever stands before it. It stops at the first binary operator on a looser level that's outside any later parentheses and isn't taken in by a later prefix operator. So if `not` is looser than `+`, then `a * not b + c` is `a * (not (b + c))`.
 - A combining mark belongs to the letter, digit or symbol before it, and is refused anywhere else.
 - There are no postfix operators, function calls or quoted strings. Put a name in place of each.
 - Parentheses in an expression give no evidence about the operators that they separate. `(a + b) * c` says nothing, while `a + (b < c) * d` still says how `+` and `*` group.
 - In a grouping, each operator needs its own parentheses, even a prefix one. The outermost pair is optional, and extra pairs are ignored.
+
+## Times and limits
+
+Size and depth aren't limited. These times are measured, and not proved.
+
+- With a given table, parsing takes linear time. n operators can have n² undecided pairs.
+- With an expected table, memory grows with the square of the number of your operators. If that table fits your examples, time grows with about the cube: a thousand operators take a few hundredths of a second, and ten thousand up to about 20 seconds.
+- If your examples contradict the expected table, most pairs may need a guess of their own, and time can grow with the fourth power. The slowest known inputs reverse long runs of its levels. Then a thousand operators take one or two seconds, 2,000 about ten seconds, and 4,000 about two minutes.
+- Finding a conflict's shortest cycle can take the number of operators times the number of constraints. Narrowing it takes time quadratic in the size of its examples.
 
 ## What's proved
 
@@ -118,7 +145,7 @@ Here and in the next section, a table *fits* an example if it parses the express
 
 ## What's checked on every call
 
-The search inside `infer` isn't proved, so `infer` checks what it finds, and panics instead of returning a wrong answer. Those checks, and the code that uses their results, are proved. So the following hold whenever `infer` returns, for any number of operators, and with or without an expected table.
+The search inside `infer` isn't proved, so `infer` checks what it finds, and panics instead of returning a wrong answer. Those checks, and the code that uses their results, are proved. So the following hold whenever `infer` returns.
 
 - A returned table parses every example into exactly its grouping.
 - With lists, the table has exactly the listed operators, and no pair or conflict has any other.
@@ -135,15 +162,12 @@ The search inside `infer` isn't proved, so `infer` checks what it finds, and pan
 
 ## What's only tested
 
-- `infer` finishes, and never panics. tests/model.tests compares its answers with trying all 730 tables of four binary operators, and all the tables of four with one or two prefix ones, and tests/real_size.tests compares them with a second model, on languages of 12 to 25 binary operators. It also recovers languages of 15 binary and 6 prefix operators. test/exhaustive.stet tries all 262,144 sets of constraints on three binary operators, and all 65,536 on two binary and two prefix ones, and each set that has a solution with every table as the expected one. Both models check the guesses too.
-- Reading text. tests/reading.tests compares the tokens, how runs are cut, each error's place and reason, and what `Table.new` takes for one operator with a model, on every short text of a few characters and on random longer ones. It also checks that every operand in a tree is a word or a number. tests/marks.tests tries every combining mark in Unicode.
-- A conflict starts from a shortest cycle, and the `cycle` that you're shown is a shortest one of its examples. src/solver.tests compares both with a model.
+- `infer` finishes, and never panics. Its answers and guesses are compared with trying every table of four operators (tests/model.tests), and with a second model on languages of 12 to 25 (tests/real_size.tests). test/exhaustive.stet tries every set of constraints on two small languages.
+- Text is read as [Expressions](#expressions) says, and every operand in a tree is a word or a number. tests/reading.tests compares the tokens, the errors and what counts as one operator with a model, and tests/marks.tests tries every combining mark in Unicode.
+- A conflict starts from a shortest cycle, and the `cycle` that you're shown is a shortest one of its examples.
 - No pair is listed twice, and an expression to try is read as its two operators.
 - Without an expected table, a level of binary operators associates to the left unless the examples force the right. With or without one, each inferred prefix operator has a level to itself.
-- The rest of the order in which guesses are kept, which tests/guesses.tests compares with a model. Also that neither the order within an expected level nor the expected table's other operators change how a text parses.
+- Guesses are kept in the whole order that's given above. Neither the order within an expected level nor the expected table's other operators change how a text parses.
 - `Table.new` accepts an inferred table's levels, and the new table refuses a text for the same reason.
-- Which flaw a bad example is said to have, the places and wording of errors, and that trees are printed and folded rightly.
-- Size and depth aren't limited. test/large.stet runs expressions of a million binary or prefix operators, parentheses a million deep, 250,000 examples, and a conflict of 1,000 examples, in a few seconds altogether. With a given table, parsing takes linear time, and n operators can have n² undecided pairs.
-- With an expected table, memory grows with the square of the number of your operators. If that table fits your examples, time grows with about the cube: a thousand operators take a few hundredths of a second, and ten thousand up to about 20 seconds. test/large.stet runs 2,000.
-- If your examples contradict the expected table, most pairs may need a guess of their own, and time can grow with the fourth power. The slowest known inputs reverse long runs of its levels. Then a thousand operators take one or two seconds, 2,000 about ten seconds, and 4,000 about two minutes. test/guess_times.stet times both kinds with a thousand.
-- Finding a conflict's shortest cycle can take the number of operators times the number of constraints. Narrowing it takes time quadratic in the size of its examples, which test/growth.stet measures.
+- A bad example is said to have the right flaw, errors have the right places and wording, and trees are printed and folded rightly.
+- Large inputs work. The scripts in test/ run a million operators, parentheses a million deep, 250,000 examples and a conflict of 1,000 examples in a few seconds. They also time guessing with a thousand operators, and narrowing a conflict.
