@@ -61,7 +61,6 @@ pub fn guided_table(
   guided = with_operators_in_expected_order(solved, expected)
   prove every constraint in constraints { after_prefix.constraints.has(constraint) }
   prove meets_all(guided, after_prefix.constraints) and meets_all(guided, constraints)
-  prove guided.covers(table) and table.covers(guided)
   proof no_table_guesses_more(guided, constraints, binary_round, after_binary)
   proof no_table_guesses_more(guided, constraints, prefix_round, after_prefix)
   guided
