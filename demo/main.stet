@@ -16,7 +16,7 @@ fn ask_old_system(expression: Str) -> Example {
 }
 
 fn main() {
-  lists = OperatorLists.new(binary: ["&", "+", "-", "*", "^"], prefix: [])
+  lists: OperatorLists? = OperatorLists.new(binary: ["&", "+", "-", "*", "^"], prefix: [])
   var examples: List<Example> = [
     Example { expression: "net + net * rate - fee", grouping: "(net + (net * rate)) - fee" },
     Example { expression: "sum * (1 + rate) ^ n", grouping: "sum * ((1 + rate) ^ n)" },

@@ -76,7 +76,7 @@ pub fn Expression.read(text: Str, lists: OperatorLists? = none) -> Expression fa
 // only looked up after that, so with no prefix operator, "a % b +" is refused for its end.
 internal fn Expression.read_known(
   text: Str,
-  lists: OperatorLists?,
+  lists: read OperatorLists?,
   is_known: fn(Name) -> Bool,
 ) -> Expression fails SyntaxError {
   match read_tokens(text, Cutting.of(lists)) {
@@ -99,7 +99,7 @@ fn Operator.unknown(self) -> SyntaxError {
 type Cutting = keep_whole | cut_by(read OperatorLists)
 
 // With no prefix operator, nothing is cut.
-fn Cutting.of(lists: OperatorLists?) -> Cutting {
+fn Cutting.of(lists: read OperatorLists?) -> Cutting {
   if lists is some(listed) and not listed.prefix.is_empty() { :cut_by(listed) } else { :keep_whole }
 }
 
